@@ -23,6 +23,9 @@ test "a huge drawer with no pennies gives up quickly" {
   expect make_change(drawer, 9_999_999) is none
 }
 
+// The table below can double in size with each piece.
+type SmallDrawer = List<Piece> where it.size <= 16
+
 // The textbook table, with one pass for each bill or coin: the fewest pieces for every amount.
 fn fewest_by_amount(pieces: [Piece]) -> Map<Int, Int> {
   var best = Map<Int, Int>()
@@ -38,7 +41,7 @@ fn fewest_by_amount(pieces: [Piece]) -> Map<Int, Int> {
 }
 
 test "change agrees with a table of every amount" (
-  pieces: List<Piece>,
+  pieces: SmallDrawer,
   picks: List<Bool>,
   off: u8,
 ) {

@@ -1,0 +1,185 @@
+// A day at the till, from the opening count on. Only this file can change a Shift, so its claims
+// hold whatever the page does. A saved Shift is tested against them as it's read.
+import json { Json }
+import ./cash { Cash, Piece }
+import ./sale { Payment, Price, Sale, Void, keeps_lines }
+
+pub table Refusal | message: Str {
+  sale_changed    | "That sale has changed. Please look at it again."
+  wrong_amount    | "That money doesn't come to the right amount."
+  not_in_drawer   | "The drawer doesn't hold that money."
+}
+
+// Money that went in or out with no sale, such as a top-up or a bill that was broken.
+pub data Move { at: Moment, taken: Cash, given: Cash, note: Text }
+
+pub type Shift {
+  pub readonly opened_at: Moment,
+  pub readonly volunteer: Text,
+  pub readonly opening: Cash,
+  pub readonly drawer: Cash,
+  // A sale's id is its position here.
+  pub readonly sales: List<Sale> = [],
+  pub readonly moves: List<Move> = [],
+  // The sale on the counter. Any other that's unfinished is parked.
+  pub readonly current: Size? = none,
+}
+  // Expected cash is the opening count, plus cash taken, minus cash given back.
+  claim @drawer.cents()
+    == @opening.cents() + cash_taken(@sales, @moves) - cash_given(@sales, @moves)
+
+  // The same goes for each kind of bill and coin.
+  claim every piece in Piece.all {
+    @drawer.count(piece) == @opening.count(piece) + pieces_gained(@sales, @moves, piece)
+  }
+
+  claim if @current is some(id) { id < @sales.size and @sales[id].is_unfinished() }
+
+  // No sale or line is ever removed, and a line that's voided stays just as it is.
+  claim every method { keeps_record((old self).sales, @sales) }
+
+pub Shift is Json
+
+pub spec fn keeps_record(before: [Sale], after: [Sale]) -> Bool {
+  before.size <= after.size
+    and every id, sale in before { keeps_lines(sale.lines, after[id].lines) }
+}
+
+pub spec fn cash_taken(sales: [Sale], moves: [Move]) -> Int {
+  from_sales = sales.sum(sale => match sale.status {
+    :unfinished | :canceled => 0
+    :paid(payment) => payment.taken.cents()
+    :refunded(payment, refund) => payment.taken.cents() + refund.taken.cents()
+  })
+
+  from_sales + moves.sum(move => move.taken.cents())
+}
+
+pub spec fn cash_given(sales: [Sale], moves: [Move]) -> Int {
+  for_sales = sales.sum(sale => match sale.status {
+    :unfinished | :canceled => 0
+    :paid(payment) => payment.given.cents()
+    :refunded(payment, refund) => payment.given.cents() + refund.given.cents()
+  })
+
+  for_sales + moves.sum(move => move.given.cents())
+}
+
+spec fn pieces_gained(sales: [Sale], moves: [Move], piece: Piece) -> Int {
+  by_sales = sales.sum(sale => match sale.status {
+    :unfinished | :canceled => 0
+    :paid(payment) => gained(payment, piece)
+    :refunded(payment, refund) => gained(payment, piece) + gained(refund, piece)
+  })
+
+  by_sales + moves.sum(move => move.taken.count(piece) - move.given.count(piece))
+}
+
+spec fn gained(payment: Payment, piece: Piece) -> Int {
+  payment.taken.count(piece) - payment.given.count(piece)
+}
+
+pub fn Shift.new(opened_at: Moment, volunteer: Str, opening: Cash) -> Shift {
+  claim result.opening == opening and result.drawer == opening
+
+  Shift { opened_at, volunteer, opening, drawer: opening }
+}
+
+pub fn Shift.is_unfinished(self, id: Size) -> Bool {
+  id < @sales.size and @sales[id].is_unfinished()
+}
+
+pub fn Shift.parked(self) -> List<Size> {
+  var ids = List<Size>()
+  for id, sale in @sales {
+    if sale.is_unfinished() and @current != id { ids.push(id) }
+  }
+
+  ids
+}
+
+// Adds an item to the sale on the counter, or starts a sale with it.
+pub fn Shift.ring_up(edit self, name: Str, price: Price, at: Moment) {
+  if @current is some(id) {
+    @sales[id].add(name, price)
+    return
+  }
+
+  var sale = Sale(at)
+  sale.add(name, price)
+  @current = @sales.size
+  @sales.push(sale)
+}
+
+pub fn Shift.void_line(edit self, id: Size, position: Size, at: Moment) {
+  claim if fails { identical(self, old self) }
+
+  if not @is_unfinished(id) { fail Refusal.sale_changed }
+  line = @sales[id].lines.get(position) else fail Refusal.sale_changed
+  if line.void is not none { fail Refusal.sale_changed }
+  @sales[id].void_line(position, at)
+}
+
+pub fn Shift.void_sale(edit self, id: Size, void: Void) {
+  claim if fails { identical(self, old self) }
+
+  if not @is_unfinished(id) { fail Refusal.sale_changed }
+  @sales[id].cancel(void)
+  if @current == id { @current = none }
+}
+
+pub fn Shift.park(edit self, id: Size, label: Str) {
+  if not @is_unfinished(id) { fail Refusal.sale_changed }
+  @sales[id].set_label(label)
+  if @current == id { @current = none }
+}
+
+// Whichever sale was on the counter is parked in its place.
+pub fn Shift.resume(edit self, id: Size) {
+  if not @is_unfinished(id) { fail Refusal.sale_changed }
+  @current = id
+}
+
+// The customer's money goes into the drawer first, so it can be part of their own change.
+pub fn Shift.pay(edit self, id: Size, payment: Payment) {
+  claim succeeds
+    == old (@is_unfinished(id)
+      and payment.settles(@sales[id].total())
+      and can_exchange(@drawer, payment.taken, payment.given))
+  claim if fails { identical(self, old self) } else { @sales[id].status == :paid(payment) }
+
+  if not @is_unfinished(id) { fail Refusal.sale_changed }
+  if not payment.settles(@sales[id].total()) { fail Refusal.wrong_amount }
+  @drawer = exchanged(@drawer, payment.taken, payment.given)
+  @sales[id].pay(payment)
+  if @current == id { @current = none }
+}
+
+pub fn Shift.refund(edit self, id: Size, refund: Payment) {
+  claim if fails { identical(self, old self) }
+
+  if id >= @sales.size or @sales[id].status is not :paid(_) { fail Refusal.sale_changed }
+  drawer = exchanged(@drawer, refund.taken, refund.given)
+  if not @sales[id].refund(refund) { fail Refusal.wrong_amount }
+  @drawer = drawer
+}
+
+pub fn Shift.move_cash(edit self, move: Move) {
+  claim succeeds == can_exchange(old @drawer, move.taken, move.given)
+  claim if fails { identical(self, old self) } else { @moves == old @moves + [move] }
+
+  @drawer = exchanged(@drawer, move.taken, move.given)
+  @moves.push(move)
+}
+
+spec fn can_exchange(drawer: Cash, taken: Cash, given: Cash) -> Bool {
+  every piece: Piece {
+    given.count(piece) <= drawer.count(piece) + taken.count(piece)
+  }
+}
+
+fn exchanged(drawer: Cash, taken: Cash, given: Cash) -> Cash {
+  filled = drawer.plus(taken)
+  if not filled.holds(given) { fail Refusal.not_in_drawer }
+  filled.minus(given)
+}

@@ -1,0 +1,75 @@
+import json
+
+const noon = Moment.epoch() + 12h
+
+fn shift_with_tea() -> Shift {
+  var shift = Shift(noon, "Ana", Cash.of([(:one, 3), (:quarter, 3)]))
+  shift.ring_up("Tea", 125, noon)
+  shift
+}
+
+fn five_for_tea() -> Payment {
+  Payment { at: noon, taken: Cash.of([(:five, 1)]), given: Cash.of([(:one, 3), (:quarter, 3)]) }
+}
+
+test "a payment moves the very pieces, and can't be made twice" {
+  var shift = shift_with_tea()
+  shift.pay(0, five_for_tea())
+  expect shift.drawer == Cash.of([(:five, 1)]) and shift.current is none
+  expect shift.pay(0, five_for_tea()) fails Refusal.sale_changed
+}
+
+test "change that the drawer lacks is refused, even if it has enough money" {
+  var shift = shift_with_tea()
+  given = Cash.of([(:one, 3), (:dime, 7), (:nickel, 1)])
+  expect shift.pay(0, Payment { ..five_for_tea(), given }) fails Refusal.not_in_drawer
+}
+
+test "a payment is refused if the sale has grown since it was worked out" {
+  var shift = shift_with_tea()
+  shift.ring_up("Bun", 150, noon)
+  expect shift.pay(0, five_for_tea()) fails Refusal.wrong_amount
+}
+
+test "resuming a sale parks the one on the counter" {
+  var shift = shift_with_tea()
+  shift.park(0, "Red cap")
+  shift.ring_up("Bun", 150, noon)
+  expect shift.parked() == [0] and shift.current == 1
+  shift.resume(0)
+  expect shift.parked() == [1] and shift.current == 0
+}
+
+test "a line can't be voided twice, or once it's paid for" {
+  var shift = shift_with_tea()
+  shift.ring_up("Bun", 150, noon)
+  shift.void_line(0, 1, noon)
+  expect shift.void_line(0, 1, noon) fails Refusal.sale_changed
+  shift.pay(0, five_for_tea())
+  expect shift.void_line(0, 0, noon) fails Refusal.sale_changed
+}
+
+test "a refund waits until the drawer holds it" {
+  var shift = shift_with_tea()
+  shift.pay(0, five_for_tea())
+  refund = Payment { at: noon, taken: Cash.empty(), given: Cash.of([(:quarter, 5)]) }
+  expect shift.refund(0, refund) fails Refusal.not_in_drawer
+  shift.move_cash(Move {
+    at: noon,
+    taken: Cash.of([(:quarter, 20)]),
+    given: Cash.of([(:five, 1)]),
+    note: "",
+  })
+
+  shift.refund(0, refund)
+  expect shift.drawer == Cash.of([(:quarter, 15)])
+}
+
+test "a saved shift reads back, unless its drawer doesn't add up" {
+  var shift = shift_with_tea()
+  shift.pay(0, five_for_tea())
+  saved = json.encode(shift)
+  expect json.try_decode<Shift>(saved) == shift
+  expect json.try_decode<Shift>(saved.replace(`"drawer":{"counts":[0`, `"drawer":{"counts":[1`))
+    is none
+}

@@ -79,7 +79,7 @@ spec fn gained(payment: Payment, piece: Piece) -> Int {
   payment.taken.count(piece) - payment.given.count(piece)
 }
 
-pub fn Shift.new(opened_at: Moment, volunteer: Str, opening: Cash) -> Shift {
+pub fn Shift.new(opened_at: Moment, volunteer: Str, take opening: Cash) -> Shift {
   claim result.opening == opening and result.drawer == opening
 
   Shift { opened_at, volunteer, opening, drawer: opening }

@@ -1,0 +1,69 @@
+.drawer {
+  display: flex;
+  flex-wrap: wrap;
+  gap: 0.6rem 0.35rem;
+  padding: 0.7rem 0.7rem 0.5rem;
+  border-radius: 0.5rem 0.5rem 1rem 1rem;
+  border-bottom: 0.55rem solid #8d9592;
+  background: linear-gradient(#1b1f1e, #303634 1.2rem);
+  box-shadow: inset 0 0 0 2px #ffffff14, 0 0.6rem 1.2rem #0007;
+}
+
+ul {
+  flex: 7 1 19rem;
+  display: grid;
+  grid-auto-flow: column;
+  grid-auto-columns: minmax(0, 1fr);
+  gap: 0.35rem;
+  margin: 0;
+  padding: 0;
+  list-style: none;
+}
+
+li { position: relative; display: grid; gap: 0.3rem; align-content: start; text-align: center; }
+
+.well {
+  height: clamp(4.2rem, 13vh, 7.5rem);
+  overflow: hidden;
+  border-radius: 0.35rem;
+  background: #0e1110;
+  box-shadow: inset 0 0.25rem 0.6rem #000, 0 1px #ffffff1c;
+  transition: opacity 150ms;
+}
+
+.coins .well { border-radius: 0.35rem 0.35rem 1.4rem 1.4rem; }
+svg { display: block; width: 100%; height: 100%; }
+text { fill: var(--ink); font: 700 14px var(--font-money); text-anchor: middle; dominant-baseline: central; stroke: none; }
+.coins text { font-size: 17px; }
+.stamp { fill: #78827e; }
+.coins .stamp { font-size: 20px; }
+.bill, .coin { fill: var(--tint); stroke: color-mix(in srgb, var(--ink) 70%, var(--tint)); stroke-width: 0.8; }
+.engraving { fill: #ffffff30; stroke-opacity: 0.55; }
+.coin .engraving { stroke-dasharray: 1 1.5; }
+.clip { fill: #aeb5b3; stroke: #555c5a; }
+
+.paying-out li:not(.lit) .well { opacity: 0.4; }
+.lit .well { outline: 3px solid var(--brass); box-shadow: 0 0 1.1rem var(--brass); }
+
+.take {
+  position: absolute;
+  top: -1.1rem;
+  left: 50%;
+  translate: -50%;
+  padding: 0.1rem 0.35rem;
+  border-radius: 1rem;
+  background: var(--brass);
+  color: #231a05;
+  font-size: 0.75rem;
+  white-space: nowrap;
+}
+
+.large { gap: 1rem; padding: 1rem; }
+.large ul { flex-basis: 100%; gap: 0.9rem 0.5rem; }
+.large .well { height: clamp(6rem, 60vh - 16.5rem, 17rem); }
+.large .coins .well { height: clamp(5rem, 40vh - 11rem, 11rem); }
+
+@media (width < 40rem) {
+  .large ul { grid-auto-flow: row; grid-template-columns: repeat(3, minmax(0, 1fr)); }
+  .large .well, .large .coins .well { height: 5.5rem; }
+}

@@ -1,0 +1,38 @@
+aside { display: flex; flex-direction: column; gap: 0.75rem; min-height: 0; }
+
+.paper {
+  flex: 1;
+  display: flex;
+  flex-direction: column;
+  gap: 0.4rem;
+  padding: 1.1rem 1.2rem 1.5rem;
+  color: #26221b;
+  font: 0.92rem/1.4 var(--font-roll);
+  overflow-wrap: anywhere;
+  outline: none;
+}
+
+h2 { padding-bottom: 0.6rem; border-bottom: var(--tear-line); font: 700 1rem var(--font-roll); letter-spacing: 0.1em; text-align: center; text-transform: uppercase; }
+.paper :global(h3) { margin-top: 0.5rem; padding-top: 0.7rem; border-top: var(--tear-line); font: 700 0.8rem var(--font-roll); letter-spacing: 0.1em; text-transform: uppercase; }
+.figure { display: flex; justify-content: space-between; align-items: baseline; gap: 1rem; margin: 0; }
+.figure :last-child { white-space: nowrap; }
+.total { font-weight: 700; }
+.total :last-child { font-size: var(--total-size, 1.7rem); }
+
+footer { display: flex; flex-wrap: wrap; gap: 0.5rem; }
+footer :global(button) { flex: 1; min-height: 3rem; }
+footer :global(button.primary) { flex-basis: 100%; min-height: 3.75rem; font-size: 1.2rem; font-weight: 700; }
+
+@media screen {
+  .paper {
+    overflow-y: auto;
+    border-radius: 0.3rem 0.3rem 0 0;
+    background: var(--paper);
+    /* This cuts the teeth of the torn edge. */
+    mask: conic-gradient(from -45deg at bottom, #0000, #000 1deg 89deg, #0000 90deg) 50% / 14px 100%;
+  }
+}
+
+@media print {
+  footer { display: none; }
+}

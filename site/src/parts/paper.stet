@@ -1,0 +1,17 @@
+// The till roll, on which tickets and reports are written.
+import ./words { dollars }
+
+// The buttons stay in view below the paper, however long it gets.
+pub view Paper(title: Str, children: view(), buttons: view()) {
+  <aside aria-label={title}>
+    <div class="paper light" id="paper" tabindex="-1">
+      <h2>{title}</h2>
+      children()
+    </div>
+    <footer>buttons()</footer>
+  </aside>
+}
+
+pub view Figure(label: Str, cents: Int, is_total: Bool = false) {
+  <p class="figure" class.total={is_total}><span>"{label} "</span><span>{dollars(cents)}</span></p>
+}

@@ -1,0 +1,19 @@
+// How money is written.
+import ../rules/cash { Piece }
+
+pub fn dollars(cents: Int) -> Text {
+  sign = if cents < 0 { "−" } else { "" }
+  "{sign}${(cents.abs() / 100).with_commas()}.{(cents.abs() % 100).zero_pad(2)}"
+}
+
+// Bills get a times sign, since "25 $1 bills" is easy to misread.
+pub fn counted(piece: Piece, count: Int) -> Text {
+  if piece.is_coin() {
+    count.with_noun(piece.singular, piece.plural)
+  } else {
+    "{count.with_commas()} × {piece.face}"
+  }
+}
+
+expect [0, 5, -120, 123456].map(cents => dollars(cents))
+  == ["$0.00", "$0.05", "−$1.20", "$1,234.56"]

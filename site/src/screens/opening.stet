@@ -1,0 +1,48 @@
+// The start of the day, when the drawer is counted.
+import unicode
+import ../parts/counter { Counter }
+import ../parts/paper { Figure, Paper }
+import ../parts/words { counted, dollars }
+import ../rules/cash { Cash }
+import ../state/till
+
+const sample_float: Cash = Cash.of([
+  (:ten, 2), (:five, 6), (:one, 25), (:quarter, 40), (:dime, 30), (:nickel, 30), (:penny, 50),
+])
+
+pub view Opening() {
+  var volunteer = ""
+
+  <div class="work">
+    <header>
+      <hgroup>
+        <h1>"Count the drawer to start the day"</h1>
+        <p>"Enter how many of each bill and coin there are. Change is made from just these."</p>
+      </hgroup>
+      if not till.count.is_empty() {
+        <button on.click={till.replace_count(Cash.empty())}>"Clear the count"</button>
+      } else {
+        <button on.click={till.replace_count(sample_float)}>"Try a sample drawer"</button>
+      }
+    </header>
+    <Counter/>
+  </div>
+  <Paper title="Opening count">
+    if till.count.is_empty() {
+      <p class="aside">
+        "Nothing is counted yet. With an empty drawer, you can only take cards and exact money."
+      </p>
+    }
+    for piece in till.count.pieces() {
+      count = Int(till.count.count(piece))
+      <Figure label={counted(piece, count)} cents={count * piece.cents}/>
+    }
+    <div class="sum"><Figure label="Total" cents={till.count.cents()} is_total={true}/></div>
+    <label>"Who's on the till? (optional)" <input maxlength="40" value={edit @volunteer}/></label>
+    view buttons() {
+      <button class="primary" on.click={till.open(unicode.trim(@volunteer))}>
+        "Open with {dollars(till.count.cents())}"
+      </button>
+    }
+  </Paper>
+}

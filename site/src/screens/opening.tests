@@ -1,0 +1,45 @@
+import test_tabs { css, open_tab, role }
+import ../steps { count, figures, open_till, readout }
+
+with test_tabs
+
+test "the count is added up as it's typed and tapped, and opens the till" {
+  tab = open_tab("/")
+  count(tab, [("$5 bills", 3), ("quarters", 7)])
+  tab.click("One dime more")
+  tab.click("One quarter fewer")
+  expect tab.is_disabled("One penny fewer")
+  expect figures(tab) == ["3 × $5 $15.00", "6 quarters $1.50", "1 dime $0.10", "Total $16.60"]
+  expect tab.count(css(".money-five .bill")) == 3 and tab.count(css(".coin")) == 7
+  tab.click("Open with $16.60")
+  expect readout(tab) == "In the drawer $16.60"
+}
+
+test "a half-finished count outlasts a reload" {
+  tab = open_tab("/")
+  count(tab, [("dimes", 12)])
+  tab.reload()
+  expect tab.value("Number of dimes") == "12"
+}
+
+test "an entry that isn't a count adds nothing" {
+  tab = open_tab("/")
+  tab.type("Number of dimes", each("-3", "1.5", "ten", "10000", ""))
+  expect figures(tab) == ["Total $0.00"]
+}
+
+test "the sample drawer can be filled in and cleared" {
+  tab = open_tab("/")
+  tab.click("Try a sample drawer")
+  expect tab.is_visible("Open with $90.00")
+  tab.click("Clear the count")
+  expect figures(tab) == ["Total $0.00"]
+}
+
+test "a saved day that's been tampered with is set aside" {
+  tab = open_till([("pennies", 7)])
+  saved = tab.stored(:unsent, "till") else panic("nothing was saved")
+  tab.store(:unsent, "till", saved.replace(`"drawer":{"counts":[7`, `"drawer":{"counts":[6`))
+  tab.reload()
+  expect tab.has_text(role(:alert), "doesn't add up") and readout(tab) == "Closed"
+}

@@ -1,0 +1,20 @@
+// Steps that the page tests share.
+import test_tabs { BrowserTab, css, open_tab }
+
+pub fn count(tab: BrowserTab, counts: [(Str, Int)]) {
+  for (plural, number) in counts { tab.type("Number of {plural}", "{number}") }
+}
+
+// Each screen has one main button, below the till roll.
+pub fn press_main(tab: BrowserTab) { tab.click(css("aside .primary")) }
+
+pub fn open_till(counts: [(Str, Int)]) -> BrowserTab {
+  tab = open_tab("/")
+  count(tab, counts)
+  press_main(tab)
+  tab
+}
+
+pub fn figures(tab: BrowserTab) -> List<Text> { tab.texts(css(".figure")) }
+
+pub fn readout(tab: BrowserTab) -> Text { tab.texts(css(".readout")).join("") }

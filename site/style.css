@@ -28,6 +28,11 @@
 .money-fifty { --tint: #f0c3c3; --ink: #622126; }
 .money-hundred { --tint: #b9d5ec; --ink: #173c5c; }
 
+.key-yellow { --key: #f6dc9c; }
+.key-pink { --key: #f5c6c4; }
+.key-blue { --key: #b9dcec; }
+.key-green { --key: #c6e3ae; }
+
 /* Quick taps on one key mustn't zoom the page or select its words. */
 button { touch-action: manipulation; user-select: none; }
 button.primary { border-color: transparent; background: var(--brass); color: #231a05; }

@@ -1,6 +1,9 @@
 import icons { Icon }
+import widgets/dialog
+import widgets/toasts
 import ./parts/words { dollars }
 import ./screens/opening { Opening }
+import ./screens/selling { Selling }
 import ./state/till
 
 view Page() {
@@ -15,8 +18,10 @@ view Page() {
       </p>
     }
     <main class="station">
-      if till.stage is not :open(_) { <Opening/> }
+      if till.stage is :open(shift) { <Selling shift={shift}/> } else { <Opening/> }
     </main>
+    <dialog.ConfirmDialog/>
+    <toasts.ToastList/>
   </div>
 }
 

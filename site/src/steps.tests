@@ -18,3 +18,12 @@ pub fn open_till(counts: [(Str, Int)]) -> BrowserTab {
 pub fn figures(tab: BrowserTab) -> List<Text> { tab.texts(css(".figure")) }
 
 pub fn readout(tab: BrowserTab) -> Text { tab.texts(css(".readout")).join("") }
+
+pub fn ring_up(tab: BrowserTab, names: [Str]) {
+  for name in names { tab.click(css(".key strong", text: name)) }
+}
+
+pub fn lines(tab: BrowserTab) -> List<Text> { tab.texts(css(".line")) }
+
+// The counts under the drawer, from the $100 bills down to the pennies.
+pub fn holdings(tab: BrowserTab) -> Text { tab.texts(css(".held")).join(" ") }

@@ -42,6 +42,9 @@ text { fill: var(--ink); font: 700 14px var(--font-money); text-anchor: middle; 
 .coin .engraving { stroke-dasharray: 1 1.5; }
 .clip { fill: #aeb5b3; stroke: #555c5a; }
 
+.held { font: 700 1rem var(--font-roll); }
+.held.none { color: #9aa4a0; font-weight: 400; }
+
 .paying-out li:not(.lit) .well { opacity: 0.4; }
 .lit .well { outline: 3px solid var(--brass); box-shadow: 0 0 1.1rem var(--brass); }
 

@@ -78,3 +78,12 @@ fn heap_position(place: Int, reach: Int) -> (F64, F64) {
   distance = F64(reach) * (F64(place) / F64(most_coins_drawn)).pow(0.3)
   ((distance * angle.cos()).round(), (distance * angle.sin()).round())
 }
+
+// The drawer with a count under each compartment.
+pub view Holdings(cash: Cash, lit: Cash = Cash.empty()) {
+  <Drawer cash={cash} lit={lit}>
+    view under(piece) {
+      <span class="held" class.none={cash.count(piece) == 0}>"{cash.count(piece)}"</span>
+    }
+  </Drawer>
+}

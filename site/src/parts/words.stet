@@ -1,5 +1,6 @@
-// How money is written.
+// How money and sales are written.
 import ../rules/cash { Piece }
+import ../rules/sale { Sale }
 
 pub fn dollars(cents: Int) -> Text {
   sign = if cents < 0 { "−" } else { "" }
@@ -13,6 +14,10 @@ pub fn counted(piece: Piece, count: Int) -> Text {
   } else {
     "{count.with_commas()} × {piece.face}"
   }
+}
+
+pub fn sale_name(id: Size, sale: Sale) -> Text {
+  if sale.label.is_empty() { "Sale {id + 1}" } else { "Sale {id + 1} · {sale.label}" }
 }
 
 expect [0, 5, -120, 123456].map(cents => dollars(cents))

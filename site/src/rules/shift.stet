@@ -8,6 +8,7 @@ pub table Refusal | message: Str {
   sale_changed    | "That sale has changed. Please look at it again."
   wrong_amount    | "That money doesn't come to the right amount."
   not_in_drawer   | "The drawer doesn't hold that money."
+  closed          | "The till has been closed."
 }
 
 // Money that went in or out with no sale, such as a top-up or a bill that was broken.

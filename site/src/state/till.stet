@@ -1,9 +1,11 @@
 // The till as it's saved in this browser. Every tab shares it.
 import json { Json }
 import storage
+import widgets/toasts
 import ../rules/cash { Cash, Piece }
 import ../rules/closing { Closing }
-import ../rules/shift { Shift }
+import ../rules/sale { Price, Void }
+import ../rules/shift { Refusal, Shift }
 
 pub type Stage = unused | open(Shift) | closed(Closing)
 
@@ -27,4 +29,29 @@ pub fn open(volunteer: Str) {
     if it.stage is :open(_) { return }
     it = Saved { stage: :open(Shift(now, volunteer, it.count)) }
   })
+}
+
+// Changes the newest saved shift. If that's refused, this says why and returns false.
+fn change_shift(change: pure fn(edit Shift, Moment) fails Refusal) -> ignorable Bool {
+  now = Clock.now()
+  @saved.change(it => {
+    if edit it.stage is :open(shift) { change(edit shift, now) } else { fail Refusal.closed }
+  }) catch refusal {
+    toasts.show(refusal.message, kind: :error)
+    return false
+  }
+
+  true
+}
+
+pub fn ring_up(name: Str, price: Price) {
+  change_shift((edit shift, now) => shift.ring_up(name, price, now))
+}
+
+pub fn void_line(id: Size, position: Size) {
+  change_shift((edit shift, now) => shift.void_line(id, position, now))
+}
+
+pub fn void_sale(id: Size) {
+  change_shift((edit shift, now) => shift.void_sale(id, Void { at: now, reason: :canceled }))
 }

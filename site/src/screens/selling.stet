@@ -1,0 +1,75 @@
+// The product keys, and the sale that's being rung up.
+import icons { Icon }
+import widgets/dialog
+import ../parts/drawer { Holdings }
+import ../parts/lines { Lines }
+import ../parts/paper { Figure, Paper }
+import ../parts/words { dollars, sale_name }
+import ../rules/sale { Sale }
+import ../rules/shift { Shift }
+import ../state/menu { Product }
+import ../state/till
+
+pub view Selling(shift: Shift) {
+  <div class="work">
+    <section class="keys" aria-label="Product keys">
+      for product in menu.products { <Key product={product}/> }
+    </section>
+    <div class="wide-only"><Holdings cash={shift.drawer}/></div>
+  </div>
+  if shift.current is some(id) {
+    <Ticket key={id} id={id} sale={shift.sales[id]}/>
+  } else {
+    <Paper title="Next customer">
+      <p class="aside">"Tap a product to start a sale."</p>
+    </Paper>
+  }
+}
+
+view Key(product: Product) {
+  <button
+    class="plain key key-{product.color.name}"
+    on.click={till.ring_up(product.name, product.price)}
+  >
+    <span class="picture" aria-hidden="true">{product.icon}</span>
+    <strong>{product.name}</strong>
+    <span>{dollars(product.price)}</span>
+  </button>
+}
+
+view Ticket(id: Size, sale: Sale) {
+  action void_sale() {
+    skip if running
+
+    detail = "Its lines will stay on the record as voided."
+    if await dialog.confirm(
+      "Void this sale?",
+      detail: detail,
+      accept: "Void it",
+      decline: "Keep it",
+      is_destructive: true,
+    ) {
+      till.void_sale(id)
+    }
+  }
+
+  <Paper title={sale_name(id, sale)}>
+    <Lines lines={sale.lines}>
+      view button(group) {
+        <button
+          class="ghost icon"
+          aria-label="Void one {group.name}"
+          on.click={till.void_line(id, group.last)}
+        >
+          <Icon name={icons.circle_minus}/>
+        </button>
+      }
+    </Lines>
+    <div class="sum" role="status">
+      <Figure label="Total" cents={sale.total()} is_total={true}/>
+    </div>
+    view buttons() {
+      <button on.click={void_sale()}><Icon name={icons.ban}/>"Void sale"</button>
+    }
+  </Paper>
+}

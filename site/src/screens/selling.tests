@@ -1,0 +1,40 @@
+import test_tabs
+import ../steps { figures, holdings, lines, open_till, ring_up }
+
+with test_tabs
+
+test "the drawer shows what was counted" {
+  tab = open_till([("$20 bills", 2), ("$1 bills", 11), ("dollar coins", 3), ("pennies", 40)])
+  expect holdings(tab) == "0 0 2 0 0 0 11 3 0 0 0 0 40"
+}
+
+test "tapped products are grouped and added up, and outlast a reload" {
+  tab = open_till([])
+  ring_up(tab, ["Cookie", "Hot dog", "Cookie"])
+  tab.reload()
+  expect lines(tab) == ["2 × Cookie $1.70", "1 × Hot dog $3.25"]
+  expect figures(tab) == ["Total $4.95"]
+}
+
+test "a voided line stays on the ticket, and comes off the total" {
+  tab = open_till([])
+  ring_up(tab, ["Cookie", "Cookie", "Soda"])
+  tab.click("Void one Cookie")
+  expect lines(tab) == ["1 × Cookie $0.85", "VOID 1 × Cookie $0.85", "1 × Soda $1.40"]
+  expect figures(tab) == ["Total $2.25"]
+  tab.click("Void one Cookie")
+  expect lines(tab) == ["VOID 2 × Cookie $1.70", "1 × Soda $1.40"]
+  expect not tab.is_visible("Void one Cookie")
+}
+
+test "voiding a whole sale asks first" {
+  tab = open_till([])
+  ring_up(tab, ["Soda"])
+  tab.click("Void sale")
+  tab.click("Keep it")
+  expect lines(tab) == ["1 × Soda $1.40"]
+  tab.click("Void sale")
+  tab.click("Void it")
+  ring_up(tab, ["Apple"])
+  expect tab.is_visible("Sale 2") and lines(tab) == ["1 × Apple $0.70"]
+}

@@ -1,0 +1,32 @@
+// The products on sale, in the order of their keys.
+import json { Json }
+import storage
+import ../rules/sale { Price }
+
+pub type Color = yellow | pink | blue | green
+
+pub data Product { key id: Text, icon: Text, name: Text, price: Price, color: Color }
+Product is Json
+
+fn starter(icon: Str, name: Str, price: Price, color: Color) -> Product {
+  Product { id: name, icon, name, price, color }
+}
+
+const starters: List<Product> = [
+  starter("🌭", "Hot dog", 325, :yellow),
+  starter("🍕", "Pizza slice", 275, :yellow),
+  starter("🥨", "Pretzel", 210, :yellow),
+  starter("🍿", "Popcorn", 150, :yellow),
+  starter("🍩", "Donut", 135, :pink),
+  starter("🍪", "Cookie", 85, :pink),
+  starter("🍫", "Chocolate", 120, :pink),
+  starter("🍭", "Lollipop", 29, :pink),
+  starter("☕", "Coffee", 175, :blue),
+  starter("🥤", "Soda", 140, :blue),
+  starter("💧", "Water", 100, :blue),
+  starter("🍎", "Apple", 70, :green),
+]
+
+live saved = storage.slot("products", starters, area: :unsent)
+
+pub live products = @saved.value

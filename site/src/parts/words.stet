@@ -1,6 +1,6 @@
 // How money and sales are written.
 import ../rules/cash { Piece }
-import ../rules/sale { Sale }
+import ../rules/sale { Line, Sale, grouped }
 
 pub fn dollars(cents: Int) -> Text {
   sign = if cents < 0 { "−" } else { "" }
@@ -18,6 +18,12 @@ pub fn counted(piece: Piece, count: Int) -> Text {
 
 pub fn sale_name(id: Size, sale: Sale) -> Text {
   if sale.label.is_empty() { "Sale {id + 1}" } else { "Sale {id + 1} · {sale.label}" }
+}
+
+pub fn summary(lines: [Line]) -> Text {
+  grouped(lines)
+    .map(group => if group.quantity == 1 { group.name } else { "{group.quantity} × {group.name}" })
+    .join(", ")
 }
 
 expect [0, 5, -120, 123456].map(cents => dollars(cents))

@@ -9,9 +9,11 @@ import ../rules/sale { Sale }
 import ../rules/shift { Shift }
 import ../state/menu { Product }
 import ../state/till
+import ./parking { ParkDialog, ParkedSales }
 
 pub view Selling(shift: Shift) {
   <div class="work">
+    <ParkedSales shift={shift}/>
     <section class="keys" aria-label="Product keys">
       for product in menu.products { <Key product={product}/> }
     </section>
@@ -38,6 +40,8 @@ view Key(product: Product) {
 }
 
 view Ticket(id: Size, sale: Sale) {
+  var is_parking = false
+
   action void_sale() {
     skip if running
 
@@ -70,6 +74,10 @@ view Ticket(id: Size, sale: Sale) {
     </div>
     view buttons() {
       <button on.click={void_sale()}><Icon name={icons.ban}/>"Void sale"</button>
+      <button on.click={@is_parking = true}><Icon name={icons.square_parking}/>"Park"</button>
     }
   </Paper>
+  if @is_parking {
+    <ParkDialog id={id} label={sale.label} on.close={@is_parking = false}/>
+  }
 }

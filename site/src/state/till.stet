@@ -55,3 +55,7 @@ pub fn void_line(id: Size, position: Size) {
 pub fn void_sale(id: Size) {
   change_shift((edit shift, now) => shift.void_sale(id, Void { at: now, reason: :canceled }))
 }
+
+pub fn park(id: Size, label: Str) { change_shift((edit shift, _) => shift.park(id, label)) }
+
+pub fn resume(id: Size) { change_shift((edit shift, _) => shift.resume(id)) }

@@ -27,3 +27,19 @@ pub fn lines(tab: BrowserTab) -> List<Text> { tab.texts(css(".line")) }
 
 // The counts under the drawer, from the $100 bills down to the pennies.
 pub fn holdings(tab: BrowserTab) -> Text { tab.texts(css(".held")).join(" ") }
+
+// Rings up a sale and starts to pay for it. `keys` are those of the money pad.
+pub fn offer(tab: BrowserTab, names: [Str], keys: [Str]) {
+  ring_up(tab, names)
+  press_main(tab)
+  for key in keys { tab.click(key) }
+}
+
+pub fn sell(tab: BrowserTab, names: [Str], keys: [Str]) {
+  offer(tab, names, keys)
+  tab.click("Complete sale")
+}
+
+pub fn pile(tab: BrowserTab) -> List<Text> {
+  tab.texts(css(".pile .counted")).map(text => text.replace(" ", ""))
+}

@@ -1,6 +1,10 @@
 // How money and sales are written.
-import ../rules/cash { Piece }
+import locale
+import ../rules/cash { Cash, Piece }
 import ../rules/sale { Line, Sale, grouped }
+
+// An amount as it's typed.
+pub type Dollars = Decimal(2)
 
 pub fn dollars(cents: Int) -> Text {
   sign = if cents < 0 { "−" } else { "" }
@@ -14,6 +18,10 @@ pub fn counted(piece: Piece, count: Int) -> Text {
   } else {
     "{count.with_commas()} × {piece.face}"
   }
+}
+
+pub fn listed(cash: Cash) -> Text {
+  locale.list(cash.pieces().map(piece => counted(piece, cash.count(piece))))
 }
 
 pub fn sale_name(id: Size, sale: Sale) -> Text {

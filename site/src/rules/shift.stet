@@ -99,6 +99,16 @@ pub fn Shift.parked(self) -> List<Size> {
   ids
 }
 
+pub fn Shift.latest_payment(self) -> Payment? {
+  var latest: Payment? = none
+  for sale in @sales {
+    :paid(payment) = sale.status else continue
+    if payment.at >= (latest?.at else payment.at) { latest = payment }
+  }
+
+  latest
+}
+
 // Adds an item to the sale on the counter, or starts a sale with it.
 pub fn Shift.ring_up(edit self, name: Str, price: Price, at: Moment) {
   if @current is some(id) {

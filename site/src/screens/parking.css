@@ -4,6 +4,8 @@
 .slip {
   flex: none;
   display: grid;
+  grid-template-columns: minmax(0, 1fr);
+  gap: 0;
   width: 12rem;
   padding: 0.5rem 0.7rem;
   border-radius: 0 0 0.3rem 0.3rem;

@@ -14,6 +14,7 @@
   display: grid;
   place-content: center;
   justify-items: center;
+  gap: 0.1rem;
   padding: 0.4rem;
   border-radius: 0.9rem;
   background: linear-gradient(#fff7, #fff0), var(--key);

@@ -4,14 +4,25 @@ import widgets/dialog
 import ../parts/drawer { Holdings }
 import ../parts/lines { Lines }
 import ../parts/paper { Figure, Paper }
+import ../parts/pieces { Pile }
 import ../parts/words { dollars, sale_name }
-import ../rules/sale { Sale }
+import ../rules/sale { Payment, Sale }
 import ../rules/shift { Shift }
+import ../state/checkout
 import ../state/menu { Product }
 import ../state/till
 import ./parking { ParkDialog, ParkedSales }
+import ./paying { Paying }
 
 pub view Selling(shift: Shift) {
+  if shift.current is some(id) and checkout.is_paying(shift.sales[id]) {
+    <Paying id={id} sale={shift.sales[id]} drawer={shift.drawer}/>
+  } else {
+    <RingingUp shift={shift}/>
+  }
+}
+
+view RingingUp(shift: Shift) {
   <div class="work">
     <ParkedSales shift={shift}/>
     <section class="keys" aria-label="Product keys">
@@ -24,8 +35,17 @@ pub view Selling(shift: Shift) {
   } else {
     <Paper title="Next customer">
       <p class="aside">"Tap a product to start a sale."</p>
+      if shift.latest_payment() is some(payment) { <LastSale payment={payment}/> }
     </Paper>
   }
+}
+
+// The change stays in view while it's being counted out.
+view LastSale(payment: Payment) {
+  <h3>"Last sale"</h3>
+  <Figure label="Paid" cents={payment.amount()}/>
+  <Figure label="Change" cents={payment.given.cents()} is_total={true}/>
+  <Pile cash={payment.given}/>
 }
 
 view Key(product: Product) {
@@ -75,6 +95,9 @@ view Ticket(id: Size, sale: Sale) {
     view buttons() {
       <button on.click={void_sale()}><Icon name={icons.ban}/>"Void sale"</button>
       <button on.click={@is_parking = true}><Icon name={icons.square_parking}/>"Park"</button>
+      <button class="primary" disabled={sale.total() == 0} on.click={checkout.begin(sale)}>
+        "Pay {dollars(sale.total())}"
+      </button>
     }
   </Paper>
   if @is_parking {

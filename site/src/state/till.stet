@@ -4,7 +4,7 @@ import storage
 import widgets/toasts
 import ../rules/cash { Cash, Piece }
 import ../rules/closing { Closing }
-import ../rules/sale { Price, Void }
+import ../rules/sale { Payment, Price, Void }
 import ../rules/shift { Refusal, Shift }
 
 pub type Stage = unused | open(Shift) | closed(Closing)
@@ -59,3 +59,7 @@ pub fn void_sale(id: Size) {
 pub fn park(id: Size, label: Str) { change_shift((edit shift, _) => shift.park(id, label)) }
 
 pub fn resume(id: Size) { change_shift((edit shift, _) => shift.resume(id)) }
+
+pub fn pay(id: Size, payment: Payment) -> Bool {
+  change_shift((edit shift, _) => shift.pay(id, payment))
+}

@@ -1,0 +1,19 @@
+.due { display: grid; gap: 0.6rem; margin-top: 0.3rem; padding-top: 0.5rem; border-top: var(--tear-line); }
+p { margin: 0; }
+button { min-height: 2.75rem; border: 1px solid #0004; background: #fff9; font-family: var(--font-sans); }
+.problem { color: #a5281b; font-weight: 700; }
+
+.advice {
+  display: flex;
+  align-items: center;
+  gap: 0.6rem;
+  padding: 0.6rem 0.7rem;
+  background: #fde68a;
+  box-shadow: 0 0.15rem 0.35rem #0004;
+  font-family: var(--font-sans);
+  rotate: -1deg;
+}
+
+.advice p { flex: 1; }
+.advice strong { display: block; font-size: 1.05rem; }
+.advice button { flex: none; }

@@ -1,0 +1,59 @@
+// The change to give, with advice on making it easier.
+import icons { Icon }
+import ../parts/paper { Figure }
+import ../parts/pieces { Pile }
+import ../parts/words { dollars, listed }
+import ../rules/advice { nearest_below, suggest }
+import ../rules/cash { Cash }
+import ../rules/tender { Outcome }
+import ../state/checkout
+
+// `drawer` includes the money that's been handed over.
+pub view ChangeDue(outcome: Outcome, drawer: Cash) {
+  <div class="due" role="status">
+    match outcome {
+      :still_owes(cents) => <Figure label="Still to pay" cents={cents} is_total={true}/>
+      :card_too_large => <p class="problem">"The card can't be charged more than the total."</p>
+      :no_change(owed) => <NoChange drawer={drawer} owed={owed}/>
+      :ready(change) => <Change drawer={drawer} change={change}/>
+    }
+  </div>
+}
+
+view Change(drawer: Cash, change: Cash) {
+  <Figure label="Change" cents={change.cents()} is_total={true}/>
+  <Pile cash={change}/>
+  if checkout.tender.gift > 0 {
+    <Figure label="Donated" cents={checkout.tender.gift}/>
+    <button on.click={checkout.set_gift(0)}>"Undo the donation"</button>
+  } else if not change.is_empty() {
+    <Advice drawer={drawer} owed={change.cents()}/>
+    <button on.click={checkout.set_gift(change.cents())}>
+      <Icon name={icons.heart}/>"“Keep the change”"
+    </button>
+  }
+}
+
+view NoChange(drawer: Cash, owed: Int) {
+  <p class="problem">"The drawer can't make {dollars(owed)} in change."</p>
+  <Advice drawer={drawer} owed={owed}/>
+  <p class="aside">"They could pay with other money, or by card."</p>
+  if nearest_below(drawer, owed) is some(nearest) {
+    gift = owed - nearest.cents()
+    <button on.click={checkout.set_gift(gift)}>
+      <Icon name={icons.heart}/>"They'll donate {dollars(gift)}"
+    </button>
+  }
+}
+
+view Advice(drawer: Cash, owed: Int) {
+  if suggest(drawer, owed) is some(suggestion) {
+    <div class="advice">
+      <p>
+        <strong>"Ask for {listed(suggestion.extra)}. "</strong>
+        "Their change would be {dollars(suggestion.change.cents())}, in {suggestion.change.size().with_noun("piece", "pieces")}."
+      </p>
+      <button on.click={checkout.hand_over(suggestion.extra)}>"Add it"</button>
+    </div>
+  }
+}

@@ -1,0 +1,30 @@
+.pad { flex: 1; display: grid; align-content: space-evenly; gap: 1rem; container-type: inline-size; }
+.bills { --bill-width: 100%; display: grid; grid-template-columns: repeat(4, minmax(0, 1fr)); gap: 2cqi; font-size: 4cqi; }
+.coins { display: flex; flex-wrap: wrap; align-items: center; justify-content: space-between; gap: 0.7rem 0; font-size: 3.7cqi; }
+.pad button { display: grid; grid-template-columns: minmax(0, 1fr); gap: 0; padding: 0; background: none; font-size: inherit; transition: scale 80ms; }
+.pad button:active { scale: 0.94; }
+.coins button { border-radius: 50%; }
+.coins label { width: 23.5cqi; font-size: 0.95rem; }
+.coins input { width: 100%; height: 2.75rem; font-size: 1.1rem; }
+
+.pad .bank-card {
+  place-content: center;
+  justify-items: center;
+  border-radius: 0.6rem;
+  background: linear-gradient(130deg, #3f5fd0, #1d2a66);
+  box-shadow: 0 0.15rem 0.3rem #0006;
+  color: #fff;
+  font-size: max(0.8rem, 2.4cqi);
+  font-weight: 700;
+}
+
+.pad .bank-card[aria-pressed="true"] { box-shadow: 0 0 0 3px var(--brass), 0 0 1.1rem var(--brass); }
+
+.handed { display: flex; flex-wrap: wrap; gap: 0.3rem; }
+.handed button { display: flex; align-items: center; gap: 0.4rem; width: auto; min-height: 2.6rem; padding: 0.15rem 0.5rem; border-radius: 0.5rem; background: #0000000d; font-size: 0.8rem; }
+
+@media (width < 40rem) {
+  .bills { font-size: 5cqi; }
+  .coins { font-size: 5.6cqi; }
+  .coins label { width: 100%; grid-template-columns: auto 1fr; align-items: center; gap: 1rem; }
+}

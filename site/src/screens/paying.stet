@@ -1,0 +1,108 @@
+// Taking payment: the money that's handed over, a card, and the change.
+import icons { Icon }
+import ../parts/drawer { Holdings }
+import ../parts/paper { Figure, Paper }
+import ../parts/pieces { Stack, Token }
+import ../parts/words { Dollars, sale_name }
+import ../rules/cash { Cash, Piece }
+import ../rules/sale { Sale }
+import ../state/checkout
+import ./change_due { ChangeDue }
+
+pub view Paying(id: Size, sale: Sale, drawer: Cash) {
+  live total = sale.total()
+  live filled = drawer.plus(checkout.tender.handed)
+  live outcome = checkout.tender.outcome(@total, drawer)
+  live change: Cash? = if @outcome is :ready(cash) { cash } else { none }
+
+  <div class="work">
+    <h1>"Tap the money that's handed over"</h1>
+    <MoneyPad/>
+    <div class="wide-only"><Holdings cash={@filled} lit={@change else Cash.empty()}/></div>
+  </div>
+  <Paper title={sale_name(id, sale)}>
+    <Figure label="Total" cents={@total} is_total={true}/>
+    <Offered total={@total}/>
+    <ChangeDue outcome={@outcome} drawer={@filled}/>
+    view buttons() {
+      <button on.click={checkout.cancel()}><Icon name={icons.arrow_left}/>"Cancel payment"</button>
+      <button
+        class="primary"
+        disabled={@change is none}
+        on.click={checkout.complete(id, @total, @change else return)}
+      >
+        "Complete sale"
+      </button>
+    }
+  </Paper>
+}
+
+type CardAmount = Dollars where 0 <= it.units <= 9_999_999, "Enter an amount such as 2.50."
+
+view MoneyPad() {
+  var typed: CardAmount? = if checkout.tender.card is :fixed(cents) {
+    CardAmount.of(Dollars.units(cents))
+  } else {
+    none
+  }
+
+  live is_card_for_rest = checkout.tender.card is :rest
+
+  fn toggle_card() {
+    @typed = none
+    checkout.set_card(if @is_card_for_rest { :unused } else { :rest })
+  }
+
+  fn fix_card() {
+    checkout.set_card(if @typed is some(amount) { :fixed(u32(amount.units)) } else { :unused })
+  }
+
+  <div class="pad">
+    <div class="bills">
+      for piece in Piece.all if not piece.is_coin() { <MoneyKey piece={piece}/> }
+      <button class="plain bank-card" aria-pressed={@is_card_for_rest} on.click={toggle_card()}>
+        <Icon name={icons.credit_card}/>
+        if checkout.tender.handed.is_empty() { "Card" } else { "Rest on card" }
+      </button>
+    </div>
+    <div class="coins">
+      for piece in Piece.all if piece.is_coin() { <MoneyKey piece={piece}/> }
+      <label>
+        "Or part on card"
+        <input inputmode="decimal" placeholder="0.00" value={edit @typed} on.input={fix_card()}/>
+      </label>
+    </div>
+  </div>
+}
+
+view MoneyKey(piece: Piece) {
+  <button
+    class="plain"
+    aria-label={piece.singular}
+    on.click={checkout.hand_over(Cash.of([(piece, 1)]))}
+  >
+    <Token piece={piece}/>
+  </button>
+}
+
+view Offered(total: Int) {
+  live handed = checkout.tender.handed
+  live on_card = checkout.tender.on_card(total)
+
+  if not @handed.is_empty() {
+    <Figure label="Cash" cents={@handed.cents()}/>
+    <div class="handed">
+      for piece in @handed.pieces() {
+        <button
+          class="plain"
+          aria-label="Hand back a {piece.singular}"
+          on.click={checkout.hand_back(piece)}
+        >
+          <Stack piece={piece} count={@handed.count(piece)}/>
+          <Icon name={icons.circle_minus}/>
+        </button>
+      }
+    </div>
+  }
+  if @on_card > 0 { <Figure label="Charge the card" cents={@on_card}/> }
+}

@@ -1,0 +1,103 @@
+import test_tabs { css, open_tab }
+import ../steps { figures, holdings, lines, offer, open_till, pile, readout, ring_up, sell }
+
+with test_tabs
+
+test "change is picked from what's there, and leaves the drawer when the sale is completed" {
+  tab = open_till([("quarters", 4), ("dimes", 5)])
+  offer(tab, ["Apple"], ["$1 bill"])
+  expect figures(tab) == ["Total $0.70", "Cash $1.00", "Change $0.30"]
+  expect pile(tab) == ["10¢×3"]
+  expect tab.texts(css(".money-dime.lit .take")) == ["Take 3"] and tab.count(css(".lit")) == 1
+  expect readout(tab) == "In the drawer $1.50"
+  tab.click("Complete sale")
+  expect readout(tab) == "In the drawer $2.20" and holdings(tab) == "0 0 0 0 0 0 1 0 0 4 2 0 0"
+  expect figures(tab) == ["Paid $0.70", "Change $0.30"] and pile(tab) == ["10¢×3"]
+}
+
+test "a sale can't be completed until it's covered, and a wrong tap can be handed back" {
+  tab = open_till([])
+  offer(tab, ["Coffee"], ["$1 bill", "$1 bill", "quarter"])
+  tab.click("Hand back a $1 bill")
+  expect figures(tab) == ["Total $1.75", "Cash $1.25", "Still to pay $0.50"]
+  expect tab.is_disabled("Complete sale")
+}
+
+test "an extra coin is suggested, and can be added" {
+  tab = open_till([("$1 bills", 5), ("quarters", 5), ("dimes", 5), ("nickels", 5)])
+  offer(tab, ["Pretzel"], ["$5 bill"])
+  expect pile(tab) == ["$1×2", "25¢×3", "10¢×1", "5¢×1"]
+  expect tab.texts(css(".advice p"))
+    == ["Ask for 1 dime. Their change would be $3.00, in 3 pieces."]
+  tab.click("Add it")
+  expect pile(tab) == ["$1×3"] and not tab.is_visible("Add it")
+}
+
+test "when there's no exact change, the till says so and offers ways out" {
+  tab = open_till([("dimes", 5)])
+  offer(tab, ["Cookie"], ["$1 bill"])
+  expect tab.is_visible("The drawer can't make $0.15 in change.")
+  expect tab.is_disabled("Complete sale") and tab.has_text(css(".advice"), "Ask for 1 nickel.")
+  tab.click("They'll donate $0.05")
+  expect figures(tab) == ["Total $0.85", "Cash $1.00", "Change $0.10", "Donated $0.05"]
+  tab.click("Complete sale")
+  expect readout(tab) == "In the drawer $1.40"
+}
+
+test "a donation is dropped if more money is handed over" {
+  tab = open_till([("quarters", 1)])
+  offer(tab, ["Coffee"], ["$2 bill", "“Keep the change”"])
+  expect figures(tab).last() == "Donated $0.25"
+  tab.click("dime")
+  expect figures(tab).last() == "Change $0.35"
+}
+
+test "a card pays for all of a sale, or for the rest of it" {
+  tab = open_till([])
+  sell(tab, ["Soda"], ["Card"])
+  offer(tab, ["Hot dog"], ["$2 bill", "Rest on card"])
+  expect figures(tab) == ["Total $3.25", "Cash $2.00", "Charge the card $1.25", "Change $0.00"]
+  tab.click("Complete sale")
+  expect readout(tab) == "In the drawer $2.00"
+}
+
+test "a set amount on a card leaves the rest to cash, and can't be over the total" {
+  tab = open_till([("quarters", 1)])
+  offer(tab, ["Hot dog"], ["$1 bill"])
+  tab.type("Or part on card", "3.26")
+  expect tab.is_visible("The card can't be charged more than the total.")
+    and tab.is_disabled("Complete sale")
+  tab.type("Or part on card", "2.50")
+  expect figures(tab) == ["Total $3.25", "Cash $1.00", "Charge the card $2.50", "Change $0.25"]
+}
+
+test "a payment that's canceled or interrupted leaves no trace" {
+  tab = open_till([])
+  offer(tab, ["Water"], ["$1 bill"])
+  if each(true, false) { tab.click("Cancel payment") } else { tab.reload() }
+  tab.click("Pay $1.00")
+  expect figures(tab) == ["Total $1.00", "Still to pay $1.00"]
+    and readout(tab) == "In the drawer $0.00"
+}
+
+test "a sale with every line voided can't be paid for" {
+  tab = open_till([])
+  ring_up(tab, ["Water"])
+  tab.click("Void one Water")
+  expect tab.is_disabled("Pay $0.00")
+}
+
+test "two tabs can't both take payment for one sale" {
+  first = open_till([])
+  offer(first, ["Water"], ["$1 bill"])
+  second = open_tab("/")
+  sell(second, [], ["dollar coin"])
+  expect not first.is_visible("Complete sale") and holdings(first) == "0 0 0 0 0 0 0 1 0 0 0 0 0"
+}
+
+test "a payment starts over if another tab adds to the sale" {
+  first = open_till([])
+  offer(first, ["Water"], ["$1 bill"])
+  ring_up(open_tab("/"), ["Water"])
+  expect lines(first) == ["2 × Water $2.00"] and first.is_visible("Pay $2.00")
+}

@@ -1,0 +1,38 @@
+// The payment that's being taken. Nothing reaches the drawer or the record until it's completed.
+import ../rules/cash { Cash, Piece }
+import ../rules/sale { Sale }
+import ../rules/tender { Card, Tender }
+import ./till
+
+// The sale as it was when payment began. If another tab changes it, the payment starts over.
+var begun_for: Sale? = none
+
+pub var tender = Tender {}
+
+pub fn is_paying(sale: Sale) -> Bool { @begun_for == sale }
+
+pub fn begin(sale: Sale) {
+  @begun_for = sale
+  @tender = Tender {}
+}
+
+pub fn cancel() { @begun_for = none }
+
+pub fn hand_over(cash: Cash) { offer(@tender.handed.plus(cash), @tender.card) }
+
+pub fn hand_back(piece: Piece) {
+  var handed = copy @tender.handed
+  handed.remove(piece)
+  offer(handed, @tender.card)
+}
+
+pub fn set_card(card: Card) { offer(@tender.handed, card) }
+
+// A gift was agreed for one amount of change, so it doesn't carry over to another.
+fn offer(take handed: Cash, take card: Card) { @tender = Tender { handed, card } }
+
+pub fn set_gift(cents: Int) { @tender.gift = u32(cents) }
+
+pub fn complete(id: Size, total: Int, change: Cash) {
+  if till.pay(id, @tender.payment(total, change, Clock.now())) { @begun_for = none }
+}

@@ -40,6 +40,10 @@ button.primary { border-color: transparent; background: var(--brass); color: #23
 .bar { display: flex; flex-wrap: wrap; align-items: center; gap: 0.5rem 1.5rem; padding: 0.55rem 1.25rem; background: #0004; }
 .name { display: flex; align-items: center; gap: 0.5rem; color: var(--brass); font: 700 1.4rem var(--font-heading); }
 
+.bar [role="tablist"] { gap: 0.25rem; margin: 0; border: 0; box-shadow: none; }
+.bar [role="tab"] { min-height: 2.75rem; padding: 0 1rem; border: 0; border-radius: var(--radius); box-shadow: none; color: #c5d8d0; font-weight: 600; }
+.bar [role="tab"][aria-selected="true"] { background: var(--paper); color: #12352c; }
+
 .readout {
   margin: 0 0 0 auto;
   padding: 0.35rem 0.9rem;
@@ -62,8 +66,9 @@ button.primary { border-color: transparent; background: var(--brass); color: #23
 .work h1 { font-size: 1.6rem; }
 .work hgroup p { color: #c5d8d0; }
 
-/* These two are written on the till roll. */
+/* These are written on the till roll. */
 .aside { margin: 0; color: #675f4f; }
+.problem { margin: 0; color: #a5281b; font-weight: 700; }
 .sum { margin-top: auto; padding-top: 0.5rem; border-top: var(--tear-line); }
 
 @media screen {
@@ -72,11 +77,21 @@ button.primary { border-color: transparent; background: var(--brass); color: #23
 
 @media screen and (width >= 56rem) {
   .till { height: 100dvh; }
-  .station { flex: 1; min-height: 0; grid-template: minmax(0, 1fr) / minmax(0, 1fr) clamp(19rem, 29vw, 26rem); }
+  main { flex: 1; min-height: 0; }
+  .station { height: 100%; grid-template: minmax(0, 1fr) / minmax(0, 1fr) clamp(19rem, 29vw, 26rem); }
   .work { margin: -1rem; padding: 1rem; overflow-y: auto; }
 }
 
 @media screen and (width < 40rem) {
   .bar, .station { padding-inline: 0.6rem; }
   .bar { column-gap: 0.5rem; }
+  .bar [role="tablist"] { order: 1; flex-basis: 100%; gap: 0; }
+  .bar [role="tab"] { flex: 1 1 auto; justify-content: center; padding: 0 0.3rem; font-size: 0.85rem; }
+}
+
+/* Only the till roll is printed. */
+@media print {
+  .bar, .work { display: none; }
+  .till { background: none; }
+  .station { display: block; max-width: 100mm; margin: auto; padding: 0; }
 }

@@ -1,15 +1,31 @@
 import icons { Icon }
 import widgets/dialog
+import widgets/tabs
 import widgets/toasts
+import ./parts/report { Report }
 import ./parts/words { dollars }
+import ./screens/closing_up { ClosingUp }
 import ./screens/opening { Opening }
 import ./screens/selling { Selling }
+import ./state/screen
 import ./state/till
+
+// Closing can't be undone.
+claim before till.close() { dialog.confirm returned true }
 
 view Page() {
   <div class="till dark">
     <header class="bar">
       <strong class="name"><Icon name={icons.coins}/>"Snack Till"</strong>
+      <tabs.Tabs
+        id="screens"
+        aria-label="Screens"
+        items={screen.available}
+        selected={screen.shown}
+        on.select={screen.show(value)}
+      >
+        view label(item) { {item.title} }
+      </tabs.Tabs>
       <Readout/>
     </header>
     if till.is_unreadable {
@@ -17,12 +33,19 @@ view Page() {
         "The saved day is damaged or doesn't add up, so it's been set aside. Count the drawer to start afresh."
       </p>
     }
-    <main class="station">
-      if till.stage is :open(shift) { <Selling shift={shift}/> } else { <Opening/> }
-    </main>
+    <main><tabs.Panel id="screens" class="station"><Station/></tabs.Panel></main>
     <dialog.ConfirmDialog/>
     <toasts.ToastList/>
   </div>
+}
+
+view Station() {
+  match screen.shown {
+    :opening => <Opening/>
+    :selling => if till.stage is :open(shift) { <Selling shift={shift}/> }
+    :closing_up => if till.stage is :open(shift) { <ClosingUp shift={shift}/> }
+    :reports => if till.stage is :closed(day) { <Report day={day}/> }
+  }
 }
 
 view Readout() {

@@ -43,3 +43,10 @@ pub fn sell(tab: BrowserTab, names: [Str], keys: [Str]) {
 pub fn pile(tab: BrowserTab) -> List<Text> {
   tab.texts(css(".pile .counted")).map(text => text.replace(" ", ""))
 }
+
+pub fn close_till(tab: BrowserTab, counts: [(Str, Int)]) {
+  tab.click("Close")
+  count(tab, counts)
+  tab.click("Close the till")
+  tab.click("Close it")
+}

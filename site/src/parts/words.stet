@@ -36,3 +36,8 @@ pub fn summary(lines: [Line]) -> Text {
 
 expect [0, 5, -120, 123456].map(cents => dollars(cents))
   == ["$0.00", "$0.05", "−$1.20", "$1,234.56"]
+
+pub fn verdict(difference: Int) -> Text {
+  if difference == 0 { return "Balanced" }
+  if difference > 0 { "Over by {dollars(difference)}" } else { "Short by {dollars(-difference)}" }
+}

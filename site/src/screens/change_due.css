@@ -1,7 +1,6 @@
 .due { display: grid; gap: 0.6rem; margin-top: 0.3rem; padding-top: 0.5rem; border-top: var(--tear-line); }
 p { margin: 0; }
 button { min-height: 2.75rem; border: 1px solid #0004; background: #fff9; font-family: var(--font-sans); }
-.problem { color: #a5281b; font-weight: 700; }
 
 .advice {
   display: flex;

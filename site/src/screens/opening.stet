@@ -20,7 +20,9 @@ pub view Opening() {
         <p>"Enter how many of each bill and coin there are. Change is made from just these."</p>
       </hgroup>
       if not till.count.is_empty() {
-        <button on.click={till.replace_count(Cash.empty())}>"Clear the count"</button>
+        <button on.click={till.clear_count()}>"Clear the count"</button>
+      } else if till.stage is :closed(last) and not last.counted.is_empty() {
+        <button on.click={till.replace_count(last.counted)}>"Start from the last count"</button>
       } else {
         <button on.click={till.replace_count(sample_float)}>"Try a sample drawer"</button>
       }

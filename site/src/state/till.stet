@@ -23,6 +23,8 @@ pub fn set_count(piece: Piece, number: u32) { @saved.change(it => it.count.set(p
 
 pub fn replace_count(cash: Cash) { @saved.change(it => it.count = cash) }
 
+pub fn clear_count() { replace_count(Cash.empty()) }
+
 pub fn open(volunteer: Str) {
   now = Clock.now()
   @saved.change(it => {
@@ -62,4 +64,14 @@ pub fn resume(id: Size) { change_shift((edit shift, _) => shift.resume(id)) }
 
 pub fn pay(id: Size, payment: Payment) -> Bool {
   change_shift((edit shift, _) => shift.pay(id, payment))
+}
+
+pub fn close() {
+  now = Clock.now()
+  @saved.change(it => {
+    :open(shift) = it.stage else fail Refusal.closed
+    it = Saved { stage: :closed(Closing(shift, it.count, now)) }
+  }) catch refusal {
+    toasts.show(refusal.message, kind: :error)
+  }
 }

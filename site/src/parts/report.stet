@@ -1,0 +1,74 @@
+// The report that's printed at closing.
+import icons { Icon }
+import locale
+import ../rules/cash { Cash }
+import ../rules/closing { Closing, difference, mismatches }
+import ../rules/shift { Shift }
+import ../rules/totals { Totals, items_sold, voided_lines }
+import ./paper { Figure, Paper }
+import ./words { verdict }
+
+pub view Report(day: Closing) {
+  live totals = Totals.of(day.shift)
+
+  <Paper title="Closing report">
+    <p class="aside">"Opened {locale.date_time(day.shift.opened_at)}"</p>
+    <p class="aside">"Closed {locale.date_time(day.closed_at)}"</p>
+    if not day.shift.volunteer.is_empty() {
+      <p class="aside">"On the till: {day.shift.volunteer}"</p>
+    }
+    <Sales shift={day.shift} totals={@totals}/>
+    <Voids shift={day.shift}/>
+    <h3>"Cash"</h3>
+    <Figure label="Opening count" cents={day.shift.opening.cents()}/>
+    <Figure label="+ Taken" cents={@totals.taken}/>
+    <Figure label="− Given back" cents={@totals.given}/>
+    <Reconciliation expected={day.shift.drawer} counted={day.counted}/>
+    view buttons() {
+      <button on.click={Window.print()}><Icon name={icons.printer}/>"Print the report"</button>
+    }
+  </Paper>
+}
+
+view Sales(shift: Shift, totals: Totals) {
+  <h3>"Sales"</h3>
+  for item in items_sold(shift) key (item.name, item.price) {
+    <Figure label="{item.quantity} × {item.name}" cents={item.cents()}/>
+  }
+  <Figure label="Total sales" cents={totals.sold} is_total={true}/>
+  if totals.donated != 0 { <Figure label="Donations" cents={totals.donated}/> }
+  <Figure label="By cash" cents={totals.taken - totals.given}/>
+  <Figure label="By card" cents={totals.card}/>
+}
+
+view Voids(shift: Shift) {
+  live lines = voided_lines(shift)
+
+  <h3>"Voided lines"</h3>
+  for line in @lines key (line.sale_id, line.position) {
+    <div>
+      <Figure label={line.name} cents={line.price}/>
+      <small class="aside">
+        "Sale {line.sale_id + 1} · {line.void.reason.label} · {locale.moment_time(line.void.at)}"
+      </small>
+    </div>
+  }
+  if @lines.is_empty() {
+    <p class="aside">"Nothing was voided."</p>
+  } else {
+    <b><Figure label="Total voided" cents={@lines.sum(line => line.price)}/></b>
+  }
+}
+
+pub view Reconciliation(expected: Cash, counted: Cash) {
+  live cents_over = difference(expected, counted)
+
+  <b><Figure label="Expected" cents={expected.cents()}/></b>
+  <b><Figure label="Counted" cents={counted.cents()}/></b>
+  <p class="verdict" class.balanced={@cents_over == 0}>{verdict(@cents_over)}</p>
+  for piece in mismatches(expected, counted) {
+    <small class="aside mismatch">
+      "{piece.plural}: counted {counted.count(piece)}, expected {expected.count(piece)}"
+    </small>
+  }
+}

@@ -1,0 +1,58 @@
+// The end of the day, when the drawer is counted again.
+import widgets/dialog
+import ../parts/counter { Counter }
+import ../parts/paper { Figure, Paper }
+import ../parts/report { Reconciliation }
+import ../parts/words { verdict }
+import ../rules/closing { difference }
+import ../rules/shift { Shift }
+import ../state/screen
+import ../state/till
+
+action close(cents_over: Int) {
+  skip if running
+
+  detail = "{verdict(cents_over)}. A day that's closed can't be changed."
+  if await dialog.confirm(
+    "Close the till?",
+    detail: detail,
+    accept: "Close it",
+    decline: "Not yet",
+  ) {
+    till.close()
+    screen.show(:reports)
+  }
+}
+
+pub view ClosingUp(shift: Shift) {
+  live unpaid = shift.sales.count(sale => sale.is_unfinished())
+
+  <div class="work">
+    <header>
+      <hgroup>
+        <h1>"Count the drawer to close"</h1>
+        <p>"Enter what's really there. Any difference goes on the report."</p>
+      </hgroup>
+      if not till.count.is_empty() {
+        <button on.click={till.clear_count()}>"Clear the count"</button>
+      }
+    </header>
+    <Counter/>
+  </div>
+  <Paper title="Closing count">
+    if @unpaid > 0 {
+      <p class="problem">"Closing will void {@unpaid.with_noun("unpaid sale", "unpaid sales")}."</p>
+    }
+    if till.count.is_empty() {
+      <b><Figure label="Expected" cents={shift.drawer.cents()}/></b>
+      <p class="aside">"Nothing is counted yet."</p>
+    } else {
+      <Reconciliation expected={shift.drawer} counted={till.count}/>
+    }
+    view buttons() {
+      <button class="primary" on.click={close(difference(shift.drawer, till.count))}>
+        "Close the till"
+      </button>
+    }
+  </Paper>
+}

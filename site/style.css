@@ -57,6 +57,9 @@ button.primary { border-color: transparent; background: var(--brass); color: #23
 
 .readout small { color: inherit; font-size: 0.75rem; font-weight: 400; }
 
+/* Toasts keep clear of the main button, which is at the bottom right. */
+.toasts { --toasts-inset: auto auto 1rem 1rem; }
+
 /* Each screen has a work area, and most have the till roll beside it. */
 .station { display: grid; grid-template-columns: minmax(0, 1fr); gap: 1.25rem; margin: 0; padding: 1rem 1.25rem; }
 .work { display: flex; flex-direction: column; gap: 1rem; min-width: 0; }

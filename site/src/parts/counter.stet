@@ -10,12 +10,16 @@ type Count = Int where 0 <= it <= largest_count, "Enter a count from 0 to 9,999.
 pub view Counter() {
   <Drawer cash={till.count} is_large={true}>
     view under(piece) {
-      <CountField piece={piece} count={till.count.count(piece)}/>
+      <CountField
+        piece={piece}
+        count={till.count.count(piece)}
+        on.count={till.set_count(piece, value)}
+      />
     }
   </Drawer>
 }
 
-view CountField(piece: Piece, count: u32) {
+pub view CountField(piece: Piece, count: u32, on.count: u32) {
   var typed: Count? = none
 
   // A zero is left blank, so that there's nothing to delete before typing.
@@ -32,26 +36,21 @@ view CountField(piece: Piece, count: u32) {
     placeholder="0"
     aria-label="Number of {piece.plural}"
     value={edit @typed}
-    on.input={till.set_count(piece, u32(@typed else 0))}
+    on.input={on.count(u32(@typed else 0))}
   />
-  <Stepper
-    piece={piece}
-    can_remove={count > 0}
-    can_add={count < largest_count}
-    on.step={till.set_count(piece, u32(Int(count) + value))}
-  />
-}
-
-pub view Stepper(piece: Piece, can_remove: Bool, can_add: Bool = true, on.step: Int) {
   <div class="stepper">
     <button
       aria-label="One {piece.singular} fewer"
-      disabled={not can_remove}
-      on.click={on.step(-1)}
+      disabled={count == 0}
+      on.click={on.count(count - 1)}
     >
       "−"
     </button>
-    <button aria-label="One {piece.singular} more" disabled={not can_add} on.click={on.step(1)}>
+    <button
+      aria-label="One {piece.singular} more"
+      disabled={count >= largest_count}
+      on.click={on.count(count + 1)}
+    >
       "+"
     </button>
   </div>

@@ -3,7 +3,7 @@ import icons { Icon }
 import locale
 import ../rules/cash { Cash }
 import ../rules/closing { Closing, difference, mismatches }
-import ../rules/shift { Shift }
+import ../rules/shift { Move, Shift }
 import ../rules/totals { Totals, items_sold, voided_lines }
 import ./paper { Figure, Paper }
 import ./words { verdict }
@@ -19,10 +19,13 @@ pub view Report(day: Closing) {
     }
     <Sales shift={day.shift} totals={@totals}/>
     <Voids shift={day.shift}/>
+    <Moves moves={day.shift.moves}/>
     <h3>"Cash"</h3>
     <Figure label="Opening count" cents={day.shift.opening.cents()}/>
     <Figure label="+ Taken" cents={@totals.taken}/>
     <Figure label="− Given back" cents={@totals.given}/>
+    if @totals.put_in > 0 { <Figure label="+ Put in" cents={@totals.put_in}/> }
+    if @totals.taken_out > 0 { <Figure label="− Taken out" cents={@totals.taken_out}/> }
     <Reconciliation expected={day.shift.drawer} counted={day.counted}/>
     view buttons() {
       <button on.click={Window.print()}><Icon name={icons.printer}/>"Print the report"</button>
@@ -57,6 +60,16 @@ view Voids(shift: Shift) {
     <p class="aside">"Nothing was voided."</p>
   } else {
     <b><Figure label="Total voided" cents={@lines.sum(line => line.price)}/></b>
+  }
+}
+
+pub view Moves(moves: [Move]) {
+  if not moves.is_empty() { <h3>"Moved without a sale"</h3> }
+  for i, move in moves key i {
+    <Figure
+      label="{locale.moment_time(move.at)} {move.note}"
+      cents={move.taken.cents() - move.given.cents()}
+    />
   }
 }
 

@@ -4,6 +4,7 @@ import ./till
 pub table Screen | title: Str | when_open: Bool | when_closed: Bool {
   opening        | "Open"     | false           | true
   selling        | "Sell"     | true            | false
+  moving_cash    | "Drawer"   | true            | false
   reports        | "Reports"  | false           | true
   closing_up     | "Close"    | true            | false
 }

@@ -5,7 +5,7 @@ import widgets/toasts
 import ../rules/cash { Cash, Piece }
 import ../rules/closing { Closing }
 import ../rules/sale { Payment, Price, Void }
-import ../rules/shift { Refusal, Shift }
+import ../rules/shift { Move, Refusal, Shift }
 
 pub type Stage = unused | open(Shift) | closed(Closing)
 
@@ -74,4 +74,8 @@ pub fn close() {
   }) catch refusal {
     toasts.show(refusal.message, kind: :error)
   }
+}
+
+pub fn move_cash(taken: Cash, given: Cash, note: Str) -> Bool {
+  change_shift((edit shift, now) => shift.move_cash(Move { at: now, taken, given, note }))
 }

@@ -1,0 +1,42 @@
+import test_tabs
+import ../steps { close_till, count, figures, holdings, offer, open_till, pile, readout }
+
+with test_tabs
+
+test "coins can be fetched in the middle of a payment" {
+  tab = open_till([("$10 bills", 1)])
+  offer(tab, ["Coffee"], ["$2 bill"])
+  tab.click("Drawer")
+  count(tab, [("quarters", 40)])
+  tab.click("Take out")
+  expect tab.value("Number of quarters") == ""
+  tab.click("One $10 bill more")
+  tab.click("Record it")
+  expect holdings(tab) == "0 0 0 0 0 0 0 0 0 40 0 0 0" and tab.is_disabled("Record it")
+  tab.click("Sell")
+  expect pile(tab) == ["25¢×1"]
+}
+
+test "money that isn't there can't be taken out" {
+  tab = open_till([("$5 bills", 2)])
+  tab.click("Drawer")
+  tab.click("Take out")
+  count(tab, [("$5 bills", 2), ("dimes", 1)])
+  expect tab.is_visible("The drawer has too few dimes.") and tab.is_disabled("Record it")
+}
+
+test "a move is on the report, and counts toward the expected cash" {
+  tab = open_till([("$5 bills", 2)])
+  tab.click("Drawer")
+  count(tab, [("$1 bills", 2)])
+  tab.click("Take out")
+  count(tab, [("$5 bills", 1)])
+  tab.type("What's it for? (optional)", "Ice")
+  expect figures(tab) == ["Going in $2.00", "Coming out $5.00"]
+  tab.click("Record it")
+  expect readout(tab) == "In the drawer $7.00"
+  close_till(tab, [("$5 bills", 1), ("$1 bills", 2)])
+  expect figures(tab)[3].ends_with("Ice −$3.00")
+  expect figures(tab)[7..]
+    == ["+ Put in $2.00", "− Taken out $5.00", "Expected $7.00", "Counted $7.00"]
+}

@@ -5,6 +5,7 @@ import widgets/toasts
 import ./parts/report { Report }
 import ./parts/words { dollars }
 import ./screens/closing_up { ClosingUp }
+import ./screens/journal { Journal }
 import ./screens/moving_cash { MovingCash }
 import ./screens/opening { Opening }
 import ./screens/selling { Selling }
@@ -45,6 +46,7 @@ view Station() {
     :opening => <Opening/>
     :selling => if till.stage is :open(shift) { <Selling shift={shift}/> }
     :moving_cash => if till.stage is :open(shift) { <MovingCash shift={shift}/> }
+    :journal => if till.stage is :open(shift) { <Journal shift={shift}/> }
     :closing_up => if till.stage is :open(shift) { <ClosingUp shift={shift}/> }
     :reports => if till.stage is :closed(day) { <Report day={day}/> }
   }

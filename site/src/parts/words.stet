@@ -1,7 +1,7 @@
 // How money and sales are written.
 import locale
 import ../rules/cash { Cash, Piece }
-import ../rules/sale { Line, Sale, grouped }
+import ../rules/sale { Group, Line, Sale, grouped }
 
 // An amount as it's typed.
 pub type Dollars = Decimal(2)
@@ -28,16 +28,17 @@ pub fn sale_name(id: Size, sale: Sale) -> Text {
   if sale.label.is_empty() { "Sale {id + 1}" } else { "Sale {id + 1} · {sale.label}" }
 }
 
-pub fn summary(lines: [Line]) -> Text {
-  grouped(lines)
-    .map(group => if group.quantity == 1 { group.name } else { "{group.quantity} × {group.name}" })
-    .join(", ")
-}
+pub fn summary(lines: [Line]) -> Text { grouped(lines).map(describe).join(", ") }
 
-expect [0, 5, -120, 123456].map(cents => dollars(cents))
-  == ["$0.00", "$0.05", "−$1.20", "$1,234.56"]
+fn describe(group: Group) -> Text {
+  item = if group.quantity == 1 { group.name } else { "{group.quantity} × {group.name}" }
+  if group.is_voided { "{item} (void)" } else { item }
+}
 
 pub fn verdict(difference: Int) -> Text {
   if difference == 0 { return "Balanced" }
   if difference > 0 { "Over by {dollars(difference)}" } else { "Short by {dollars(-difference)}" }
 }
+
+expect [0, 5, -120, 123456].map(cents => dollars(cents))
+  == ["$0.00", "$0.05", "−$1.20", "$1,234.56"]

@@ -5,6 +5,7 @@ pub table Screen | title: Str | when_open: Bool | when_closed: Bool {
   opening        | "Open"     | false           | true
   selling        | "Sell"     | true            | false
   moving_cash    | "Drawer"   | true            | false
+  journal        | "Journal"  | true            | false
   reports        | "Reports"  | false           | true
   closing_up     | "Close"    | true            | false
 }

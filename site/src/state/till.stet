@@ -79,3 +79,7 @@ pub fn close() {
 pub fn move_cash(taken: Cash, given: Cash, note: Str) -> Bool {
   change_shift((edit shift, now) => shift.move_cash(Move { at: now, taken, given, note }))
 }
+
+pub fn refund(id: Size, planned: Payment) {
+  change_shift((edit shift, now) => shift.refund(id, Payment { ..planned, at: now }))
+}

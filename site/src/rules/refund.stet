@@ -1,0 +1,25 @@
+// Works out how to undo a payment with what the drawer holds now.
+import ./advice { suggest }
+import ./cash { Cash }
+import ./change { make_change }
+import ./sale { Payment }
+
+// The customer is only asked for coins if the drawer can't make the refund without them.
+pub fn plan_refund(paid: Payment, drawer: Cash) -> Payment? {
+  claim if result is some(refund) { refund.reverses(paid) and drawer.holds(refund.given) }
+  claim every cash: Cash {
+    if drawer.holds(cash) and cash.cents() == paid.taken.cents() - paid.given.cents() {
+      result is some(refund) and refund.taken.cents() == 0
+    }
+  }
+
+  owed = paid.taken.cents() - paid.given.cents()
+  (taken, given) = if make_change(drawer, owed) is some(change) {
+    (Cash.empty(), change)
+  } else {
+    suggestion = try suggest(drawer, owed)
+    (suggestion.extra, suggestion.change)
+  }
+
+  Payment { at: paid.at, taken, given, card: -paid.card, donated: -paid.donated }
+}

@@ -1,0 +1,75 @@
+// One sale from the journal, and refunding it.
+import icons { Icon }
+import locale
+import widgets/dialog
+import ../parts/lines { Lines }
+import ../parts/paper { Figure, Paper }
+import ../parts/pieces { Pile }
+import ../parts/words { dollars, listed, sale_name }
+import ../rules/cash { Cash }
+import ../rules/refund { plan_refund }
+import ../rules/sale { Payment, Sale }
+import ../state/till
+
+pub view Receipt(id: Size, sale: Sale, drawer: Cash) {
+  var is_refunding = false
+
+  <Paper title={sale_name(id, sale)}>
+    <Lines lines={sale.lines}/>
+    <Figure label="Total" cents={sale.total()} is_total={true}/>
+    if sale.status is :paid(payment) | :refunded(payment, _) {
+      <Money title="Paid" payment={payment}/>
+    }
+    if sale.status is :refunded(_, returned) { <Money title="Refunded" payment={returned}/> }
+    view buttons() {
+      <button on.click={Window.print()}><Icon name={icons.printer}/>"Print"</button>
+      if sale.status is :paid(_) {
+        <button on.click={@is_refunding = true}><Icon name={icons.undo_2}/>"Refund"</button>
+      }
+    }
+  </Paper>
+  if @is_refunding and sale.status is :paid(payment) {
+    <RefundDialog id={id} paid={payment} drawer={drawer} on.close={@is_refunding = false}/>
+  }
+}
+
+view Money(title: Str, payment: Payment) {
+  <h3>"{title} at {locale.moment_time(payment.at)}"</h3>
+  if not payment.taken.is_empty() {
+    <Figure label="Taken" cents={payment.taken.cents()}/>
+    <Pile cash={payment.taken}/>
+  }
+  if not payment.given.is_empty() {
+    <Figure label="Given back" cents={payment.given.cents()}/>
+    <Pile cash={payment.given}/>
+  }
+  if payment.card != 0 { <Figure label="Card" cents={payment.card}/> }
+  if payment.donated != 0 { <Figure label="Donated" cents={payment.donated}/> }
+}
+
+view RefundDialog(id: Size, paid: Payment, drawer: Cash, on.close) {
+  live plan = plan_refund(paid, drawer)
+
+  <dialog.Dialog aria-label="Refund this sale" on.close={on.close()}>
+    <form on.submit={till.refund(id, @plan else return)}>
+      <h2>"Refund this sale"</h2>
+      if @plan is some(plan) {
+        if not plan.taken.is_empty() { <p>"First ask for {listed(plan.taken)}."</p> }
+        if not plan.given.is_empty() {
+          <p>"Give back {dollars(plan.given.cents())} in cash."</p>
+          <Pile cash={plan.given}/>
+        }
+        if paid.card > 0 { <p>"Put {dollars(paid.card)} back on their card."</p> }
+        <small>"Its lines will stay on the record as voided."</small>
+      } else {
+        <p>
+          "The drawer can't make {dollars(paid.taken.cents() - paid.given.cents())}. Put some change in on the Drawer screen first."
+        </p>
+      }
+      <footer>
+        <button type="button" on.click={on.close()}>"Cancel"</button>
+        <button class="danger" disabled={@plan is none}>"Refund it"</button>
+      </footer>
+    </form>
+  </dialog.Dialog>
+}

@@ -2,12 +2,12 @@ import icons { Icon }
 import widgets/dialog
 import widgets/tabs
 import widgets/toasts
-import ./parts/report { Report }
 import ./parts/words { dollars }
 import ./screens/closing_up { ClosingUp }
 import ./screens/journal { Journal }
 import ./screens/moving_cash { MovingCash }
 import ./screens/opening { Opening }
+import ./screens/reports { Reports }
 import ./screens/selling { Selling }
 import ./state/screen
 import ./state/till
@@ -48,7 +48,7 @@ view Station() {
     :moving_cash => if till.stage is :open(shift) { <MovingCash shift={shift}/> }
     :journal => if till.stage is :open(shift) { <Journal shift={shift}/> }
     :closing_up => if till.stage is :open(shift) { <ClosingUp shift={shift}/> }
-    :reports => if till.stage is :closed(day) { <Report day={day}/> }
+    :reports => <Reports/>
   }
 }
 

@@ -4,6 +4,7 @@ import ../parts/counter { Counter }
 import ../parts/paper { Figure, Paper }
 import ../parts/words { counted, dollars }
 import ../rules/cash { Cash }
+import ../state/archive
 import ../state/till
 
 const sample_float: Cash = Cash.of([
@@ -30,6 +31,11 @@ pub view Opening() {
     <Counter/>
   </div>
   <Paper title="Opening count">
+    if archive.has_failed and till.stage is :closed(_) {
+      <p class="problem">
+        "This browser couldn't file the last report. Print it before you open a new day."
+      </p>
+    }
     if till.count.is_empty() {
       <p class="aside">
         "Nothing is counted yet. With an empty drawer, you can only take cards and exact money."

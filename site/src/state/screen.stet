@@ -6,7 +6,7 @@ pub table Screen | title: Str | when_open: Bool | when_closed: Bool {
   selling        | "Sell"     | true            | false
   moving_cash    | "Drawer"   | true            | false
   journal        | "Journal"  | true            | false
-  reports        | "Reports"  | false           | true
+  reports        | "Reports"  | true            | true
   closing_up     | "Close"    | true            | false
 }
 

@@ -1,0 +1,68 @@
+// The closing reports of every day so far.
+import fields
+import locale
+import extra/data_table
+import ../parts/paper { Paper }
+import ../parts/report { Report }
+import ../parts/words { dollars, verdict }
+import ../rules/closing { Closing, difference }
+import ../rules/totals { Totals }
+import ../state/archive { key_of }
+
+pub data Row { id: Text, opened_at: Moment, volunteer: Text, sold: Int, cents_over: Int }
+pub Row is fields.Fields
+
+fn row_for(day: Closing) -> Row {
+  Row {
+    id: key_of(day),
+    opened_at: day.shift.opened_at,
+    volunteer: day.shift.volunteer,
+    sold: Totals.of(day.shift).sold,
+    cents_over: difference(day.shift.drawer, day.counted),
+  }
+}
+
+pub view Reports() {
+  var chosen: Text? = none
+
+  live shown = archive.days.max_by(day => (@chosen == key_of(day), day.closed_at))
+  live rows = archive.days.map(row_for)
+  live columns = [
+    data_table.column("opened_at", "Day"),
+    data_table.column("volunteer", "On the till"),
+    data_table.column("sold", "Sales"),
+    data_table.column("cents_over", "Drawer"),
+  ]
+  live table = data_table.table(@rows, row => row.id, @columns, default_sort: "-opened_at")
+
+  <div class="work">
+    <h1>"Closed days"</h1>
+    <data_table.Table table={@table} label="Closed days" empty="No day has been closed yet.">
+      view cell(row, field) {
+        match field {
+          "opened_at" => <button
+            class="link row-link"
+            aria-current={if @shown is some(day) and key_of(day) == row.id { "true" }}
+            on.click={
+              @chosen = row.id
+              Window.scroll_into_view("paper")
+            }
+          >
+            {locale.date_time(row.opened_at)}
+          </button>
+          "sold" => "{dollars(row.sold)}"
+          "cents_over" => "{verdict(row.cents_over)}"
+          else => "{@table.cell_text(row, field)}"
+        }
+      }
+    </data_table.Table>
+    <data_table.Footer table={@table}/>
+  </div>
+  if @shown is some(day) {
+    <Report key={key_of(day)} day={day}/>
+  } else {
+    <Paper title="Closing report">
+      <p class="aside">"A report is printed here when the till is closed."</p>
+    </Paper>
+  }
+}

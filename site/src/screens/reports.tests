@@ -1,0 +1,30 @@
+import test_tabs { css, wait }
+import ../steps { close_till, figures, open_till, press_main, ring_up, sell }
+
+with test_tabs
+
+test "an earlier day's voided lines are still on the record" {
+  tab = open_till([("$5 bills", 1)])
+  ring_up(tab, ["Donut"])
+  close_till(tab, [])
+  wait(1h)
+  tab.click("Open")
+  tab.type("Who's on the till? (optional)", "Ana")
+  press_main(tab)
+  sell(tab, ["Soda"], ["Card"])
+  close_till(tab, [("dimes", 1)])
+  tab.reload()
+  tab.click("Reports")
+
+  expect tab.texts(css("tbody tr > :not(:first-child)"))
+    == ["Ana", "$1.40", "Over by $0.10", "", "$0.00", "Short by $5.00"]
+  expect tab.is_visible("On the till: Ana") and not figures(tab).has("Donut $1.35")
+  tab.click(css(".row-link:not([aria-current])"))
+  expect figures(tab).has("Donut $1.35")
+}
+
+test "there are no reports before the first closing" {
+  tab = open_till([])
+  tab.click("Reports")
+  expect tab.is_visible("No day has been closed yet.")
+}

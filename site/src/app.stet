@@ -7,6 +7,7 @@ import ./screens/closing_up { ClosingUp }
 import ./screens/journal { Journal }
 import ./screens/moving_cash { MovingCash }
 import ./screens/opening { Opening }
+import ./screens/products { Products }
 import ./screens/reports { Reports }
 import ./screens/selling { Selling }
 import ./state/screen
@@ -48,6 +49,7 @@ view Station() {
     :moving_cash => if till.stage is :open(shift) { <MovingCash shift={shift}/> }
     :journal => if till.stage is :open(shift) { <Journal shift={shift}/> }
     :closing_up => if till.stage is :open(shift) { <ClosingUp shift={shift}/> }
+    :products => <Products/>
     :reports => <Reports/>
   }
 }

@@ -25,6 +25,9 @@ pub view Selling(shift: Shift) {
 view RingingUp(shift: Shift) {
   <div class="work">
     <ParkedSales shift={shift}/>
+    if menu.products.is_empty() {
+      <p class="empty">"Add something to sell on the Products screen."</p>
+    }
     <section class="keys" aria-label="Product keys">
       for product in menu.products { <Key product={product}/> }
     </section>

@@ -1,6 +1,7 @@
 // The products on sale, in the order of their keys.
 import json { Json }
 import storage
+import extra/sortable
 import ../rules/sale { Price }
 
 pub type Color = yellow | pink | blue | green
@@ -30,3 +31,22 @@ const starters: List<Product> = [
 live saved = storage.slot("products", starters, area: :unsent)
 
 pub live products = @saved.value
+
+// Replaces the product that has its id, or else adds it.
+pub fn save(product: Product) {
+  @saved.change(all => {
+    if all.find_where(other => other.id == product.id) is some(position) {
+      all[position] = product
+    } else {
+      all.push(product)
+    }
+  })
+}
+
+pub fn remove(id: Str) {
+  @saved.change(all => all.retain(product => product.id != id))
+}
+
+pub fn reorder(move: sortable.Move<Text>) {
+  @saved.change(all => move.apply(edit all, product => product.id))
+}

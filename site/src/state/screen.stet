@@ -6,6 +6,7 @@ pub table Screen | title: Str | when_open: Bool | when_closed: Bool {
   selling        | "Sell"     | true            | false
   moving_cash    | "Drawer"   | true            | false
   journal        | "Journal"  | true            | false
+  products       | "Products" | true            | true
   reports        | "Reports"  | true            | true
   closing_up     | "Close"    | true            | false
 }

@@ -1,0 +1,56 @@
+import test_tabs { BrowserTab, css }
+import ../steps { lines, open_till, ring_up }
+
+with test_tabs
+
+fn open_products() -> BrowserTab {
+  tab = open_till([])
+  tab.click("Products")
+  tab
+}
+
+test "a new product gets a key, which outlasts a reload" {
+  tab = open_products()
+  tab.click("Add a product")
+  tab.type("Price", "2.5")
+  expect tab.is_disabled("Save")
+  tab.type("Name", "Taco")
+  tab.click("🌮")
+  tab.click("Save")
+  tab.reload()
+  ring_up(tab, ["Taco"])
+  expect lines(tab) == ["1 × Taco $2.50"] and tab.texts(css(".picture")).last() == "🌮"
+}
+
+test "a price that's missing or out of range isn't saved" {
+  tab = open_products()
+  tab.click("Edit Hot dog")
+  tab.type("Price", each("", "0", "-1", "1000", "free"))
+  tab.click("Save")
+  tab.click("Cancel")
+  expect tab.texts(css(".product")).first() == "Hot dog $3.25"
+}
+
+test "changing or removing a product leaves what's been rung up alone" {
+  tab = open_till([])
+  ring_up(tab, ["Soda", "Apple"])
+  tab.click("Products")
+  tab.click("Edit Soda")
+  tab.type("Price", "2")
+  tab.click("Save")
+  tab.click("Edit Apple")
+  tab.click("Remove")
+  tab.click("Sell")
+  ring_up(tab, ["Soda"])
+  expect lines(tab) == ["1 × Soda $1.40", "1 × Apple $0.70", "1 × Soda $2.00"]
+  expect tab.count(css(".key")) == 11
+}
+
+test "the keys can be put in another order" {
+  tab = open_products()
+  tab.press_in(css("li:first-child button:not(.icon)"), "space")
+  tab.press("right")
+  tab.press("space")
+  tab.click("Sell")
+  expect tab.texts(css(".key strong"))[..2] == ["Pizza slice", "Hot dog"]
+}

@@ -35,6 +35,7 @@
 
 /* Quick taps on one key mustn't zoom the page or select its words. */
 button { touch-action: manipulation; user-select: none; }
+dialog button, dialog input, .paper input { min-height: 2.75rem; }
 button.primary { border-color: transparent; background: var(--brass); color: #231a05; }
 
 .bar { display: flex; flex-wrap: wrap; align-items: center; gap: 0.5rem 1.5rem; padding: 0.55rem 1.25rem; background: #0004; }
@@ -61,7 +62,7 @@ button.primary { border-color: transparent; background: var(--brass); color: #23
 .toasts { --toasts-inset: auto auto 1rem 1rem; }
 
 /* Each screen has a work area, and most have the till roll beside it. */
-.station { display: grid; grid-template-columns: minmax(0, 1fr); gap: 1.25rem; margin: 0; padding: 1rem 1.25rem; }
+.station { display: flex; flex-direction: column; gap: 1.25rem; margin: 0; padding: 1rem 1.25rem; }
 .work { display: flex; flex-direction: column; gap: 1rem; min-width: 0; }
 .work > header { display: flex; flex-wrap: wrap; align-items: center; gap: 0.5rem; }
 .work > header > :first-child { flex: 1 1 18rem; }
@@ -69,8 +70,13 @@ button.primary { border-color: transparent; background: var(--brass); color: #23
 .work h1 { font-size: 1.6rem; }
 .work hgroup p { color: #c5d8d0; }
 
+.ledger { display: grid; grid-template-columns: minmax(0, 1fr); gap: 1rem; padding: 1rem 1.25rem; border-radius: 0.9rem; background: var(--background); }
+.ledger .stats { grid-template-columns: repeat(auto-fit, minmax(7rem, 1fr)); }
+.ledger .stats > div { padding-top: 0; border: 0; }
+
 /* These are written on the till roll. */
 .aside { margin: 0; color: #675f4f; }
+small.aside { display: block; font-size: 0.75rem; }
 .problem { margin: 0; color: #a5281b; font-weight: 700; }
 .sum { margin-top: auto; padding-top: 0.5rem; border-top: var(--tear-line); }
 
@@ -81,12 +87,15 @@ button.primary { border-color: transparent; background: var(--brass); color: #23
 @media screen and (width >= 56rem) {
   .till { height: 100dvh; }
   main { flex: 1; min-height: 0; }
-  .station { height: 100%; grid-template: minmax(0, 1fr) / minmax(0, 1fr) clamp(19rem, 29vw, 26rem); }
+  .station { display: grid; height: 100%; grid-template: minmax(0, 1fr) / minmax(0, 1fr) clamp(20rem, 29vw, 26rem); }
   .work { margin: -1rem; padding: 1rem; overflow-y: auto; }
 }
 
 @media screen and (width < 40rem) {
   .bar, .station { padding-inline: 0.6rem; }
+}
+
+@media screen and (width < 56rem) {
   .bar { column-gap: 0.5rem; }
   .bar [role="tablist"] { order: 1; flex-basis: 100%; gap: 0; }
   .bar [role="tab"] { flex: 1 1 auto; justify-content: center; padding: 0 0.3rem; font-size: 0.85rem; }

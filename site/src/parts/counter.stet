@@ -38,8 +38,11 @@ pub view CountField(piece: Piece, count: u32, on.count: u32) {
     value={edit @typed}
     on.input={on.count(u32(@typed else 0))}
   />
+
+  // These are for fingers. Tab skips them, and goes straight to the next count.
   <div class="stepper">
     <button
+      tabindex="-1"
       aria-label="One {piece.singular} fewer"
       disabled={count == 0}
       on.click={on.count(count - 1)}
@@ -47,6 +50,7 @@ pub view CountField(piece: Piece, count: u32, on.count: u32) {
       "−"
     </button>
     <button
+      tabindex="-1"
       aria-label="One {piece.singular} more"
       disabled={count >= largest_count}
       on.click={on.count(count + 1)}

@@ -23,7 +23,7 @@ ul {
 li { position: relative; display: grid; gap: 0.3rem; align-content: start; text-align: center; }
 
 .well {
-  height: clamp(4.2rem, 13vh, 7.5rem);
+  height: clamp(4.2rem, min(13vh, 8vw), 9rem);
   overflow: hidden;
   border-radius: 0.35rem;
   background: #0e1110;
@@ -33,10 +33,9 @@ li { position: relative; display: grid; gap: 0.3rem; align-content: start; text-
 
 .coins .well { border-radius: 0.35rem 0.35rem 1.4rem 1.4rem; }
 svg { display: block; width: 100%; height: 100%; }
-text { fill: var(--ink); font: 700 14px var(--font-money); text-anchor: middle; dominant-baseline: central; stroke: none; }
-.coins text { font-size: 17px; }
-.stamp { fill: #78827e; }
-.coins .stamp { font-size: 20px; }
+text { fill: var(--ink); font: 700 17px var(--font-money); text-anchor: middle; dominant-baseline: central; stroke: none; }
+.stamp { fill: #8b9591; font-size: 21px; }
+.coins .stamp { font-size: 26px; }
 .bill, .coin { fill: var(--tint); stroke: color-mix(in srgb, var(--ink) 70%, var(--tint)); stroke-width: 0.8; }
 .engraving { fill: #ffffff30; stroke-opacity: 0.55; }
 .coin .engraving { stroke-dasharray: 1 1.5; }
@@ -63,10 +62,11 @@ text { fill: var(--ink); font: 700 14px var(--font-money); text-anchor: middle; 
 
 .large { gap: 1rem; padding: 1rem; }
 .large ul { flex-basis: 100%; gap: 0.9rem 0.5rem; }
-.large .well { height: clamp(6rem, 60vh - 16.5rem, 17rem); }
-.large .coins .well { height: clamp(5rem, 40vh - 11rem, 11rem); }
+.large .well { height: clamp(6rem, 60vh - 18.5rem, 17rem); }
+.large .coins .well { height: clamp(5rem, 40vh - 12.3rem, 11rem); }
 
 @media (width < 40rem) {
-  .large ul { grid-auto-flow: row; grid-template-columns: repeat(3, minmax(0, 1fr)); }
+  .large { padding-inline: 0.5rem; }
+  .large ul { grid-auto-flow: row; grid-template-columns: repeat(4, minmax(0, 1fr)); }
   .large .well, .large .coins .well { height: 5.5rem; }
 }

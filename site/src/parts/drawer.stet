@@ -44,7 +44,7 @@ view BillSlot(piece: Piece, count: Int) {
         <text y="10">{piece.face}</text>
       </g>
     }
-    <rect class="clip" x="27" y="-4" width="10" height="38" rx="5"/>
+    <rect class="clip" x="27" y="-90" width="10" height="124" rx="5"/>
   </svg>
 }
 

@@ -17,7 +17,7 @@ h2 { padding-bottom: 0.6rem; border-bottom: var(--tear-line); font: 700 1rem var
 .figure { display: flex; justify-content: space-between; align-items: baseline; gap: 1rem; margin: 0; }
 .figure :last-child { white-space: nowrap; }
 .total { font-weight: 700; }
-.total :last-child { font-size: var(--total-size, 1.7rem); }
+.total :last-child { font-size: 1.7rem; }
 
 footer { display: flex; flex-wrap: wrap; gap: 0.5rem; }
 footer :global(button) { flex: 1; min-height: 3rem; }
@@ -31,6 +31,15 @@ footer :global(button.primary) { flex-basis: 100%; min-height: 3.75rem; font-siz
     /* This cuts the teeth of the torn edge. */
     mask: conic-gradient(from -45deg at bottom, #0000, #000 1deg 89deg, #0000 90deg) 50% / 14px 100%;
   }
+}
+
+/* Where the paper is below the work area, its buttons stay at the bottom of the window. */
+@media screen and (width < 56rem) {
+  aside { display: contents; }
+  .paper { flex: none; scroll-margin-bottom: 5rem; }
+  footer { position: sticky; bottom: 0; z-index: 2; flex-wrap: nowrap; margin: -0.6rem; padding: 0.6rem; background: #0e2b24; }
+  footer :global(button) { padding-inline: 0.5rem; font-size: 0.9rem; }
+  footer :global(button.primary) { flex: 1 1 auto; min-height: 3rem; font-size: 1.05rem; }
 }
 
 @media print {

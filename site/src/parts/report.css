@@ -12,3 +12,11 @@
 }
 
 .balanced { color: #17683f; }
+
+@media screen and (prefers-reduced-motion: no-preference) {
+  .verdict { animation: stamp 250ms ease-in; }
+}
+
+@keyframes stamp {
+  from { scale: 1.25; opacity: 0; }
+}

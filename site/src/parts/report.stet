@@ -6,7 +6,7 @@ import ../rules/closing { Closing, difference, mismatches }
 import ../rules/shift { Move, Shift }
 import ../rules/totals { Totals, items_sold, voided_lines }
 import ./paper { Figure, Paper }
-import ./words { verdict }
+import ./words { dollars, verdict }
 
 pub view Report(day: Closing) {
   live totals = Totals.of(day.shift)
@@ -17,6 +17,7 @@ pub view Report(day: Closing) {
     if not day.shift.volunteer.is_empty() {
       <p class="aside">"On the till: {day.shift.volunteer}"</p>
     }
+    <Stamp cents_over={difference(day.shift.drawer, day.counted)}/>
     <Sales shift={day.shift} totals={@totals}/>
     <Voids shift={day.shift}/>
     <Moves moves={day.shift.moves}/>
@@ -70,15 +71,20 @@ pub view Moves(moves: [Move]) {
       label="{locale.moment_time(move.at)} {move.note}"
       cents={move.taken.cents() - move.given.cents()}
     />
+    <small class="aside">
+      "{dollars(move.taken.cents())} in, {dollars(move.given.cents())} out"
+    </small>
   }
 }
 
-pub view Reconciliation(expected: Cash, counted: Cash) {
-  live cents_over = difference(expected, counted)
+pub view Stamp(cents_over: Int) {
+  <p class="verdict" class.balanced={cents_over == 0}>{verdict(cents_over)}</p>
+}
 
+pub view Reconciliation(expected: Cash, counted: Cash) {
   <b><Figure label="Expected" cents={expected.cents()}/></b>
   <b><Figure label="Counted" cents={counted.cents()}/></b>
-  <p class="verdict" class.balanced={@cents_over == 0}>{verdict(@cents_over)}</p>
+  <b><Figure label="Difference" cents={difference(expected, counted)}/></b>
   for piece in mismatches(expected, counted) {
     <small class="aside mismatch">
       "{piece.plural}: counted {counted.count(piece)}, expected {expected.count(piece)}"

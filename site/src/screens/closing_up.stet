@@ -2,7 +2,7 @@
 import widgets/dialog
 import ../parts/counter { Counter }
 import ../parts/paper { Figure, Paper }
-import ../parts/report { Reconciliation }
+import ../parts/report { Reconciliation, Stamp }
 import ../parts/words { verdict }
 import ../rules/closing { difference }
 import ../rules/shift { Shift }
@@ -25,6 +25,7 @@ action close(cents_over: Int) {
 }
 
 pub view ClosingUp(shift: Shift) {
+  live cents_over = difference(shift.drawer, till.count)
   live unpaid = shift.sales.count(sale => sale.is_unfinished())
 
   <div class="work">
@@ -47,12 +48,11 @@ pub view ClosingUp(shift: Shift) {
       <b><Figure label="Expected" cents={shift.drawer.cents()}/></b>
       <p class="aside">"Nothing is counted yet."</p>
     } else {
+      <Stamp cents_over={@cents_over}/>
       <Reconciliation expected={shift.drawer} counted={till.count}/>
     }
     view buttons() {
-      <button class="primary" on.click={close(difference(shift.drawer, till.count))}>
-        "Close the till"
-      </button>
+      <button class="primary" on.click={close(@cents_over)}>"Close the till"</button>
     }
   </Paper>
 }

@@ -21,7 +21,7 @@ test "the report has the day's sales, its voided lines and the difference" {
     "By cash $6.50", "By card $2.25",
     "Donut $1.35", "Apple $0.70", "Soda $1.40", "Total voided $3.45",
     "Opening count $12.00", "+ Taken $8.00", "− Given back $1.50", "Expected $18.50",
-    "Counted $18.25",
+    "Counted $18.25", "Difference −$0.25",
   ]
   for note in ["Sale 2 · Line voided", "Sale 4 · Sale voided", "Sale 5 · Unpaid at closing"] {
     expect tab.has_text(css(".paper"), note)

@@ -48,27 +48,29 @@ pub view Journal(shift: Shift) {
 
   <div class="work">
     <h1>"Today's sales"</h1>
-    <SoFar shift={shift}/>
-    <DataTable table={@table} label="Sales" empty="Nothing has been rung up yet.">
-      view cell(row, field) {
-        match field {
-          "number" => <button
-            class="link row-link"
-            aria-label="Show sale {row.number}"
-            aria-current={if @chosen == row.number - 1 { "true" }}
-            on.click={
-              @chosen = row.number - 1
-              Window.scroll_into_view("paper")
-            }
-          >
-            "{row.number}"
-          </button>
-          "started_at" => "{locale.moment_time(row.started_at)}"
-          "cents" => "{dollars(row.cents)}"
-          else => "{@table.cell_text(row, field)}"
+    <div class="ledger">
+      <SoFar shift={shift}/>
+      <DataTable table={@table} label="Sales" empty="Nothing has been rung up yet.">
+        view cell(row, field) {
+          match field {
+            "number" => <button
+              class="link row-link"
+              aria-label="Show sale {row.number}"
+              aria-current={if @chosen == row.number - 1 { "true" }}
+              on.click={
+                @chosen = row.number - 1
+                Window.scroll_into_view("paper")
+              }
+            >
+              "{row.number}"
+            </button>
+            "started_at" => "{locale.moment_time(row.started_at)}"
+            "cents" => "{dollars(row.cents)}"
+            else => "{@table.cell_text(row, field)}"
+          }
         }
-      }
-    </DataTable>
+      </DataTable>
+    </div>
   </div>
   if @chosen is some(id) and shift.sales.get(id) is some(sale) {
     <Receipt key={id} id={id} sale={sale} drawer={shift.drawer}/>

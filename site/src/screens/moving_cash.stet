@@ -1,7 +1,6 @@
 // Putting money in or taking it out, with no sale.
 import locale
 import unicode
-import widgets/toasts
 import ../parts/counter { CountField }
 import ../parts/drawer { Drawer }
 import ../parts/paper { Figure, Paper }
@@ -25,7 +24,6 @@ pub view MovingCash(shift: Shift) {
   fn record() {
     if not till.move_cash(@going_in, @coming_out, unicode.trim(@note)) { return }
     (@going_in, @coming_out, @note) = (Cash.empty(), Cash.empty(), "")
-    toasts.show("Recorded.", kind: :success)
   }
 
   <div class="work">

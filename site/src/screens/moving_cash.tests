@@ -36,7 +36,8 @@ test "a move is on the report, and counts toward the expected cash" {
   tab.click("Record it")
   expect readout(tab) == "In the drawer $7.00"
   close_till(tab, [("$5 bills", 1), ("$1 bills", 2)])
-  expect figures(tab)[3].ends_with("Ice −$3.00")
-  expect figures(tab)[7..]
-    == ["+ Put in $2.00", "− Taken out $5.00", "Expected $7.00", "Counted $7.00"]
+  expect figures(tab)[3].ends_with("Ice −$3.00") and tab.is_visible("$2.00 in, $5.00 out")
+  expect figures(tab)[7..] == [
+    "+ Put in $2.00", "− Taken out $5.00", "Expected $7.00", "Counted $7.00", "Difference $0.00",
+  ]
 }

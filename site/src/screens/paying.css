@@ -26,5 +26,5 @@
 @media (width < 40rem) {
   .bills { font-size: 5cqi; }
   .coins { font-size: 5.6cqi; }
-  .coins label { width: 100%; grid-template-columns: auto 1fr; align-items: center; gap: 1rem; }
+  .coins label { display: flex; width: 100%; white-space: nowrap; align-items: center; gap: 1rem; }
 }

@@ -2,7 +2,7 @@
 .products :global(ul) { display: grid; grid-template-columns: repeat(auto-fill, minmax(max(15rem, 22%), 1fr)); gap: 0.6rem; }
 .products :global(li) { min-height: 5rem; }
 .picture { flex: none; display: grid; place-items: center; width: 3.2rem; height: 3.2rem; border-radius: 0.7rem; background: var(--key); font-size: 1.9rem; }
-.product { flex: 1; display: grid; overflow-wrap: anywhere; }
+.product { flex: 1; margin-inline-start: 0.5rem; display: grid; overflow-wrap: anywhere; }
 
 .choices { display: grid; grid-template-columns: repeat(8, minmax(0, 1fr)); gap: 0.35rem; }
 .choices button { min-width: 0; height: 2.75rem; padding: 0; font-size: 1.4rem; }

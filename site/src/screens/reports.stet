@@ -37,26 +37,28 @@ pub view Reports() {
 
   <div class="work">
     <h1>"Closed days"</h1>
-    <data_table.Table table={@table} label="Closed days" empty="No day has been closed yet.">
-      view cell(row, field) {
-        match field {
-          "opened_at" => <button
-            class="link row-link"
-            aria-current={if @shown is some(day) and key_of(day) == row.id { "true" }}
-            on.click={
-              @chosen = row.id
-              Window.scroll_into_view("paper")
-            }
-          >
-            {locale.date_time(row.opened_at)}
-          </button>
-          "sold" => "{dollars(row.sold)}"
-          "cents_over" => "{verdict(row.cents_over)}"
-          else => "{@table.cell_text(row, field)}"
+    <div class="ledger">
+      <data_table.Table table={@table} label="Closed days" empty="No day has been closed yet.">
+        view cell(row, field) {
+          match field {
+            "opened_at" => <button
+              class="link row-link"
+              aria-current={if @shown is some(day) and key_of(day) == row.id { "true" }}
+              on.click={
+                @chosen = row.id
+                Window.scroll_into_view("paper")
+              }
+            >
+              {locale.date_time(row.opened_at)}
+            </button>
+            "sold" => "{dollars(row.sold)}"
+            "cents_over" => "{verdict(row.cents_over)}"
+            else => "{@table.cell_text(row, field)}"
+          }
         }
-      }
-    </data_table.Table>
-    <data_table.Footer table={@table}/>
+      </data_table.Table>
+      <data_table.Footer table={@table}/>
+    </div>
   </div>
   if @shown is some(day) {
     <Report key={key_of(day)} day={day}/>

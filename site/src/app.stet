@@ -14,7 +14,7 @@ import ./state/screen
 import ./state/till
 
 // Closing can't be undone.
-claim before till.close() { dialog.confirm returned true }
+claim before till.close(_, _) { dialog.confirm returned true }
 
 view Page() {
   <div class="till dark">

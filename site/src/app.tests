@@ -18,3 +18,18 @@ test "every screen fits a phone and a tablet, and a sale can be completed withou
   button = tab.bounding_box("Complete sale")
   expect button.y + button.height <= F64(height)
 }
+
+test "random taps and reloads never break the page" {
+  set_time_limit(120s)
+  tab = open_till([("$1 bills", 20), ("quarters", 20)])
+  sell(tab, ["Coffee"], ["$5 bill"])
+  offer(tab, ["Hot dog"], ["$20 bill"])
+  tab.run_random_steps(80)
+}
+
+test "the volunteer is told when the till can't save" {
+  tab = open_till([])
+  tab.set_storage_full(true)
+  sell(tab, ["Water"], ["$1 bill"])
+  expect tab.is_visible("Your changes couldn't be saved on this device.")
+}

@@ -6,6 +6,7 @@ import ./sale { Payment, Price, Sale, Void, keeps_lines }
 
 pub table Refusal | message: Str {
   sale_changed    | "That sale has changed. Please look at it again."
+  day_changed     | "The day's figures have changed. Please check the count again."
   wrong_amount    | "That money doesn't come to the right amount."
   not_in_drawer   | "The drawer doesn't hold that money."
   closed          | "The till has been closed."

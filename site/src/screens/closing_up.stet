@@ -4,28 +4,27 @@ import ../parts/counter { Counter }
 import ../parts/paper { Figure, Paper }
 import ../parts/report { Reconciliation, Stamp }
 import ../parts/words { verdict }
+import ../rules/cash { Cash }
 import ../rules/closing { difference }
 import ../rules/shift { Shift }
 import ../state/screen
 import ../state/till
 
-action close(cents_over: Int) {
+action close(take shift: Shift, take counted: Cash) {
   skip if running
 
-  detail = "{verdict(cents_over)}. A day that's closed can't be changed."
+  detail = "{verdict(difference(shift.drawer, counted))}. A day that's closed can't be changed."
   if await dialog.confirm(
     "Close the till?",
     detail: detail,
     accept: "Close it",
     decline: "Not yet",
   ) {
-    till.close()
-    screen.show(:reports)
+    if till.close(shift, counted) { screen.show(:reports) }
   }
 }
 
 pub view ClosingUp(shift: Shift) {
-  live cents_over = difference(shift.drawer, till.count)
   live unpaid = shift.sales.count(sale => sale.is_unfinished())
 
   <div class="work">
@@ -48,11 +47,11 @@ pub view ClosingUp(shift: Shift) {
       <b><Figure label="Expected" cents={shift.drawer.cents()}/></b>
       <p class="aside">"Nothing is counted yet."</p>
     } else {
-      <Stamp cents_over={@cents_over}/>
+      <Stamp cents_over={difference(shift.drawer, till.count)}/>
       <Reconciliation expected={shift.drawer} counted={till.count}/>
     }
     view buttons() {
-      <button class="primary" on.click={close(@cents_over)}>"Close the till"</button>
+      <button class="primary" on.click={close(shift, till.count)}>"Close the till"</button>
     }
   </Paper>
 }

@@ -1,4 +1,4 @@
-import test_tabs { css }
+import test_tabs { css, open_tab }
 import ../steps { close_till, count, figures, open_till, readout, ring_up, sell }
 
 with test_tabs
@@ -64,4 +64,14 @@ test "a day with no sales has a report too" {
   close_till(tab, [])
   expect figures(tab).first() == "Total sales $0.00" and tab.is_visible("Nothing was voided.")
   expect tab.texts(css(".verdict")) == ["Balanced"]
+}
+
+test "the till isn't closed on figures that another tab has since changed" {
+  tab = open_till([])
+  tab.click("Close")
+  tab.click("Close the till")
+  sell(open_tab("/"), ["Water"], ["$1 bill"])
+  tab.click("Close it")
+  expect readout(tab) == "In the drawer $1.00"
+  expect tab.is_visible("The day's figures have changed. Please check the count again.")
 }

@@ -66,20 +66,24 @@ pub fn pay(id: Size, payment: Payment) -> Bool {
   change_shift((edit shift, _) => shift.pay(id, payment))
 }
 
-pub fn close() {
-  now = Clock.now()
-  @saved.change(it => {
-    :open(shift) = it.stage else fail Refusal.closed
-    it = Saved { stage: :closed(Closing(shift, it.count, now)) }
-  }) catch refusal {
-    toasts.show(refusal.message, kind: :error)
-  }
-}
-
 pub fn move_cash(taken: Cash, given: Cash, note: Str) -> Bool {
   change_shift((edit shift, now) => shift.move_cash(Move { at: now, taken, given, note }))
 }
 
 pub fn refund(id: Size, planned: Payment) {
   change_shift((edit shift, now) => shift.refund(id, Payment { ..planned, at: now }))
+}
+
+// `seen` and `counted` are what the volunteer agreed to. Another tab may have changed them since.
+pub fn close(seen: Shift, counted: Cash) -> Bool {
+  now = Clock.now()
+  @saved.change(it => {
+    if it.stage != :open(seen) or it.count != counted { fail Refusal.day_changed }
+    it = Saved { stage: :closed(Closing(seen, counted, now)) }
+  }) catch refusal {
+    toasts.show(refusal.message, kind: :error)
+    return false
+  }
+
+  true
 }

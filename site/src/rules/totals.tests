@@ -1,0 +1,84 @@
+// A whole day, played against a model that keeps every bill and coin in one list.
+import json
+import ./cash { Cash, Piece }
+import ./closing { Closing }
+import ./refund { plan_refund }
+import ./shift { Move }
+import ./tender { Tender }
+
+const noon = Moment.epoch() + 12h
+
+// With so few ids, steps often meet the same sale.
+type Id = Size where it < 4
+
+type Step =
+  | ring_up(u8)
+  | void_line(Id, Id)
+  | void_sale(Id)
+  | park
+  | resume(Id)
+  | pay(Piece)
+  | refund(Id)
+  | take_out(Piece)
+
+data Model { pieces: List<Piece>, card: Int = 0, lines: Int = 0 }
+
+fn pile_of(pieces: [Piece]) -> Cash { Cash.of(pieces.map(piece => (piece, u32(1)))) }
+
+fn Model.exchange(edit self, taken: Cash, given: Cash, card: Int) {
+  @card += card
+  for piece in Piece.all {
+    for _ in 0..taken.count(piece) { @pieces.push(piece) }
+    for _ in 0..given.count(piece) {
+      _ = @pieces.remove(@pieces.find(piece) else panic("gave a piece that wasn't there"))
+    }
+  }
+}
+
+fn play(edit shift: Shift, edit model: Model, step: Step) {
+  match step {
+    :ring_up(cents) => {
+      shift.ring_up("Snack", Int(cents) + 1, noon)
+      model.lines += 1
+    }
+    :void_line(id, position) => shift.void_line(id, position, noon)
+    :void_sale(id) => shift.void_sale(id, Void { at: noon, reason: :canceled })
+    :park => shift.park(shift.current else return, "")
+    :resume(id) => shift.resume(id)
+    :pay(piece) => {
+      id = shift.current else return
+      (total, tender) = (shift.sales[id].total(), Tender { handed: pile_of([piece]), card: :rest })
+      :ready(change) = tender.outcome(total, shift.drawer) else return
+      shift.pay(id, tender.payment(total, change, noon))
+      model.exchange(tender.handed, change, max(total - piece.cents, 0))
+    }
+    :refund(id) => {
+      some(:paid(paid)) = shift.sales.get(id)?.status else return
+      refund = plan_refund(paid, shift.drawer) else return
+      model.exchange(refund.taken, refund.given, -paid.card)
+      shift.refund(id, refund)
+    }
+    :take_out(piece) => {
+      shift.move_cash(Move { at: noon, taken: Cash.empty(), given: pile_of([piece]), note: "" })
+      model.exchange(Cash.empty(), pile_of([piece]), 0)
+    }
+  }
+}
+
+test "at closing, every piece and every line is accounted for" (
+  float: List<Piece>,
+  steps: List<Step>,
+) {
+  var shift = Shift(noon, "", pile_of(float)), model = Model { pieces: float }
+  for step in steps {
+    play(edit shift, edit model, step) catch _ { continue }  // A refused step changes neither.
+  }
+
+  day = Closing(shift, pile_of(model.pieces), noon)
+  totals = Totals.of(day.shift)
+  sold = items_sold(day.shift)
+  expect day.shift.drawer == day.counted and totals.card == model.card
+  expect sold.sum(group => group.quantity) + voided_lines(day.shift).size == model.lines
+  expect sold.sum(group => group.cents()) == totals.sold
+  expect json.try_decode<Closing>(json.encode(day)) == day
+}

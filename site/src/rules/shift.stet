@@ -40,11 +40,26 @@ pub type Shift {
   // No sale or line is ever removed, and a line that's voided stays just as it is.
   claim every method { keeps_record((old self).sales, @sales) }
 
+  // Nor can the drawer be made to add up by rewriting the opening count, a move or a payment.
+  claim every method {
+    was = old self
+    @opening == was.opening and was.moves.is_prefix_of(@moves) and keeps_payments(was.sales, @sales)
+  }
+
 pub Shift is Json
 
 pub spec fn keeps_record(before: [Sale], after: [Sale]) -> Bool {
   before.size <= after.size
     and every id, sale in before { keeps_lines(sale.lines, after[id].lines) }
+}
+
+spec fn keeps_payments(before: [Sale], after: [Sale]) -> Bool {
+  before.size <= after.size and every id, sale in before {
+    now = after[id].status
+    sale.is_unfinished()
+      or now == sale.status
+      or (now is :refunded(paid, _) and sale.status == :paid(paid))
+  }
 }
 
 pub spec fn cash_taken(sales: [Sale], moves: [Move]) -> Int {

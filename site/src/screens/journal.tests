@@ -1,5 +1,5 @@
 import test_tabs { BrowserTab, css }
-import ../steps { close_till, count, figures, lines, open_till, readout, ring_up, sell }
+import ../steps { close_till, count, figures, lines, open_till, pile, readout, ring_up, sell }
 
 with test_tabs
 
@@ -63,4 +63,14 @@ test "an empty drawer can't give a refund" {
   tab.click("Record it")
   start_refund(tab)
   expect tab.has_text(css("dialog p"), "can't make $1.00") and tab.is_disabled("Refund it")
+}
+
+test "a receipt and a refund show the very pieces" {
+  tab = open_till([("$1 bills", 5), ("quarters", 5)])
+  sell(tab, ["Coffee"], ["$5 bill"])
+  tab.click("Journal")
+  tab.click("Show sale 1")
+  expect pile(tab) == ["$5×1", "$1×3", "25¢×1"]
+  tab.click("Refund")
+  expect tab.texts(css("dialog .counted")) == ["$1 ×1", "25¢ ×3"]
 }

@@ -1,4 +1,4 @@
-import test_tabs { css, open_tab }
+import test_tabs { css, open_tab, wait }
 import ../steps { figures, holdings, lines, offer, open_till, pile, readout, ring_up, sell }
 
 with test_tabs
@@ -100,4 +100,32 @@ test "a payment starts over if another tab adds to the sale" {
   offer(first, ["Water"], ["$1 bill"])
   ring_up(open_tab("/"), ["Water"])
   expect lines(first) == ["2 × Water $2.00"] and first.is_visible("Pay $2.00")
+}
+
+test "the drawer and the advice count the money that's just been handed over" {
+  tab = open_till([])
+  offer(tab, ["Coffee"], ["$2 bill", "$1 bill"])
+  expect holdings(tab) == "0 0 0 0 0 1 1 0 0 0 0 0 0"
+  expect tab.has_text(css(".advice"), "Ask for 3 quarters.")
+    and tab.is_visible("They'll donate $0.25")
+}
+
+test "a card and a donation can each be undone" {
+  tab = open_till([("quarters", 1)])
+  offer(tab, ["Coffee"], ["Card", "Card"])
+  expect figures(tab) == ["Total $1.75", "Still to pay $1.75"]
+  for key in ["$2 bill", "“Keep the change”", "Undo the donation"] { tab.click(key) }
+  expect figures(tab) == ["Total $1.75", "Cash $2.00", "Change $0.25"]
+}
+
+test "the last sale is the one that was paid last, even if it was parked" {
+  tab = open_till([])
+  ring_up(tab, ["Coffee"])
+  tab.click("Park")
+  tab.click("Park it")
+  sell(tab, ["Soda"], ["Card"])
+  wait(1m)
+  tab.click("Resume Sale 1")
+  sell(tab, [], ["Card"])
+  expect figures(tab) == ["Paid $1.75", "Change $0.00"]
 }

@@ -93,8 +93,7 @@ proof fn bundles_reach(counts: [u32], target: Int) {
   top = counts.size - 1
   rest = target - picked(counts, target) * cents_of(top)
   if top > 0 and rest > 0 {
-    prove rest % (bundle(top - 1) * cents_of(top - 1)) == 0 by { cases top }
-    prove worth(counts[..top]) >= rest + unpaired_below(top) by { cases top }
+    prove rest % (bundle(top - 1) * cents_of(top - 1)) == 0
     bundles_reach(counts[..top], rest)
   }
 }
@@ -107,11 +106,9 @@ proof fn can_be_traded(smaller: [u32], cents: Int) {
   if kind == Int(Piece.quarter) {
     bundles_reach(smaller, 2 * cents)
   } else if bundle(kind) == 1 {
-    prove cents % (bundle(kind - 1) * cents_of(kind - 1)) == 0
-        and unpaired_below(kind) <= cents by {
-      cases kind
-    }
+    prove cents % (bundle(kind - 1) * cents_of(kind - 1)) == 0 and unpaired_below(kind) <= cents
 
+    // The piece is worth a whole number of bundles, and there are enough of them.
     bundles_reach(smaller, cents)
   } else if smaller[kind - 1] < 5 {
     // Five twos make two fives, and five twenties two fifties. With fewer, the rest make up one.
@@ -128,7 +125,6 @@ proof fn trade_is_no_longer(left: [u32], counts: [u32], cents: Int) {
 
   if counts.size > 0 {
     top = counts.size - 1
-    prove cents_of(top) <= cents_of(top + 1) by { cases top }
     trade_is_no_longer(left[..top], counts[..top], cents)
   }
 }

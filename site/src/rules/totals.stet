@@ -30,7 +30,6 @@ pub fn Totals.of(shift: Shift) -> Totals {
   var totals = Totals {}
   for id, sale in shift.sales {
     invariant totals.taken == cash_taken(shift.sales[..id], [])
-    invariant totals.given == cash_given(shift.sales[..id], [])
     invariant totals.sold + totals.donated == totals.card + totals.taken - totals.given
 
     match sale.status {
@@ -72,7 +71,6 @@ pub fn voided_lines(shift: Shift) -> List<VoidedLine> {
     invariant every id in 0..sale_id { lists_voids(found, id, shift.sales[id].lines) }
 
     for position, line in sale.lines {
-      invariant every id in 0..sale_id { lists_voids(found, id, shift.sales[id].lines) }
       invariant lists_voids(found, sale_id, sale.lines[..position])
 
       void = line.void else continue

@@ -34,8 +34,9 @@ li { position: relative; display: grid; gap: 0.3rem; align-content: start; text-
 .coins .well { border-radius: 0.35rem 0.35rem 1.4rem 1.4rem; }
 svg { display: block; width: 100%; height: 100%; }
 text { fill: var(--ink); font: 700 17px var(--font-money); text-anchor: middle; dominant-baseline: central; stroke: none; }
-.stamp { fill: #8b9591; font-size: 21px; }
-.coins .stamp { font-size: 26px; }
+.outline { fill: var(--tint); fill-opacity: 0.13; stroke: var(--tint); stroke-opacity: 0.5; stroke-dasharray: 3 3; }
+.stamp { fill: var(--tint); opacity: 0.8; font-size: 19px; }
+.coins .stamp { font-size: 23px; }
 .bill, .coin { fill: var(--tint); stroke: color-mix(in srgb, var(--ink) 70%, var(--tint)); stroke-width: 0.8; }
 .engraving { fill: #ffffff30; stroke-opacity: 0.55; }
 .coin .engraving { stroke-dasharray: 1 1.5; }

@@ -35,6 +35,9 @@ pub view Drawer(cash: Cash, under: view(Piece), lit: Cash = Cash.empty(), is_lar
 
 view BillSlot(piece: Piece, count: Int) {
   <svg viewBox="0 0 64 116" role="img" aria-label={piece.plural}>
+    if count == 0 {
+      <rect class="outline" x="5" y="18" width="54" height="94" rx="3"/>
+    }
     <text class="stamp" x="32" y="66">{piece.face}</text>
     for layer in 0..min(count, most_bills_drawn) {
       <g class="bill" transform="translate(32 {66 - layer * 3 / 2}) rotate({layer * 7 % 5 - 2})">
@@ -50,6 +53,7 @@ view BillSlot(piece: Piece, count: Int) {
 
 view CoinCup(piece: Piece, count: Int) {
   <svg viewBox="-50 -50 100 100" role="img" aria-label={piece.plural}>
+    if count == 0 { <circle class="outline" r={radius(piece) + 12}/> }
     <text class="stamp">{piece.face}</text>
     for place in reverse 0..min(count, most_coins_drawn) {
       (x, y) = heap_position(place, 47 - radius(piece))

@@ -37,7 +37,7 @@ view Change(drawer: Cash, change: Cash) {
 view NoChange(drawer: Cash, owed: Int) {
   <p class="problem">"The drawer can't make {dollars(owed)} in change."</p>
   <Advice drawer={drawer} owed={owed}/>
-  <p class="aside">"They could pay with other money, or by card."</p>
+  <p class="aside">"You can hand their money back, and take other money or a card."</p>
   if nearest_below(drawer, owed) is some(nearest) {
     gift = owed - nearest.cents()
     <button on.click={checkout.set_gift(gift)}>

@@ -1,19 +1,12 @@
 // The till as it's saved in this browser. Every tab shares it.
-import json { Json }
 import storage
 import widgets/toasts
+import ../rules/books { Books }
 import ../rules/cash { Cash, Piece }
-import ../rules/closing { Closing }
 import ../rules/sale { Payment, Price, Void }
 import ../rules/shift { Move, Refusal, Shift }
 
-pub type Stage = unused | open(Shift) | closed(Closing)
-
-// `count` is an opening or closing count that's under way, so that a reload doesn't lose it.
-data Saved { stage: Stage = :unused, count: Cash = Cash.empty() }
-Saved is Json
-
-live saved = storage.slot("till", Saved {}, area: :unsent)
+live saved = storage.slot("till", Books(), area: :unsent)
 
 pub live stage = @saved.value.stage
 pub live count = @saved.value.count
@@ -27,18 +20,13 @@ pub fn clear_count() { replace_count(Cash.empty()) }
 
 pub fn open(volunteer: Str) {
   now = Clock.now()
-  @saved.change(it => {
-    if it.stage is :open(_) { return }
-    it = Saved { stage: :open(Shift(now, volunteer, it.count)) }
-  })
+  @saved.change(it => it.open(volunteer, now))
 }
 
 // Changes the newest saved shift. If that's refused, this says why and returns false.
 fn change_shift(change: pure fn(edit Shift, Moment) fails Refusal) -> ignorable Bool {
   now = Clock.now()
-  @saved.change(it => {
-    if edit it.stage is :open(shift) { change(edit shift, now) } else { fail Refusal.closed }
-  }) catch refusal {
+  @saved.change(it => it.change_shift((edit shift) => change(edit shift, now))) catch refusal {
     toasts.show(refusal.message, kind: :error)
     return false
   }
@@ -74,13 +62,9 @@ pub fn refund(id: Size, planned: Payment) {
   change_shift((edit shift, now) => shift.refund(id, Payment { ..planned, at: now }))
 }
 
-// `seen` and `counted` are what the volunteer agreed to. Another tab may have changed them since.
 pub fn close(seen: Shift, counted: Cash) -> Bool {
   now = Clock.now()
-  @saved.change(it => {
-    if it.stage != :open(seen) or it.count != counted { fail Refusal.day_changed }
-    it = Saved { stage: :closed(Closing(seen, counted, now)) }
-  }) catch refusal {
+  @saved.change(it => it.close(seen, counted, now)) catch refusal {
     toasts.show(refusal.message, kind: :error)
     return false
   }

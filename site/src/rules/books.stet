@@ -1,0 +1,50 @@
+// What the till saves at each tap, and how it goes from one day to the next.
+import json { Json }
+import ./cash { Cash }
+import ./closing { Closing }
+import ./shift { Refusal, Shift }
+
+pub type Stage = unused | open(Shift) | closed(Closing)
+
+pub type Books {
+  pub readonly stage: Stage = :unused,
+  // An opening or closing count that's under way, so that a reload doesn't lose it.
+  pub count: Cash = Cash.empty(),
+}
+
+pub Books is Json
+
+pub fn Books.new() -> Books { Books {} }
+
+// Does nothing if a day is open already, as it is when another tab got there first.
+pub fn Books.open(edit self, volunteer: Str, at: Moment) {
+  claim if old @stage is :open(_) {
+    identical(self, old self)
+  } else {
+    @stage == :open(Shift(at, volunteer, old @count)) and @count.is_empty()
+  }
+
+  if @stage is :open(_) { return }
+  @stage = :open(Shift(at, volunteer, @count))
+  @count = Cash.empty()
+}
+
+pub fn Books.change_shift(edit self, change: pure fn(edit Shift) fails Refusal) {
+  claim if old @stage is not :open(_) { fails and identical(self, old self) }
+
+  if edit @stage is :open(shift) { change(edit shift) } else { fail Refusal.closed }
+}
+
+// `seen` and `counted` are what the volunteer agreed to. Another tab may have changed them since.
+pub fn Books.close(edit self, seen: Shift, counted: Cash, at: Moment) {
+  claim if succeeds { old (@stage == :open(seen) and @count == counted) }
+  claim if fails {
+    identical(self, old self)
+  } else {
+    @stage == :closed(Closing(seen, counted, at))
+  }
+
+  if @stage != :open(seen) or @count != counted { fail Refusal.day_changed }
+  @stage = :closed(Closing(seen, counted, at))
+  @count = Cash.empty()
+}

@@ -1,0 +1,24 @@
+const noon = Moment.epoch() + 12h
+
+fn close_day(edit books: Books) -> Closing {
+  :open(shift) = copy books.stage else panic("no day is open")
+  books.close(shift, copy books.count, noon)
+  :closed(day) = books.stage else panic("the day didn't close")
+  day
+}
+
+test "opening twice keeps the day that's under way" {
+  var books = Books()
+  books.open("Ana", noon)
+  books.change_shift((edit shift) => shift.ring_up("Tea", 125, noon))
+  books.open("Bo", noon)
+  expect books.stage is :open(shift) and shift.volunteer == "Ana" and shift.sales.size == 1
+}
+
+test "a closed day can't be changed, or closed again" {
+  var books = Books()
+  books.open("Ana", noon)
+  day = close_day(edit books)
+  expect books.change_shift((edit shift) => shift.ring_up("Tea", 125, noon)) fails Refusal.closed
+  expect books.close(day.shift, day.counted, noon) fails Refusal.day_changed
+}

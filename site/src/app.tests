@@ -1,5 +1,5 @@
-import test_tabs { css }
-import ./steps { offer, open_till, sell }
+import test_tabs { css, wait }
+import ./steps { lines, offer, open_till, ring_up, sell }
 
 with test_tabs
 
@@ -32,4 +32,15 @@ test "the volunteer is told when the till can't save" {
   tab.set_storage_full(true)
   sell(tab, ["Water"], ["$1 bill"])
   expect tab.is_visible("Your changes couldn't be saved on this device.")
+}
+
+test "a void that couldn't be saved is saved once there's room" {
+  tab = open_till([])
+  tab.set_storage_full(true)
+  ring_up(tab, ["Cookie"])
+  tab.click("Void one Cookie")
+  tab.set_storage_full(false)
+  wait(10s)
+  tab.reload()
+  expect lines(tab) == ["VOID 1 × Cookie $0.85"]
 }

@@ -50,3 +50,8 @@ pub fn close_till(tab: BrowserTab, counts: [(Str, Int)]) {
   tab.click("Close the till")
   tab.click("Close it")
 }
+
+pub fn open_next_day(tab: BrowserTab) {
+  tab.click("Open")
+  press_main(tab)
+}

@@ -1,6 +1,6 @@
 // What the till saves at each tap, and how it goes from one day to the next.
 import json { Json }
-import ./cash { Cash }
+import ./cash { Cash, Piece }
 import ./closing { Closing }
 import ./shift { Refusal, Shift }
 
@@ -9,12 +9,24 @@ pub type Stage = unused | open(Shift) | closed(Closing)
 pub type Books {
   pub readonly stage: Stage = :unused,
   // An opening or closing count that's under way, so that a reload doesn't lose it.
-  pub count: Cash = Cash.empty(),
+  pub readonly count: Cash = Cash.empty(),
+  // Closed days from before this one, which stay here until they're known to be filed.
+  pub readonly earlier: List<Closing> = [],
 }
+  // Nothing but `release` drops or changes a closed day.
+  claim every method except [release] { (old self).closed_days().is_prefix_of(@closed_days()) }
 
 pub Books is Json
 
 pub fn Books.new() -> Books { Books {} }
+
+pub fn Books.closed_days(self) -> List<Closing> {
+  if @stage is :closed(day) { @earlier + [day] } else { @earlier }
+}
+
+pub fn Books.set_count(edit self, piece: Piece, number: u32) { @count.set(piece, number) }
+
+pub fn Books.replace_count(edit self, cash: Cash) { @count = cash }
 
 // Does nothing if a day is open already, as it is when another tab got there first.
 pub fn Books.open(edit self, volunteer: Str, at: Moment) {
@@ -25,6 +37,7 @@ pub fn Books.open(edit self, volunteer: Str, at: Moment) {
   }
 
   if @stage is :open(_) { return }
+  @earlier = @closed_days()
   @stage = :open(Shift(at, volunteer, @count))
   @count = Cash.empty()
 }
@@ -47,4 +60,12 @@ pub fn Books.close(edit self, seen: Shift, counted: Cash, at: Moment) {
   if @stage != :open(seen) or @count != counted { fail Refusal.day_changed }
   @stage = :closed(Closing(seen, counted, at))
   @count = Cash.empty()
+}
+
+// Lets go of the earlier days that are among those filed, and of no others.
+pub fn Books.release(edit self, filed: [Closing]) {
+  claim every day in old @earlier { @earlier.has(day) != filed.has(day) }
+  claim identical(self, Books { ..old self, earlier: @earlier })
+
+  @earlier.retain(day => not filed.has(day))
 }

@@ -22,3 +22,15 @@ test "a closed day can't be changed, or closed again" {
   expect books.change_shift((edit shift) => shift.ring_up("Tea", 125, noon)) fails Refusal.closed
   expect books.close(day.shift, day.counted, noon) fails Refusal.day_changed
 }
+
+test "closed days are held through later openings, until those very days are filed" {
+  var books = Books(), days = List<Closing>()
+  for volunteer in ["Ana", "Bo", "Cy"] {
+    books.open(volunteer, noon)
+    days.push(close_day(edit books))
+  }
+
+  expect books.closed_days() == days
+  books.release([days[1]])
+  expect books.closed_days() == [days[0], days[2]]
+}

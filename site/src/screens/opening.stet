@@ -33,7 +33,7 @@ pub view Opening() {
   <Paper title="Opening count">
     if archive.has_failed and till.stage is :closed(_) {
       <p class="problem">
-        "This browser couldn't file the last report. Print it before you open a new day."
+        "This browser couldn't file the last report. The till will keep trying, but print it to be safe."
       </p>
     }
     if till.count.is_empty() {

@@ -3,23 +3,37 @@ import storage
 import ../rules/closing { Closing }
 import ./till
 
+// `all` has a day as soon as it's set, even if saving it fails. Only `is_saved` says it's on disk.
 live filed = storage.records<Closing>("days")
 
 pub fn key_of(day: Closing) -> Text { "{day.shift.opened_at.ms()}" }
 
-// The till holds on to a closed day until the next one opens, so an interrupted save is tried
-// again.
-live unfiled: List<Closing> = if till.stage is :closed(day) and not @filed.all.has(key_of(day)) {
-  [day]
-} else {
-  []
-}
+live unfiled = till.closed_days.filter(day => not @filed.all.has(key_of(day)))
+
+live safely_filed =
+  till.earlier_days.filter(day => @filed.is_saved and @filed.all.get(key_of(day)) == day)
 
 pub live days = @filed.all.values() + @unfiled
 pub live has_failed = @filed.has_failed or @filed.is_unavailable
 
-task file_closed_day {
+task file_closed_days {
   run while not @filed.is_loading and not @unfiled.is_empty()
 
-  for day in copy @unfiled { @filed.set(key_of(day), day) }
+  for day in copy @unfiled { file(key_of(day), day) }
+}
+
+action file(take key: Text, take day: Closing) {
+  overlap if running
+
+  loop {
+    @filed.set(key, copy day)
+    await sleep(till.retry_delay)
+    if @filed.is_saved { return }
+  }
+}
+
+task release_filed_days {
+  run while not @safely_filed.is_empty()
+
+  till.release(copy @safely_filed)
 }

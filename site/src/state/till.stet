@@ -3,18 +3,33 @@ import storage
 import widgets/toasts
 import ../rules/books { Books }
 import ../rules/cash { Cash, Piece }
+import ../rules/closing { Closing }
 import ../rules/sale { Payment, Price, Void }
 import ../rules/shift { Move, Refusal, Shift }
+
+// Nothing tells the page when full storage has room again, so a failed save is tried this often.
+pub const retry_delay = 2s
 
 live saved = storage.slot("till", Books(), area: :unsent)
 
 pub live stage = @saved.value.stage
 pub live count = @saved.value.count
+pub live closed_days = @saved.value.closed_days()
+pub live earlier_days = @saved.value.earlier
 pub live is_unreadable = @saved.is_unreadable and @stage is :unused
 
-pub fn set_count(piece: Piece, number: u32) { @saved.change(it => it.count.set(piece, number)) }
+task save_again {
+  run while @saved.has_failed
 
-pub fn replace_count(cash: Cash) { @saved.change(it => it.count = cash) }
+  loop {
+    await sleep(retry_delay)
+    @saved.change(_ => {})
+  }
+}
+
+pub fn set_count(piece: Piece, number: u32) { @saved.change(it => it.set_count(piece, number)) }
+
+pub fn replace_count(cash: Cash) { @saved.change(it => it.replace_count(cash)) }
 
 pub fn clear_count() { replace_count(Cash.empty()) }
 
@@ -71,3 +86,5 @@ pub fn close(seen: Shift, counted: Cash) -> Bool {
 
   true
 }
+
+pub fn release(filed: [Closing]) { @saved.change(it => it.release(filed)) }

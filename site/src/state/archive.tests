@@ -1,0 +1,84 @@
+import test_tabs { BrowserTab, css, open_tab, wait }
+import ../steps { close_till, figures, open_next_day, open_till, readout, ring_up, sell }
+
+with test_tabs
+
+fn apple_with_cookie_voided() -> BrowserTab {
+  tab = open_till([])
+  ring_up(tab, ["Cookie"])
+  tab.click("Void one Cookie")
+  sell(tab, ["Apple"], ["Card"])
+  tab
+}
+
+// Each closed day's sales, newest first.
+fn listed_sales(tab: BrowserTab) -> List<Text> {
+  tab.click("Reports")
+  tab.texts(css("tbody tr > :nth-child(3)"))
+}
+
+fn is_in_till(tab: BrowserTab, name: Str) -> Bool {
+  (tab.stored(:unsent, "till") else panic("nothing was saved")).contains(name)
+}
+
+test "a day that's closed while storage is full outlasts the next opening" {
+  tab = apple_with_cookie_voided()
+  tab.set_storage_full(true)
+  close_till(tab, [])
+  tab.set_storage_full(false)
+  open_next_day(tab)
+  expect is_in_till(tab, "Cookie")
+
+  // The first reload files the day, and the second finds it filed.
+  for _ in 0..2 {
+    tab.reload()
+    expect listed_sales(tab) == ["$0.70"] and figures(tab).has("Cookie $0.85")
+    expect not is_in_till(tab, "Cookie")
+  }
+}
+
+test "several days can wait for room, and are saved without another tap" {
+  tab = apple_with_cookie_voided()
+  tab.set_storage_full(true)
+  close_till(tab, [])
+  for name in ["Soda", "Water"] {
+    wait(1m)
+    open_next_day(tab)
+    sell(tab, [name], ["Card"])
+    close_till(tab, [])
+  }
+
+  tab.click("Open")
+  expect tab.has_text(css(".problem"), "couldn't file")
+  tab.set_storage_full(false)
+  wait(10s)
+  expect tab.count(css(".problem")) == 0
+  tab.reload()
+  expect listed_sales(tab) == ["$1.00", "$1.40", "$0.70"] and readout(tab) == "Closed"
+}
+
+test "a day isn't let go while only the till can be saved" {
+  tab = apple_with_cookie_voided()
+  tab.set_storage_full(true)
+  close_till(tab, [])
+  open_next_day(tab)
+  wait(1m + 1s)
+
+  // A tap saves the till at once, and the tab is closed before filing is tried again.
+  tab.set_storage_full(false)
+  ring_up(tab, ["Soda"])
+  tab.close()
+  expect listed_sales(open_tab("/")) == ["$0.70"]
+}
+
+test "two tabs that both file a day list it once" {
+  first = apple_with_cookie_voided()
+  second = open_tab("/")
+  first.set_storage_full(each(false, true))
+  close_till(first, [])
+  first.set_storage_full(false)
+  open_next_day(first)
+  wait(10s)
+  expect listed_sales(first) == ["$0.70"] and listed_sales(second) == ["$0.70"]
+  expect not is_in_till(first, "Cookie")
+}

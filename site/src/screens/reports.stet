@@ -7,14 +7,14 @@ import ../parts/report { Report }
 import ../parts/words { dollars, verdict }
 import ../rules/closing { Closing, difference }
 import ../rules/totals { Totals }
-import ../state/archive { key_of }
+import ../state/archive
 
 pub data Row { id: Text, opened_at: Moment, volunteer: Text, sold: Int, cents_over: Int }
 pub Row is fields.Fields
 
-fn row_for(day: Closing) -> Row {
+fn row_for(id: Str, day: Closing) -> Row {
   Row {
-    id: key_of(day),
+    id,
     opened_at: day.shift.opened_at,
     volunteer: day.shift.volunteer,
     sold: Totals.of(day.shift).sold,
@@ -25,8 +25,8 @@ fn row_for(day: Closing) -> Row {
 pub view Reports() {
   var chosen: Text? = none
 
-  live shown = archive.days.max_by(day => (@chosen == key_of(day), day.closed_at))
-  live rows = archive.days.map(row_for)
+  live shown = archive.days.keys().max_by(id => (@chosen == id, archive.days[id].closed_at))
+  live rows = archive.days.map((id, day) => row_for(id, day))
   live columns = [
     data_table.column("opened_at", "Day"),
     data_table.column("volunteer", "On the till"),
@@ -43,7 +43,7 @@ pub view Reports() {
           match field {
             "opened_at" => <button
               class="link row-link"
-              aria-current={if @shown is some(day) and key_of(day) == row.id { "true" }}
+              aria-current={if @shown == row.id { "true" }}
               on.click={
                 @chosen = row.id
                 Window.scroll_into_view("paper")
@@ -60,8 +60,8 @@ pub view Reports() {
       <data_table.Footer table={@table}/>
     </div>
   </div>
-  if @shown is some(day) {
-    <Report key={key_of(day)} day={day}/>
+  if @shown is some(id) {
+    <Report key={id} day={archive.days[id]}/>
   } else {
     <Paper title="Closing report">
       <p class="aside">"A report is printed here when the till is closed."</p>

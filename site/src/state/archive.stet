@@ -1,25 +1,24 @@
 // Every day that's been closed. They're kept apart from the till, which is saved at each tap.
 import storage
 import ../rules/closing { Closing }
+import ../rules/filing { is_filed, with_days }
 import ./till
 
 // `all` has a day as soon as it's set, even if saving it fails. Only `is_saved` says it's on disk.
 live filed = storage.records<Closing>("days")
 
-pub fn key_of(day: Closing) -> Text { "{day.shift.opened_at.ms()}" }
+live unfiled = till.closed_days.filter(day => not is_filed(@filed.all, day))
+live safely_filed = till.earlier_days.filter(day => @filed.is_saved and is_filed(@filed.all, day))
 
-live unfiled = till.closed_days.filter(day => not @filed.all.has(key_of(day)))
-
-live safely_filed =
-  till.earlier_days.filter(day => @filed.is_saved and @filed.all.get(key_of(day)) == day)
-
-pub live days = @filed.all.values() + @unfiled
+pub live days = with_days(@filed.all, @unfiled)
 pub live has_failed = @filed.has_failed or @filed.is_unavailable
 
 task file_closed_days {
   run while not @filed.is_loading and not @unfiled.is_empty()
 
-  for day in copy @unfiled { file(key_of(day), day) }
+  for key, day in copy @days {
+    if not @filed.all.has(key) { file(key, day) }
+  }
 }
 
 action file(take key: Text, take day: Closing) {

@@ -82,3 +82,34 @@ test "two tabs that both file a day list it once" {
   expect listed_sales(first) == ["$0.70"] and listed_sales(second) == ["$0.70"]
   expect not is_in_till(first, "Cookie")
 }
+
+// The till and the reports are stored apart, so a closing can be filed and yet lost by the till.
+test "a day that's closed a second time keeps both of its reports" {
+  tab = apple_with_cookie_voided()
+  still_open = tab.stored(:unsent, "till") else panic("nothing was saved")
+  close_till(tab, [])
+  tab.store(:unsent, "till", still_open)
+  tab.reload()
+  wait(1m)
+  sell(tab, ["Water"], ["Card"])
+  ring_up(tab, ["Donut"])
+  close_till(tab, [])
+  expect figures(tab).has("Donut $1.35")
+  open_next_day(tab)
+  tab.reload()
+  expect listed_sales(tab).sorted() == ["$0.70", "$1.70"]
+}
+
+test "days are kept apart even if the clock gives them the same times" {
+  tab = apple_with_cookie_voided()
+  close_till(tab, [])
+  closed = tab.stored(:unsent, "till") else panic("nothing was saved")
+  tab.store(:unsent, "till", closed.replace("Cookie", "Brownie"))
+  open_next_day(tab)
+  tab.reload()
+  expect listed_sales(tab) == ["$0.70", "$0.70"]
+  one = figures(tab)
+  tab.click(css(".row-link:not([aria-current])"))
+  both = one + figures(tab)
+  expect both.has("Cookie $0.85") and both.has("Brownie $0.85")
+}

@@ -1,0 +1,28 @@
+// Gives each closed day a key of its own in the archive.
+import ./closing { Closing }
+
+pub fn is_filed(filed: Map<Text, Closing>, day: Closing) -> Bool {
+  filed.any((_, other) => other == day)
+}
+
+// Returns the archive as it will be once these days are in it.
+pub fn with_days(filed: Map<Text, Closing>, days: [Closing]) -> Map<Text, Closing> {
+  claim every day in days {
+    any _, other in result { other == day }
+  }
+
+  // A report that's been filed is never replaced, whatever the clock has said.
+  claim every key, day in filed { result.get(key) == day }
+
+  var all = copy filed
+  for day in days {
+    if is_filed(all, day) { continue }
+
+    // Every tab works out the same key, so two that file a day at once leave one record.
+    var key = "{day.shift.opened_at.ms()}-{day.closed_at.ms()}"
+    while all.has(key) { key.add("+") }
+    all[key] = day
+  }
+
+  all
+}

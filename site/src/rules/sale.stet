@@ -69,6 +69,12 @@ pub spec fn keeps_lines(before: [Line], after: [Line]) -> Bool {
   }
 }
 
+// Each line that still stood now has this void, and nothing else about the lines has changed.
+pub spec fn voids_the_rest(before: [Line], after: [Line], void: Void) -> Bool {
+  before.size == after.size
+    and every i, line in before { after[i] == Line { ..line, void: line.void else void } }
+}
+
 pub fn Sale.new(started_at: Moment) -> Sale { Sale { started_at } }
 
 pub fn Sale.total(self) -> Int { @lines.sum(line => line.charge()) }
@@ -116,6 +122,7 @@ pub fn Sale.refund(edit self, refund: Payment) -> Bool {
 
 fn void_the_rest(edit lines: List<Line>, void: Void) {
   claim are_all_voided(lines) and keeps_lines(old lines, lines)
+  claim voids_the_rest(old lines, lines, void)
 
   for edit line in lines {
     if line.void is none { line.void = void }

@@ -2,7 +2,7 @@
 // hold whatever the page does. A saved Shift is tested against them as it's read.
 import json { Json }
 import ./cash { Cash, Piece }
-import ./sale { Payment, Price, Sale, Void, keeps_lines }
+import ./sale { Line, Payment, Price, Sale, Void, keeps_lines, voids_the_rest }
 
 pub table Refusal | message: Str {
   sale_changed    | "That sale has changed. Please look at it again."
@@ -62,6 +62,13 @@ spec fn keeps_payments(before: [Sale], after: [Sale]) -> Bool {
   }
 }
 
+// No sale or move has been added, and no sale but this one has changed.
+spec fn changes_only(id: Size, before: Shift, after: Shift) -> Bool {
+  after.moves == before.moves
+    and after.sales.size == before.sales.size
+    and every other, sale in before.sales { other == id or after.sales[other] == sale }
+}
+
 pub spec fn cash_taken(sales: [Sale], moves: [Move]) -> Int {
   from_sales = sales.sum(sale => match sale.status {
     :unfinished | :canceled => 0
@@ -98,6 +105,7 @@ spec fn gained(payment: Payment, piece: Piece) -> Int {
 
 pub fn Shift.new(opened_at: Moment, volunteer: Str, take opening: Cash) -> Shift {
   claim result.opening == opening and result.drawer == opening
+  claim result.sales.is_empty() and result.moves.is_empty()
 
   Shift { opened_at, volunteer, opening, drawer: opening }
 }
@@ -107,6 +115,8 @@ pub fn Shift.is_unfinished(self, id: Size) -> Bool {
 }
 
 pub fn Shift.parked(self) -> List<Size> {
+  claim every id: Size { result.has(id) == (@is_unfinished(id) and @current != id) }
+
   var ids = List<Size>()
   for id, sale in @sales {
     if sale.is_unfinished() and @current != id { ids.push(id) }
@@ -127,6 +137,19 @@ pub fn Shift.latest_payment(self) -> Payment? {
 
 // Adds an item to the sale on the counter, or starts a sale with it.
 pub fn Shift.ring_up(edit self, name: Str, price: Price, at: Moment) {
+  claim if old @current is some(id) {
+    @current == id
+      and @sales[id].lines == (old @sales)[id].lines + [Line { name, price }]
+      and changes_only(id, old self, self)
+  } else {
+    id = old @sales.size
+    @current == id
+      and @sales[id].lines == [Line { name, price }]
+      and @sales == old @sales + [@sales[id]]
+  }
+
+  claim @drawer == old @drawer
+
   if @current is some(id) {
     @sales[id].add(name, price)
     return
@@ -139,7 +162,22 @@ pub fn Shift.ring_up(edit self, name: Str, price: Price, at: Moment) {
 }
 
 pub fn Shift.void_line(edit self, id: Size, position: Size, at: Moment) {
+  claim succeeds
+    == old (@is_unfinished(id)
+      and @sales[id].lines.get(position) is some(line)
+      and line.void is none)
   claim if fails { identical(self, old self) }
+
+  // Just that line is voided, and its price comes off the total.
+  claim if succeeds {
+    (was, now) = ((old @sales)[id], @sales[id])
+    voided = Line { ..was.lines[position], void: Void { at, reason: :removed } }
+    now.lines == was.lines.with_item_at(position, voided)
+      and now.total() == was.total() - voided.price
+      and now.is_unfinished()
+  }
+
+  claim changes_only(id, old self, self) and @drawer == old @drawer and @current == old @current
 
   if not @is_unfinished(id) { fail Refusal.sale_changed }
   line = @sales[id].lines.get(position) else fail Refusal.sale_changed
@@ -148,7 +186,14 @@ pub fn Shift.void_line(edit self, id: Size, position: Size, at: Moment) {
 }
 
 pub fn Shift.void_sale(edit self, id: Size, void: Void) {
+  claim succeeds == old @is_unfinished(id)
   claim if fails { identical(self, old self) }
+  claim if succeeds {
+    @sales[id].status is :canceled
+      and voids_the_rest((old @sales)[id].lines, @sales[id].lines, void)
+  }
+
+  claim changes_only(id, old self, self) and @drawer == old @drawer
 
   if not @is_unfinished(id) { fail Refusal.sale_changed }
   @sales[id].cancel(void)
@@ -156,6 +201,18 @@ pub fn Shift.void_sale(edit self, id: Size, void: Void) {
 }
 
 pub fn Shift.park(edit self, id: Size, label: Str) {
+  claim succeeds == old @is_unfinished(id)
+  claim if fails {
+    identical(self, old self)
+  } else {
+    @is_unfinished(id) and @current != id and @sales[id].label == label
+  }
+
+  claim changes_only(id, old self, self) and @drawer == old @drawer
+  claim every i, sale in old @sales {
+    @sales[i].lines == sale.lines and @sales[i].total() == sale.total()
+  }
+
   if not @is_unfinished(id) { fail Refusal.sale_changed }
   @sales[id].set_label(label)
   if @current == id { @current = none }
@@ -163,6 +220,10 @@ pub fn Shift.park(edit self, id: Size, label: Str) {
 
 // Whichever sale was on the counter is parked in its place.
 pub fn Shift.resume(edit self, id: Size) {
+  claim succeeds == old @is_unfinished(id)
+  claim if fails { identical(self, old self) } else { @current == id }
+  claim @sales == old @sales and @moves == old @moves and @drawer == old @drawer
+
   if not @is_unfinished(id) { fail Refusal.sale_changed }
   @current = id
 }
@@ -174,6 +235,8 @@ pub fn Shift.pay(edit self, id: Size, payment: Payment) {
       and payment.settles(@sales[id].total())
       and can_exchange(@drawer, payment.taken, payment.given))
   claim if fails { identical(self, old self) } else { @sales[id].status == :paid(payment) }
+  claim if succeeds { @sales[id].lines == (old @sales)[id].lines }
+  claim changes_only(id, old self, self)
 
   if not @is_unfinished(id) { fail Refusal.sale_changed }
   if not payment.settles(@sales[id].total()) { fail Refusal.wrong_amount }
@@ -183,7 +246,27 @@ pub fn Shift.pay(edit self, id: Size, payment: Payment) {
 }
 
 pub fn Shift.refund(edit self, id: Size, refund: Payment) {
+  claim succeeds
+    == old (id < @sales.size
+      and @sales[id].status is :paid(paid)
+      and refund.reverses(paid)
+      and can_exchange(@drawer, refund.taken, refund.given))
   claim if fails { identical(self, old self) }
+  claim if succeeds {
+    (was, now) = ((old @sales)[id], @sales[id])
+    was.status is :paid(paid)
+      and now.status == :refunded(paid, refund)
+      and voids_the_rest(was.lines, now.lines, Void { at: refund.at, reason: :refunded })
+  }
+
+  claim changes_only(id, old self, self)
+
+  // The drawer loses just the cash that the sale brought in, and the card gets back just its
+  // charge.
+  claim if succeeds and (old @sales)[id].status is :paid(paid) {
+    @drawer.cents() == old @drawer.cents() - (paid.taken.cents() - paid.given.cents())
+      and refund.card == -paid.card
+  }
 
   if id >= @sales.size or @sales[id].status is not :paid(_) { fail Refusal.sale_changed }
   drawer = exchanged(@drawer, refund.taken, refund.given)
@@ -194,6 +277,7 @@ pub fn Shift.refund(edit self, id: Size, refund: Payment) {
 pub fn Shift.move_cash(edit self, move: Move) {
   claim succeeds == can_exchange(old @drawer, move.taken, move.given)
   claim if fails { identical(self, old self) } else { @moves == old @moves + [move] }
+  claim @sales == old @sales
 
   @drawer = exchanged(@drawer, move.taken, move.given)
   @moves.push(move)

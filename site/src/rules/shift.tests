@@ -73,3 +73,12 @@ test "a saved shift reads back, unless its drawer doesn't add up" {
   expect json.try_decode<Shift>(saved.replace(`"drawer":{"counts":[0`, `"drawer":{"counts":[1`))
     is none
 }
+
+test "a sale that's been paid for or voided can't be voided, parked or resumed" {
+  var shift = shift_with_tea()
+  void = Void { at: noon, reason: :canceled }
+  if each(true, false) { shift.pay(0, five_for_tea()) } else { shift.void_sale(0, void) }
+  expect shift.void_sale(0, void) fails Refusal.sale_changed
+  expect shift.park(0, "") fails Refusal.sale_changed
+  expect shift.resume(0) fails Refusal.sale_changed
+}

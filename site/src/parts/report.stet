@@ -17,7 +17,7 @@ pub view Report(day: Closing) {
     if not day.shift.volunteer.is_empty() {
       <p class="aside">"On the till: {day.shift.volunteer}"</p>
     }
-    <Stamp cents_over={difference(day.shift.drawer, day.counted)}/>
+    <Stamp cents_over={day.cents_over()}/>
     <Sales shift={day.shift} totals={@totals}/>
     <Voids shift={day.shift}/>
     <Moves moves={day.shift.moves}/>

@@ -50,7 +50,7 @@ pub fn Books.change_shift(edit self, change: pure fn(edit Shift) fails Refusal) 
 
 // `seen` and `counted` are what the volunteer agreed to. Another tab may have changed them since.
 pub fn Books.close(edit self, seen: Shift, counted: Cash, at: Moment) {
-  claim if succeeds { old (@stage == :open(seen) and @count == counted) }
+  claim succeeds == old (@stage == :open(seen) and @count == counted)
   claim if fails {
     identical(self, old self)
   } else {

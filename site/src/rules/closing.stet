@@ -1,8 +1,8 @@
 // The end of a day: a shift that can no longer change, and the cash that was counted.
 import json { Json }
 import ./cash { Cash, Piece }
-import ./sale { Void }
-import ./shift { Shift, keeps_record }
+import ./sale { Sale, Void, voids_the_rest }
+import ./shift { Shift, cash_given, cash_taken, keeps_record }
 
 pub type Closing {
   pub readonly shift: Shift,
@@ -14,14 +14,21 @@ pub Closing is Json
 
 // Sales that were never paid for are voided, so that they show on the report.
 pub fn Closing.new(open: Shift, counted: Cash, closed_at: Moment) -> Closing {
-  claim if succeeds { keeps_record(open.sales, result.shift.sales) }
-  claim if succeeds {
-    result.shift.drawer == open.drawer and result.counted == counted
-  }
+  claim succeeds and result.counted == counted and result.closed_at == closed_at
+  claim succeeds
+    and keeps_record(open.sales, result.shift.sales)
+    and is_same_day(open, result.shift)
+  claim succeeds
+    and every id, sale in open.sales { closes_as(sale, result.shift.sales[id], closed_at) }
+
+  // No sale is left unpaid, where it would be neither sold nor voided.
+  claim succeeds and every sale in result.shift.sales { not sale.is_unfinished() }
 
   var shift = copy open
   for id, sale in open.sales {
-    invariant keeps_record(open.sales, shift.sales) and shift.drawer == open.drawer
+    invariant is_same_day(open, shift)
+    invariant every done in 0..id { closes_as(open.sales[done], shift.sales[done], closed_at) }
+    invariant every later in id..open.sales.size { shift.sales[later] == open.sales[later] }
 
     if sale.is_unfinished() {
       shift.void_sale(id, Void { at: closed_at, reason: :abandoned })
@@ -31,10 +38,49 @@ pub fn Closing.new(open: Shift, counted: Cash, closed_at: Moment) -> Closing {
   Closing { shift, counted, closed_at }
 }
 
+// They differ only in what has become of their sales.
+spec fn is_same_day(before: Shift, after: Shift) -> Bool {
+  after.opened_at == before.opened_at
+    and after.volunteer == before.volunteer
+    and after.opening == before.opening
+    and after.drawer == before.drawer
+    and after.moves == before.moves
+    and after.sales.size == before.sales.size
+}
+
+// An unpaid sale is voided, and any other stays just as it is, with its payment and its refund.
+spec fn closes_as(before: Sale, after: Sale, at: Moment) -> Bool {
+  if not before.is_unfinished() { return after == before }
+  after.status is :canceled
+    and voids_the_rest(before.lines, after.lines, Void { at, reason: :abandoned })
+}
+
+pub fn Closing.cents_over(self) -> Int {
+  spec expected = @shift.opening.cents()
+    + cash_taken(@shift.sales, @shift.moves)
+    - cash_given(@shift.sales, @shift.moves)
+  claim result == @counted.cents() - expected
+
+  difference(@shift.drawer, @counted)
+}
+
 // It's positive when the drawer is over, and negative when it's short.
-pub fn difference(expected: Cash, counted: Cash) -> Int { counted.cents() - expected.cents() }
+pub fn difference(expected: Cash, counted: Cash) -> Int {
+  claim expected.cents() + result == counted.cents()
+
+  // Nobody is told that they're short when every piece is there, or that all's well when one has
+  // simply gone.
+  claim if counted.holds(expected) { result >= 0 }
+  claim if expected.holds(counted) and not counted.holds(expected) { result < 0 }
+
+  counted.cents() - expected.cents()
+}
 
 // The kinds to count again. There may be some even when the totals agree.
 pub fn mismatches(expected: Cash, counted: Cash) -> List<Piece> {
+  claim every piece: Piece {
+    result.has(piece) == (expected.count(piece) != counted.count(piece))
+  }
+
   Piece.all.reversed().filter(piece => expected.count(piece) != counted.count(piece))
 }

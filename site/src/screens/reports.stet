@@ -5,7 +5,7 @@ import extra/data_table
 import ../parts/paper { Paper }
 import ../parts/report { Report }
 import ../parts/words { dollars, verdict }
-import ../rules/closing { Closing, difference }
+import ../rules/closing { Closing }
 import ../rules/totals { Totals }
 import ../state/archive
 
@@ -18,7 +18,7 @@ fn row_for(id: Str, day: Closing) -> Row {
     opened_at: day.shift.opened_at,
     volunteer: day.shift.volunteer,
     sold: Totals.of(day.shift).sold,
-    cents_over: difference(day.shift.drawer, day.counted),
+    cents_over: day.cents_over(),
   }
 }
 

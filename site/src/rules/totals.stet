@@ -1,6 +1,10 @@
 // The figures on a report, added up from a shift's record.
-import ./sale { Group, Line, Payment, Void, grouped }
+import ./cash { Cash }
+import ./closing { Closing }
+import ./sale { Group, Line, Payment, Sale, Void, grouped, keeps_lines }
 import ./shift { Shift, cash_given, cash_taken }
+
+part totals_proof
 
 // `taken` and `given` are for sales and refunds, and `put_in` and `taken_out` for all else.
 pub data Totals {
@@ -21,6 +25,15 @@ fn Totals.add(edit self, payment: Payment) {
 }
 
 pub fn Totals.of(shift: Shift) -> Totals {
+  // A sale that's unpaid, voided or refunded adds nothing to these three.
+  claim result.sold == shift.sales.sum(sale => lines_sold(sale).sum(line => line.price))
+  claim result.donated
+    == shift.sales.sum(sale => if sale.status is :paid(paid) { paid.donated } else { 0 })
+  claim result.card
+    == shift.sales.sum(sale => if sale.status is :paid(paid) { paid.card } else { 0 })
+
+  claim result.put_in == cash_taken([], shift.moves)
+    and result.taken_out == cash_given([], shift.moves)
   claim result.taken + result.put_in == cash_taken(shift.sales, shift.moves)
   claim result.given + result.taken_out == cash_given(shift.sales, shift.moves)
 
@@ -50,6 +63,10 @@ pub fn Totals.of(shift: Shift) -> Totals {
   totals
 }
 
+spec fn lines_sold(sale: Sale) -> [Line] {
+  if sale.status is :paid(_) { sale.lines.filter(line => line.void is none) } else { [] }
+}
+
 // What was paid for and kept, with the biggest earner first.
 pub fn items_sold(shift: Shift) -> List<Group> {
   var lines = List<Line>()
@@ -66,6 +83,24 @@ pub fn voided_lines(shift: Shift) -> List<VoidedLine> {
   // None is left out.
   claim every sale_id, sale in shift.sales { lists_voids(result, sale_id, sale.lines) }
 
+  // Each one is a line that was voided, just as the record has it.
+  claim every listed in result {
+    shift.sales.get(listed.sale_id) is some(sale)
+      and sale.lines.get(listed.position) is some(line)
+      and line.name == listed.name
+      and line.price == listed.price
+      and line.void == listed.void
+  }
+
+  // They're in the record's order, so none is listed twice.
+  claim every later in 0..result.size {
+    every earlier in 0..later {
+      is_before(result[earlier], result[later].sale_id, result[later].position)
+    }
+  }
+
+  claim result.sum(listed => listed.price) == shift.sales.sum(sale => cents_voided(sale.lines))
+
   var found = List<VoidedLine>()
   for sale_id, sale in shift.sales {
     invariant every id in 0..sale_id { lists_voids(found, id, shift.sales[id].lines) }
@@ -79,6 +114,24 @@ pub fn voided_lines(shift: Shift) -> List<VoidedLine> {
   }
 
   found
+}
+
+// Nothing that was rung up goes missing from a closing report, or is on it twice.
+pub proof fn all_is_sold_or_voided(open: Shift, counted: Cash, at: Moment) {
+  claim if Closing(open, counted, at) returns day {
+    Totals.of(day.shift).sold + voided_lines(day.shift).sum(listed => listed.price)
+      == open.sales.sum(sale => sale.lines.sum(line => line.price))
+  }
+
+  if Closing(open, counted, at) returns day { sales_split(open.sales, day.shift.sales) }
+}
+
+spec fn cents_voided(lines: [Line]) -> Int {
+  lines.sum(line => if line.void is none { 0 } else { line.price })
+}
+
+spec fn is_before(listed: VoidedLine, sale_id: Int, position: Int) -> Bool {
+  listed.sale_id < sale_id or (listed.sale_id == sale_id and listed.position < position)
 }
 
 spec fn lists_voids(list: [VoidedLine], sale_id: Size, lines: [Line]) -> Bool {

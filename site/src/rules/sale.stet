@@ -134,9 +134,38 @@ pub data Group { name: Text, price: Price, is_voided: Bool, quantity: Int, last:
 
 pub fn Group.cents(self) -> Int { @quantity * @price }
 
+pub spec fn is_in_group(line: Line, group: Group) -> Bool {
+  line.name == group.name
+    and line.price == group.price
+    and (line.void is not none) == group.is_voided
+}
+
 pub fn grouped(lines: [Line]) -> List<Group> {
+  claim result.sum(group => group.quantity * group.price) == lines.sum(line => line.price)
+  claim every group in result {
+    group.quantity == lines.count(line => is_in_group(line, group))
+  }
+
+  // So a group's Void button voids one of its own lines.
+  claim every group in result {
+    lines.get(group.last) is some(line) and is_in_group(line, group)
+  }
+
   var groups = Map<(Text, Int, Bool), Group>()
   for position, line in lines {
+    invariant groups.values().sum(group => group.quantity * group.price)
+      == lines[..position].sum(done => done.price)
+    invariant every done in lines[..position] {
+      groups.has((done.name, done.price, done.void is not none))
+    }
+
+    invariant every key, group in groups {
+      key == (group.name, group.price, group.is_voided)
+        and group.quantity == lines[..position].count(done => is_in_group(done, group))
+        and group.last < position
+        and is_in_group(lines[group.last], group)
+    }
+
     (name, price, is_voided) = (line.name, line.price, line.void is not none)
     empty = Group { name, price, is_voided, quantity: 0, last: position }
     edit group = groups.get_or_insert((name, price, is_voided), empty)

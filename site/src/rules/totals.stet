@@ -1,7 +1,7 @@
 // The figures on a report, added up from a shift's record.
 import ./cash { Cash }
 import ./closing { Closing }
-import ./sale { Group, Line, Payment, Sale, Void, grouped, keeps_lines }
+import ./sale { Group, Line, Payment, Sale, Void, grouped, is_in_group, keeps_lines }
 import ./shift { Shift, cash_given, cash_taken }
 
 part totals_proof
@@ -69,8 +69,19 @@ spec fn lines_sold(sale: Sale) -> [Line] {
 
 // What was paid for and kept, with the biggest earner first.
 pub fn items_sold(shift: Shift) -> List<Group> {
+  // The items add up to the total of sales, and each has the quantity that was really sold.
+  claim result.sum(item => item.quantity * item.price) == Totals.of(shift).sold
+  claim every item in result {
+    item.quantity
+      == shift.sales.flat_map(sale => lines_sold(sale)).count(line => is_in_group(line, item))
+  }
+
   var lines = List<Line>()
-  for sale in shift.sales {
+  for id, sale in shift.sales {
+    invariant lines == shift.sales[..id].flat_map(done => lines_sold(done))
+    invariant lines.sum(line => line.price)
+      == shift.sales[..id].sum(done => lines_sold(done).sum(line => line.price))
+
     if sale.status is :paid(_) { lines.append(sale.lines.filter(line => line.void is none)) }
   }
 

@@ -62,6 +62,13 @@ const largest_shortfall = 99
 pub fn nearest_below(drawer: Cash, owed: Int) -> Cash? {
   claim if result is some(change) { drawer.holds(change) and 0 < owed - change.cents() < 100 }
 
+  // Nobody is asked to give up more than they have to.
+  claim every other: Cash {
+    if drawer.holds(other) and 0 < owed - other.cents() < 100 {
+      result is some(change) and change.cents() >= other.cents()
+    }
+  }
+
   for shortfall in 1..=largest_shortfall {
     if make_change(drawer, owed - shortfall) is some(change) { return change }
   }

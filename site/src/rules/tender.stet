@@ -12,6 +12,16 @@ pub data Tender { handed: Cash = Cash.empty(), card: Card = :unused, gift: u32 =
 pub type Outcome = still_owes(Int) | card_too_large | no_change(Int) | ready(change: Cash)
 
 pub fn Tender.on_card(self, total: Int) -> Int {
+  claim if @card is :unused { result == 0 }
+  claim if @card is :fixed(cents) { result == cents }
+
+  // "Rest on card" leaves nothing to pay, and never charges the card while change is due.
+  claim if @card is :rest {
+    result >= 0
+      and result + @handed.cents() >= total
+      and (result == 0 or result + @handed.cents() == total)
+  }
+
   match @card {
     :unused => 0
     :rest => max(total - @handed.cents(), 0)
@@ -28,9 +38,13 @@ pub fn Tender.outcome(self, total: Int, drawer: Cash) -> Outcome {
 
   claim every change: Cash {
     if @on_card(total) <= total and drawer.plus(@handed).holds(change) and change.cents() == owed {
-      result is :ready(_)
+      result is :ready(shown) and shown.size() <= change.size()
     }
   }
+
+  claim (result is :card_too_large) == (@on_card(total) > total)
+  claim if result is :still_owes(cents) { cents > 0 and cents == -owed }
+  claim if result is :no_change(cents) { cents > 0 and cents == owed }
 
   filled = drawer.plus(@handed)
   if @on_card(total) > total { return :card_too_large }

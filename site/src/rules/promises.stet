@@ -1,0 +1,62 @@
+// What the till shows is what it then does. These make the same calls as the screens, and are here
+// to be proved: the page never runs them.
+import ./advice { suggest }
+import ./cash { Cash }
+import ./refund { plan_refund }
+import ./sale { Payment }
+import ./shift { Shift }
+import ./tender { Tender }
+
+// The change that's shown is accepted, is the change on the record, and is what leaves the drawer.
+pub fn shown_change_is_given(before: Shift, id: Size, tender: Tender, at: Moment) -> Bool {
+  require before.is_unfinished(id) and before.sales[id].total() > 0
+  claim succeeds and result
+
+  total = before.sales[id].total()
+  :ready(change) = tender.outcome(total, before.drawer) else return true
+  var after = copy before
+  after.pay(id, tender.payment(total, change, at))
+
+  :paid(paid) = after.sales[id].status else return false
+  paid.taken == tender.handed
+    and paid.given == change
+    and paid.card == tender.on_card(total)
+    and paid.donated == tender.gift
+    and after.drawer == before.drawer.plus(tender.handed).minus(change)
+}
+
+// The same goes for a refund, whenever it's confirmed.
+pub fn shown_refund_is_given(before: Shift, id: Size, at: Moment) -> Bool {
+  claim succeeds and result
+
+  some(:paid(paid)) = before.sales.get(id)?.status else return true
+  plan = plan_refund(paid, before.drawer) else return true
+  refund = Payment { ..plan, at }
+  var after = copy before
+  after.refund(id, refund)
+
+  after.sales[id].status == :refunded(paid, refund)
+    and after.drawer == before.drawer.plus(plan.taken).minus(plan.given)
+}
+
+// A customer who finds the extra coin gets the change that they were told, in no more pieces.
+pub fn suggested_change_is_made(tender: Tender, total: Int, drawer: Cash) -> Bool {
+  require tender.gift == 0
+  claim result
+
+  owed = match tender.outcome(total, drawer) {
+    :ready(change) if change.cents() > 0 => change.cents()
+    :no_change(cents) => cents
+    else => return true
+  }
+
+  told = suggest(drawer.plus(tender.handed), owed) else return true
+  more = Tender { handed: tender.handed.plus(told.extra), card: tender.card }
+  outcome = more.outcome(total, drawer)
+  prove more.on_card(total) == tender.on_card(total) and more.on_card(total) <= total
+  prove drawer.plus(more.handed).holds(told.change)
+  prove told.change.cents() == more.handed.cents() + more.on_card(total) - total
+  outcome is :ready(change)
+    and change.cents() == told.change.cents()
+    and change.size() <= told.change.size()
+}

@@ -24,8 +24,7 @@ view Change(drawer: Cash, change: Cash) {
   <Figure label="Change" cents={change.cents()} is_total={true}/>
   <Pile cash={change}/>
   if checkout.tender.gift > 0 {
-    <Figure label="Donated" cents={checkout.tender.gift}/>
-    <button on.click={checkout.set_gift(0)}>"Undo the donation"</button>
+    <Donated/>
   } else if not change.is_empty() {
     <Advice drawer={drawer} owed={change.cents()}/>
     <button on.click={checkout.set_gift(change.cents())}>
@@ -36,6 +35,17 @@ view Change(drawer: Cash, change: Cash) {
 
 view NoChange(drawer: Cash, owed: Int) {
   <p class="problem">"The drawer can't make {dollars(owed)} in change."</p>
+
+  // Each way out would replace a donation, so its figures are only right when there's none.
+  if checkout.tender.gift > 0 { <Donated/> } else { <WaysOut drawer={drawer} owed={owed}/> }
+}
+
+view Donated() {
+  <Figure label="Donated" cents={checkout.tender.gift}/>
+  <button on.click={checkout.set_gift(0)}>"Undo the donation"</button>
+}
+
+view WaysOut(drawer: Cash, owed: Int) {
   <Advice drawer={drawer} owed={owed}/>
   <p class="aside">"You can hand their money back, and take other money or a card."</p>
   if nearest_below(drawer, owed) is some(nearest) {

@@ -1,5 +1,5 @@
 import test_tabs { css, open_tab, wait }
-import ../steps { figures, holdings, lines, offer, open_till, pile, readout, ring_up, sell }
+import ../steps { count, figures, holdings, lines, offer, open_till, pile, readout, ring_up, sell }
 
 with test_tabs
 
@@ -128,4 +128,18 @@ test "the last sale is the one that was paid last, even if it was parked" {
   tab.click("Resume Sale 1")
   sell(tab, [], ["Card"])
   expect figures(tab) == ["Paid $1.75", "Change $0.00"]
+}
+
+test "a donation stays in view, and can be undone, if the drawer then can't make the rest" {
+  tab = open_till([("dimes", 1), ("quarters", 1)])
+  offer(tab, ["Cookie"], ["$1 bill", "They'll donate $0.05", "Drawer", "Take out"])
+  count(tab, [("dimes", 1)])
+  for key in ["Record it", "Sell"] { tab.click(key) }
+  expect tab.is_visible("The drawer can't make $0.10 in change.")
+  expect tab.texts(css(".due button")) == ["Undo the donation"]
+  expect figures(tab).last() == "Donated $0.05"
+  tab.click("Undo the donation")
+  expect tab.texts(css(".advice p")) == ["Ask for 1 dime. Their change would be $0.25, in 1 piece."]
+  tab.click("They'll donate $0.15")
+  expect figures(tab) == ["Total $0.85", "Cash $1.00", "Change $0.00", "Donated $0.15"]
 }

@@ -1,0 +1,39 @@
+#!/usr/bin/env node
+// A page test can't see the browser being asked to print, or split a page into sheets. So this
+// presses the Print buttons in the built site, and reads a long report back from a PDF.
+import assert from "node:assert/strict";
+import { withPage } from "./support/chromium.mjs";
+import { textOfSheets } from "./support/pdf.mjs";
+
+const unpaidCookies = 60;
+
+await withPage(process.env.SITE, async (page) => {
+  const press = async (...labels) => {
+    for (const label of labels) await page.click(label);
+  };
+
+  await press("Try a sample drawer", "Open with $90.00");
+  await page.run(() => {
+    window.printed = [];
+    window.print = () => window.printed.push(document.querySelector(".paper h2").textContent);
+  });
+
+  await press("Apple", "Pay $0.70", "Card", "Complete sale", ...Array(unpaidCookies).fill("Cookie"));
+  await press("Journal", "Show sale 1", "Print");
+  await press("Close", "Close the till", "Close it", "Print the report");
+  assert.deepEqual(await page.run(() => window.printed), ["Sale 1", "Closing report"]);
+
+  const { data } = await page.send("Page.printToPDF");
+  const sheets = textOfSheets(Buffer.from(data, "base64"));
+  assert.ok(sheets.length >= 3, `The report took only ${sheets.length} sheets.`);
+
+  // The stamp is tilted, so it's drawn after the rest of its sheet.
+  const stamp = "SHORTBY$90.00";
+  assert.ok(sheets[0].endsWith(stamp));
+
+  const report = sheets.join("").replace(stamp, "");
+  assert.match(report, /^CLOSINGREPORT.*SALES1×Apple\$0\.70Totalsales\$0\.70/);
+  assert.equal(report.split("Cookie$0.85Sale2·Unpaidatclosing").length - 1, unpaidCookies);
+  assert.match(report, /Totalvoided\$51\.00.*Expected\$90\.00Counted\$0\.00Difference−\$90\.00/);
+  assert.match(report, /pennies:counted0,expected50$/);
+});

@@ -21,6 +21,9 @@ pub Books is Json
 pub fn Books.new() -> Books { Books {} }
 
 pub fn Books.closed_days(self) -> List<Closing> {
+  // The claim above is only as good as this list.
+  claim if @stage is :closed(day) { result == @earlier + [day] } else { result == @earlier }
+
   if @stage is :closed(day) { @earlier + [day] } else { @earlier }
 }
 

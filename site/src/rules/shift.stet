@@ -238,6 +238,15 @@ pub fn Shift.pay(edit self, id: Size, payment: Payment) {
   claim if succeeds { @sales[id].lines == (old @sales)[id].lines }
   claim changes_only(id, old self, self)
 
+  // The customer parts with the price of the lines that stand and their gift, and the card pays for
+  // no more than those lines.
+  claim if succeeds {
+    price = @sales[id].lines.sum(line => if line.void is none { line.price } else { 0 })
+    @drawer.cents() - old @drawer.cents() + payment.card == price + payment.donated
+      and 0 <= payment.card <= price
+      and payment.donated >= 0
+  }
+
   if not @is_unfinished(id) { fail Refusal.sale_changed }
   if not payment.settles(@sales[id].total()) { fail Refusal.wrong_amount }
   @drawer = exchanged(@drawer, payment.taken, payment.given)

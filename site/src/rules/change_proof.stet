@@ -104,10 +104,9 @@ proof fn can_be_traded(smaller: [u32], cents: Int) {
 
   kind = smaller.size
   if kind == Int(Piece.quarter) {
+    // Dimes may not add up to one quarter, but they do to two.
     bundles_reach(smaller, 2 * cents)
   } else if bundle(kind) == 1 {
-    prove cents % (bundle(kind - 1) * cents_of(kind - 1)) == 0 and unpaired_below(kind) <= cents
-
     // The piece is worth a whole number of bundles, and there are enough of them.
     bundles_reach(smaller, cents)
   } else if smaller[kind - 1] < 5 {

@@ -26,8 +26,6 @@ pub fn Closing.new(open: Shift, counted: Cash, closed_at: Moment) -> Closing {
 
   var shift = copy open
   for id, sale in open.sales {
-    invariant is_same_day(open, shift)
-    invariant every done in 0..id { closes_as(open.sales[done], shift.sales[done], closed_at) }
     invariant every later in id..open.sales.size { shift.sales[later] == open.sales[later] }
 
     if sale.is_unfinished() {

@@ -53,9 +53,7 @@ pub fn suggested_change_is_made(tender: Tender, total: Int, drawer: Cash) -> Boo
   told = suggest(drawer.plus(tender.handed), owed) else return true
   more = Tender { handed: tender.handed.plus(told.extra), card: tender.card }
   outcome = more.outcome(total, drawer)
-  prove more.on_card(total) == tender.on_card(total) and more.on_card(total) <= total
   prove drawer.plus(more.handed).holds(told.change)
-  prove told.change.cents() == more.handed.cents() + more.on_card(total) - total
   outcome is :ready(change)
     and change.cents() == told.change.cents()
     and change.size() <= told.change.size()

@@ -113,3 +113,12 @@ test "days are kept apart even if the clock gives them the same times" {
   both = one + figures(tab)
   expect both.has("Cookie $0.85") and both.has("Brownie $0.85")
 }
+
+test "a report that can't be read is left out, and stays in storage" {
+  tab = apple_with_cookie_voided()
+  close_till(tab, [])
+  tab.store_file("days/1", `{"shift":{}}`.bytes)
+  open_next_day(tab)
+  tab.reload()
+  expect listed_sales(tab) == ["$0.70"] and tab.stored_file("days/1") is not none
+}

@@ -4,7 +4,7 @@ A touch till for a small counter. It knows every bill and coin in its drawer, ma
 
     stet run                        # serves it at http://127.0.0.1:8080
     stet prove --thorough           # proves the claims
-    stet test --thorough --scripts  # runs the tests, a few of which need Chromium
+    stet test --thorough --scripts  # runs the tests, a few of which need Chromium and Node
 
 ## Using it
 
@@ -26,6 +26,8 @@ Everything is saved in this browser only, so clearing its site data erases the r
 - Money that's moved without a sale counts as cash taken or given back, and has its own lines on the report.
 - A refund is of a whole sale, on the same day, and goes back as it was paid. Its lines become voided, and so do those of a sale that's unpaid at closing.
 - A reload keeps sales and a half-finished count. It drops a payment that wasn't completed.
+- If storage is full, the till says so, goes on working, and tries to save again every two seconds. A reload before that succeeds goes back to what was last saved. A new day can open meanwhile, and the till holds each closed day until its report is safely stored.
+- If a day's report was stored but its closing wasn't, a reload finds the day still open. Closing it again adds a second report, and both are kept.
 
 ## The rules, and what's proved
 
@@ -35,25 +37,32 @@ These are proved of the code in site/src/rules, for any call that returns.
 |-|-|
 | Change is exact, and the drawer holds it. | change.stet, tender.stet |
 | If the drawer can make the change at all, the till finds it, in the fewest pieces. | change.stet, tender.stet |
-| The change in a suggestion or a refund is in the drawer too. A suggestion always helps, and one is made whenever a handful on the till's list would. That list is only tested. | advice.stet, refund.stet |
-| Expected cash is the opening count, plus cash taken, minus cash given back, in total and for each kind of piece. The opening count and earlier payments are never rewritten. | shift.stet |
+| The amounts for "Still to pay", "Rest on card" and change that the drawer can't make are exact. | tender.stet |
+| The change in a suggestion or a refund is in the drawer too. A suggestion always helps, and one is made whenever a handful on the till's list would. That list is only tested. A donation of odd cents is the smallest that works. | advice.stet, refund.stet |
+| The change that's worked out for a sale with something to pay is accepted, is what's recorded, and is what leaves the drawer. So is a refund. A customer who adds the suggested coins gets the amount that they were told, in no more pieces. | promises.stet |
+| Expected cash is the opening count, plus cash taken, minus cash given back, in total and for each kind of piece. The opening count, moves and earlier payments are never rewritten, even by closing. | shift.stet, closing.stet |
 | An unpaid sale's payment is accepted just when it comes to the total, the card isn't charged more than that, and the drawer holds its change. | shift.stet, sale.stet |
-| No line is removed from a day, even by closing it, and a voided line never changes. The report's list of voided lines leaves none out. | shift.stet, closing.stet, totals.stet |
-| The report's cash totals match the record, and sales plus donations equal cash plus card. | totals.stet |
+| A sale can be voided, parked or resumed just when it's unpaid, and a line can be voided just when it still stands on such a sale. A void takes off those lines and no others. Parking and resuming change no sale's lines or total. | shift.stet |
+| A paid sale's refund is accepted just when it reverses the payment and the drawer holds it. It voids that sale's lines, and changes no other sale. | shift.stet |
+| No line is removed from a day, even by closing it, and a voided line never changes. | shift.stet, closing.stet |
+| An open day closes unless its figures have changed since the volunteer saw them. Closing voids every unpaid sale, and changes no other. The difference is the counted cash minus the expected cash, and the pieces to count again are just those that differ. | books.stet, closing.stet |
+| The report lists each voided line once, and no other line as voided. Sales plus voids come to all that was rung up. | totals.stet |
+| Sales, donations, card and the cash totals each match the record. The items sold have their true quantities, and add up to the total of sales. Sales plus donations equal cash plus card. | totals.stet |
+| Opening a day never replaces one that's open, or drops one that's closed. The till lets go of a closed day only when it's told that that very day is filed, and a new report never takes the key of one that's been read. Telling it so only once the day is on disk is only tested. | books.stet, filing.stet |
 
 The search for change tries only two counts of each piece: as many as fit, and one fewer. change_proof.stet shows why that's enough. It depends on the values of US money, so another currency needs that proof redone.
 
+A saved day is checked at run time, as it's read. If the day in the till doesn't add up, it's set aside and the page says so. A filed report that doesn't is left out of Reports.
+
 These are only tested:
 
-- What each piece is worth, what the page draws, and that each button passes the right values to the rules.
-- Saving, reloading, using two tabs, and keeping closed days. A saved day is checked as it's read, and set aside if it doesn't add up.
-- Grouping lines, the list of items sold, and the difference at closing.
-- Which suggestion is chosen when several would help, and that a donation of odd cents is the smallest that works.
-
-The Print buttons have no test. The report's print layout was checked by eye.
+- What each piece is worth, what the page draws, and that each button passes the right values to the rules. promises.stet makes the same calls as the screens, but no proof says so.
+- Saving, reloading, using two tabs, and filing closed days, including while storage is full.
+- The order of a ticket's lines, and which suggestion is chosen when several would help.
+- Printing. Both Print buttons are pressed in the built site, and a report of several sheets is read back from Chromium's PDF. No other browser has been tried, and no real printer.
 
 ## The code
 
-In site/src, rules/ has plain types and functions, state/ has what's saved and what's under way, screens/ has the screens, and parts/ has the views that they share.
+In site/src, rules/ has plain types and functions, state/ has what's saved and what's under way, screens/ has the screens, and parts/ has the views that they share. test/ has the script that prints from the built site.
 
 The page uses Stet's look, icons, tabs, dialog, toasts, data_table and sortable. It leaves out shortcuts, since a till is worked by touch. Tickets and reports don't use data_table, since they're receipts in a fixed order, with nothing to sort or filter.

@@ -55,3 +55,7 @@ pub fn open_next_day(tab: BrowserTab) {
   tab.click("Open")
   press_main(tab)
 }
+
+pub fn saved_till(tab: BrowserTab) -> Text {
+  tab.stored(:unsent, "till") else panic("nothing was saved")
+}

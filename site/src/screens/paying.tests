@@ -1,5 +1,7 @@
 import test_tabs { css, open_tab, wait }
-import ../steps { count, figures, holdings, lines, offer, open_till, pile, readout, ring_up, sell }
+import ../steps {
+  count, figures, holdings, lines, offer, open_till, pile, readout, ring_up, saved_till, sell,
+}
 
 with test_tabs
 
@@ -142,4 +144,20 @@ test "a donation stays in view, and can be undone, if the drawer then can't make
   expect tab.texts(css(".advice p")) == ["Ask for 1 dime. Their change would be $0.25, in 1 piece."]
   tab.click("They'll donate $0.15")
   expect figures(tab) == ["Total $0.85", "Cash $1.00", "Change $0.00", "Donated $0.15"]
+}
+
+test "the change to count out is this customer's, even if the clock has been set back" {
+  tab = open_till([("quarters", 2), ("$1 bills", 8)])
+  sell(tab, ["Coffee"], ["$10 bill"])
+  tab.store(:unsent, "till", saved_till(tab).replace("T09:", "T10:"))
+  sell(tab, ["Coffee"], ["$2 bill"])
+  expect figures(tab) == ["Paid $1.75", "Change $0.25"]
+}
+
+test "refunding the last sale doesn't bring back an earlier customer's change" {
+  tab = open_till([("quarters", 1)])
+  sell(tab, ["Coffee"], ["$2 bill"])
+  sell(tab, ["Water"], ["Card"])
+  for key in ["Journal", "Show sale 2", "Refund", "Refund it", "Sell"] { tab.click(key) }
+  expect figures(tab) == []
 }

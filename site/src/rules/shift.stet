@@ -247,6 +247,9 @@ pub fn Shift.pay(edit self, id: Size, payment: Payment) {
       and payment.donated >= 0
   }
 
+  // The change that stays in view to be counted out is this customer's.
+  claim if succeeds { @latest_payment() == payment }
+
   if not @is_unfinished(id) { fail Refusal.sale_changed }
   if not payment.settles(@sales[id].total()) { fail Refusal.wrong_amount }
   @drawer = exchanged(@drawer, payment.taken, payment.given)

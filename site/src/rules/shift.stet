@@ -25,6 +25,8 @@ pub type Shift {
   pub readonly moves: List<Move> = [],
   // The sale on the counter. Any other that's unfinished is parked.
   pub readonly current: Size? = none,
+  // The payments' times can't tell us this, since the clock may be set back.
+  last_paid: Size? = none,
 }
   // Expected cash is the opening count, plus cash taken, minus cash given back.
   claim @drawer.cents()
@@ -126,13 +128,8 @@ pub fn Shift.parked(self) -> List<Size> {
 }
 
 pub fn Shift.latest_payment(self) -> Payment? {
-  var latest: Payment? = none
-  for sale in @sales {
-    :paid(payment) = sale.status else continue
-    if payment.at >= (latest?.at else payment.at) { latest = payment }
-  }
-
-  latest
+  sale = try @sales.get(try @last_paid)
+  if sale.status is :paid(payment) { payment } else { none }
 }
 
 // Adds an item to the sale on the counter, or starts a sale with it.
@@ -254,6 +251,7 @@ pub fn Shift.pay(edit self, id: Size, payment: Payment) {
   if not payment.settles(@sales[id].total()) { fail Refusal.wrong_amount }
   @drawer = exchanged(@drawer, payment.taken, payment.given)
   @sales[id].pay(payment)
+  @last_paid = id
   if @current == id { @current = none }
 }
 

@@ -1,5 +1,7 @@
-import test_tabs { css, wait }
-import ../steps { close_till, figures, open_till, press_main, ring_up, sell }
+import test_tabs { BrowserTab, css, open_tab, wait }
+import ../steps {
+  close_till, figures, open_next_day, open_till, press_main, ring_up, saved_till, sell,
+}
 
 with test_tabs
 
@@ -27,4 +29,21 @@ test "there are no reports before the first closing" {
   tab = open_till([])
   tab.click("Reports")
   expect tab.is_visible("No day has been closed yet.")
+}
+
+// A till whose only day so far was closed while its clock was in this year. It's now 2027.
+fn closed_in(year: Int) -> BrowserTab {
+  original = open_till([])
+  close_till(original, [])
+  tab = open_tab("/", browser: "redated")
+  tab.store(:unsent, "till", saved_till(original).replace("2027-", "{year}-"))
+  tab
+}
+
+test "closing shows today's report, even if an earlier one is dated in the future" {
+  tab = closed_in(2028)
+  open_next_day(tab)
+  sell(tab, ["Soda"], ["Card"])
+  close_till(tab, [])
+  expect figures(tab).first() == "1 × Soda $1.40"
 }

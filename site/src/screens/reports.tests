@@ -47,3 +47,18 @@ test "closing shows today's report, even if an earlier one is dated in the futur
   close_till(tab, [])
   expect figures(tab).first() == "1 × Soda $1.40"
 }
+
+test "each closing shows its own report, whatever the times of the others" {
+  tab = closed_in(each(1999, 2027, 2099))
+  gap = each(0s, 1m)
+  for name in ["Soda", "Apple", "Water"] {
+    wait(gap)
+    open_next_day(tab)
+    sell(tab, [name], ["Card"])
+    close_till(tab, [])
+    expect figures(tab)[0].starts_with("1 × {name}")
+    tab.reload()
+    tab.click("Reports")
+    expect figures(tab)[0].starts_with("1 × {name}")
+  }
+}

@@ -8,6 +8,7 @@ import ../parts/words { dollars, verdict }
 import ../rules/closing { Closing }
 import ../rules/totals { Totals }
 import ../state/archive
+import ../state/till
 
 pub data Row { id: Text, opened_at: Moment, volunteer: Text, sold: Int, cents_over: Int }
 pub Row is fields.Fields
@@ -25,7 +26,12 @@ fn row_for(id: Str, day: Closing) -> Row {
 pub view Reports() {
   var chosen: Text? = none
 
-  live shown = archive.days.keys().max_by(id => (@chosen == id, archive.days[id].closed_at))
+  // The day that's just been closed may not have the latest time, if the clock has ever been wrong.
+  live shown = archive.days.keys().max_by(id => {
+    day = archive.days[id]
+    (@chosen == id, till.stage is :closed(last) and last == day, day.closed_at)
+  })
+
   live rows = archive.days.map((id, day) => row_for(id, day))
   live columns = [
     data_table.column("opened_at", "Day"),

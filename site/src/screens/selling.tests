@@ -1,5 +1,5 @@
-import test_tabs
-import ../steps { figures, holdings, lines, open_till, ring_up }
+import test_tabs { open_tab }
+import ../steps { close_till, figures, holdings, lines, open_next_day, open_till, ring_up }
 
 with test_tabs
 
@@ -37,4 +37,25 @@ test "voiding a whole sale asks first" {
   tab.click("Void it")
   ring_up(tab, ["Apple"])
   expect tab.is_visible("Sale 2") and lines(tab) == ["1 × Apple $0.70"]
+}
+
+test "a question that was left open doesn't void the next day's sale" {
+  first = open_till([])
+  ring_up(first, ["Soda"])
+  first.click("Void sale")
+  second = open_tab("/")
+  close_till(second, [])
+  open_next_day(second)
+  ring_up(second, ["Apple"])
+  first.click("Void it")
+  expect lines(second) == ["1 × Apple $0.70"]
+}
+
+test "lines that are added while the question is open aren't voided unseen" {
+  tab = open_till([])
+  ring_up(tab, ["Soda"])
+  tab.click("Void sale")
+  ring_up(open_tab("/"), ["Apple"])
+  tab.click("Void it")
+  expect lines(tab) == ["1 × Soda $1.40", "1 × Apple $0.70"]
 }

@@ -2,6 +2,7 @@
 import unicode
 import widgets/dialog
 import ../parts/words { dollars, sale_name, summary }
+import ../rules/sale { Sale }
 import ../rules/shift { Shift }
 import ../state/till
 
@@ -16,7 +17,7 @@ pub view ParkedSales(shift: Shift) {
         <button
           class="plain slip"
           aria-label="Resume {sale_name(id, sale)}"
-          on.click={till.resume(id)}
+          on.click={till.resume(id, sale)}
         >
           <strong>"{sale_name(id, sale)} "</strong>
           <span>
@@ -28,11 +29,11 @@ pub view ParkedSales(shift: Shift) {
   }
 }
 
-pub view ParkDialog(id: Size, label: Str, on.close) {
-  var typed: Text = label
+pub view ParkDialog(id: Size, sale: Sale, on.close) {
+  var typed: Text = sale.label
 
   fn park() {
-    till.park(id, unicode.trim(@typed))
+    till.park(id, sale, unicode.trim(@typed))
     on.close()
   }
 

@@ -29,7 +29,7 @@ pub view Paying(id: Size, sale: Sale, drawer: Cash) {
       <button
         class="primary"
         disabled={@change is none}
-        on.click={checkout.complete(id, @total, @change else return)}
+        on.click={checkout.complete(id, sale, @change else return)}
       >
         "Complete sale"
       </button>

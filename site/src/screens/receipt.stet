@@ -29,7 +29,13 @@ pub view Receipt(id: Size, sale: Sale, drawer: Cash) {
     }
   </Paper>
   if @is_refunding and sale.status is :paid(payment) {
-    <RefundDialog id={id} paid={payment} drawer={drawer} on.close={@is_refunding = false}/>
+    <RefundDialog
+      id={id}
+      sale={sale}
+      paid={payment}
+      drawer={drawer}
+      on.close={@is_refunding = false}
+    />
   }
 }
 
@@ -47,11 +53,11 @@ view Money(title: Str, payment: Payment) {
   if payment.donated != 0 { <Figure label="Donated" cents={payment.donated}/> }
 }
 
-view RefundDialog(id: Size, paid: Payment, drawer: Cash, on.close) {
+view RefundDialog(id: Size, sale: Sale, paid: Payment, drawer: Cash, on.close) {
   live plan = plan_refund(paid, drawer)
 
   <dialog.Dialog aria-label="Refund this sale" on.close={on.close()}>
-    <form on.submit={till.refund(id, @plan else return)}>
+    <form on.submit={till.refund(id, sale, @plan else return)}>
       <h2>"Refund this sale"</h2>
       if @plan is some(plan) {
         if not plan.taken.is_empty() { <p>"First ask for {listed(plan.taken)}."</p> }

@@ -65,7 +65,7 @@ view Key(product: Product) {
 view Ticket(id: Size, sale: Sale) {
   var is_parking = false
 
-  action void_sale() {
+  action void_sale(take seen: Sale) {
     skip if running
 
     detail = "Its lines will stay on the record as voided."
@@ -76,7 +76,7 @@ view Ticket(id: Size, sale: Sale) {
       decline: "Keep it",
       is_destructive: true,
     ) {
-      till.void_sale(id)
+      till.void_sale(id, seen)
     }
   }
 
@@ -86,7 +86,7 @@ view Ticket(id: Size, sale: Sale) {
         <button
           class="ghost icon"
           aria-label="Void one {group.name}"
-          on.click={till.void_line(id, group.last)}
+          on.click={till.void_line(id, sale, group.last)}
         >
           <Icon name={icons.circle_minus}/>
         </button>
@@ -96,7 +96,7 @@ view Ticket(id: Size, sale: Sale) {
       <Figure label="Total" cents={sale.total()} is_total={true}/>
     </div>
     view buttons() {
-      <button on.click={void_sale()}><Icon name={icons.ban}/>"Void sale"</button>
+      <button on.click={void_sale(sale)}><Icon name={icons.ban}/>"Void sale"</button>
       <button on.click={@is_parking = true}><Icon name={icons.square_parking}/>"Park"</button>
       <button class="primary" disabled={sale.total() == 0} on.click={checkout.begin(sale)}>
         "Pay {dollars(sale.total())}"
@@ -104,6 +104,6 @@ view Ticket(id: Size, sale: Sale) {
     }
   </Paper>
   if @is_parking {
-    <ParkDialog id={id} label={sale.label} on.close={@is_parking = false}/>
+    <ParkDialog id={id} sale={sale} on.close={@is_parking = false}/>
   }
 }

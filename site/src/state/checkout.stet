@@ -33,6 +33,6 @@ fn offer(take handed: Cash, take card: Card) { @tender = Tender { handed, card }
 
 pub fn set_gift(cents: Int) { @tender.gift = u32(cents) }
 
-pub fn complete(id: Size, total: Int, change: Cash) {
-  if till.pay(id, @tender.payment(total, change, Clock.now())) { @begun_for = none }
+pub fn complete(id: Size, sale: Sale, change: Cash) {
+  if till.pay(id, sale, @tender.payment(sale.total(), change, Clock.now())) { @begun_for = none }
 }

@@ -4,7 +4,7 @@ import widgets/toasts
 import ../rules/books { Books }
 import ../rules/cash { Cash, Piece }
 import ../rules/closing { Closing }
-import ../rules/sale { Payment, Price, Void }
+import ../rules/sale { Payment, Price, Sale, Void }
 import ../rules/shift { Move, Refusal, Shift }
 
 // Nothing tells the page when full storage has room again, so a failed save is tried this often.
@@ -49,32 +49,49 @@ fn change_shift(change: pure fn(edit Shift, Moment) fails Refusal) -> ignorable 
   true
 }
 
+// `seen` is the sale that was on the screen. Another tab may since have changed it, or begun a new
+// day in which its id is someone else's.
+fn change_sale(
+  id: Size,
+  seen: Sale,
+  change: pure fn(edit Shift, Moment) fails Refusal,
+) -> ignorable Bool {
+  change_shift((edit shift, now) => {
+    if shift.sales.get(id) != seen { fail Refusal.sale_changed }
+    change(edit shift, now)
+  })
+}
+
 pub fn ring_up(name: Str, price: Price) {
   change_shift((edit shift, now) => shift.ring_up(name, price, now))
 }
 
-pub fn void_line(id: Size, position: Size) {
-  change_shift((edit shift, now) => shift.void_line(id, position, now))
+pub fn void_line(id: Size, seen: Sale, position: Size) {
+  change_sale(id, seen, (edit shift, now) => shift.void_line(id, position, now))
 }
 
-pub fn void_sale(id: Size) {
-  change_shift((edit shift, now) => shift.void_sale(id, Void { at: now, reason: :canceled }))
+pub fn void_sale(id: Size, seen: Sale) {
+  change_sale(id, seen, (edit shift, now) => {
+    shift.void_sale(id, Void { at: now, reason: :canceled })
+  })
 }
 
-pub fn park(id: Size, label: Str) { change_shift((edit shift, _) => shift.park(id, label)) }
+pub fn park(id: Size, seen: Sale, label: Str) {
+  change_sale(id, seen, (edit shift, _) => shift.park(id, label))
+}
 
-pub fn resume(id: Size) { change_shift((edit shift, _) => shift.resume(id)) }
+pub fn resume(id: Size, seen: Sale) { change_sale(id, seen, (edit shift, _) => shift.resume(id)) }
 
-pub fn pay(id: Size, payment: Payment) -> Bool {
-  change_shift((edit shift, _) => shift.pay(id, payment))
+pub fn pay(id: Size, seen: Sale, payment: Payment) -> Bool {
+  change_sale(id, seen, (edit shift, _) => shift.pay(id, payment))
 }
 
 pub fn move_cash(taken: Cash, given: Cash, note: Str) -> Bool {
   change_shift((edit shift, now) => shift.move_cash(Move { at: now, taken, given, note }))
 }
 
-pub fn refund(id: Size, planned: Payment) {
-  change_shift((edit shift, now) => shift.refund(id, Payment { ..planned, at: now }))
+pub fn refund(id: Size, seen: Sale, planned: Payment) {
+  change_sale(id, seen, (edit shift, now) => shift.refund(id, Payment { ..planned, at: now }))
 }
 
 pub fn close(seen: Shift, counted: Cash) -> Bool {

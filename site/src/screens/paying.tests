@@ -161,3 +161,13 @@ test "refunding the last sale doesn't bring back an earlier customer's change" {
   for key in ["Journal", "Show sale 2", "Refund", "Refund it", "Sell"] { tab.click(key) }
   expect figures(tab) == []
 }
+
+test "money that was tapped before a sale was parked isn't there when it's resumed" {
+  first = open_till([])
+  offer(first, ["Water"], ["$1 bill"])
+  second = open_tab("/")
+  for key in ["Park", "Park it"] { second.click(key) }
+  wait(10m)
+  first.click("Resume Sale 1")
+  expect figures(first) == ["Total $1.00"]
+}

@@ -171,3 +171,21 @@ test "money that was tapped before a sale was parked isn't there when it's resum
   first.click("Resume Sale 1")
   expect figures(first) == ["Total $1.00"]
 }
+
+const interruptions: List<List<Text>> = [
+  ["Park", "Park it", "Resume Sale 2"],
+  ["Resume Sale 1", "Resume Sale 2"],
+  ["Resume Sale 1", "Pay $1.40", "Card", "Complete sale", "Resume Sale 2"],
+  ["Void one Water"],
+]
+
+test "a payment starts over, however another tab interrupts it" {
+  first = open_till([])
+  ring_up(first, ["Soda"])
+  for key in ["Park", "Park it"] { first.click(key) }
+  offer(first, ["Water", "Water"], ["$1 bill", "Rest on card"])
+  second = open_tab("/")
+  expect first.is_enabled("Complete sale")
+  for key in interruptions[each(0..interruptions.size)] { second.click(key) }
+  expect figures(first) == figures(second) and not first.is_visible("Complete sale")
+}

@@ -4,10 +4,19 @@ import ../rules/sale { Sale }
 import ../rules/tender { Card, Tender }
 import ./till
 
-// The sale as it was when payment began. If another tab changes it, the payment starts over.
+// The sale as it was when payment began.
 var begun_for: Sale? = none
 
 pub var tender = Tender {}
+
+live on_counter: Sale? = if till.stage is :open(shift) and shift.current is some(id) { shift.sales[id] } else { none }
+
+// If another tab changes the sale or takes it off the counter, the payment starts over.
+task cancel_if_interrupted {
+  run while @begun_for is not none and @begun_for != @on_counter
+
+  cancel()
+}
 
 pub fn is_paying(sale: Sale) -> Bool { @begun_for == sale }
 

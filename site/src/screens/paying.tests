@@ -189,3 +189,9 @@ test "a payment starts over, however another tab interrupts it" {
   for key in interruptions[each(0..interruptions.size)] { second.click(key) }
   expect figures(first) == figures(second) and not first.is_visible("Complete sale")
 }
+
+test "a customer can say to keep the change when the drawer can't make it" {
+  tab = open_till([])
+  sell(tab, ["Hot dog"], ["$5 bill", "“Keep the change”"])
+  expect readout(tab) == "In the drawer $5.00"
+}

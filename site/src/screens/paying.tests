@@ -195,3 +195,12 @@ test "a customer can say to keep the change when the drawer can't make it" {
   sell(tab, ["Hot dog"], ["$5 bill", "“Keep the change”"])
   expect readout(tab) == "In the drawer $5.00"
 }
+
+test "all of the change can be donated, whatever the drawer holds" {
+  tab = open_till([("$1 bills", each(0, 1, 20)), ("quarters", each(0, 3))])
+  (bill, change) = each(("$5 bill", "$1.75"), ("$20 bill", "$16.75"))
+  offer(tab, ["Hot dog"], [bill, "“Keep the change”"])
+  expect figures(tab)[2..] == ["Change $0.00", "Donated {change}"]
+  for key in ["Complete sale", "Journal"] { tab.click(key) }
+  expect tab.texts(css(".stats dd")) == ["$3.25", "$0.00", change, "0"]
+}

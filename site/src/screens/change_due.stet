@@ -27,10 +27,12 @@ view Change(drawer: Cash, change: Cash) {
     <Donated/>
   } else if not change.is_empty() {
     <Advice drawer={drawer} owed={change.cents()}/>
-    <button on.click={checkout.set_gift(change.cents())}>
-      <Icon name={icons.heart}/>"“Keep the change”"
-    </button>
+    <KeepTheChange owed={change.cents()}/>
   }
+}
+
+view KeepTheChange(owed: Int) {
+  <button on.click={checkout.set_gift(owed)}><Icon name={icons.heart}/>"“Keep the change”"</button>
 }
 
 view NoChange(drawer: Cash, owed: Int) {
@@ -54,6 +56,7 @@ view WaysOut(drawer: Cash, owed: Int) {
       <Icon name={icons.heart}/>"They'll donate {dollars(gift)}"
     </button>
   }
+  <KeepTheChange owed={owed}/>
 }
 
 view Advice(drawer: Cash, owed: Int) {

@@ -1,4 +1,4 @@
-import test_tabs { BrowserTab, css, open_tab, wait }
+import test_tabs { BrowserTab, becomes_true, css, open_tab, wait }
 import ../steps {
   close_till, figures, open_next_day, open_till, press_main, ring_up, saved_till, sell,
 }
@@ -61,4 +61,17 @@ test "each closing shows its own report, whatever the times of the others" {
     tab.click("Reports")
     expect figures(tab)[0].starts_with("1 × {name}")
   }
+}
+
+test "the end of a long report can be reached with the keyboard" {
+  set_time_limit(120s)
+  tab = open_till([])
+  for _ in 0..12 { ring_up(tab, ["Cookie"]) }
+  close_till(tab, [])
+  difference = css(".figure", showing: "Difference")
+  edge = tab.bounding_box("Print the report").y
+  expect tab.bounding_box(difference).y > edge
+  tab.press_in("Print the report", "shift+tab")
+  tab.press("end")
+  expect becomes_true(10s, () => tab.bounding_box(difference).y < edge)
 }

@@ -44,3 +44,17 @@ test "a void that couldn't be saved is saved once there's room" {
   tab.reload()
   expect lines(tab) == ["VOID 1 × Cookie $0.85"]
 }
+
+test "Tab reaches the till roll on every screen that has one, so that keys can scroll it" {
+  set_time_limit(120s)
+  tab = open_till([])
+  for screen in ["Sell", "Drawer", "Journal", "Reports", "Close"] {
+    tab.click(screen)
+    for _ in 0..30 {
+      if tab.is_focused(css(".paper")) { break }
+      tab.press("tab")
+    }
+
+    expect tab.is_focused(css(".paper"))
+  }
+}

@@ -9,8 +9,10 @@ aside { display: flex; flex-direction: column; gap: 0.75rem; min-height: 0; }
   color: #26221b;
   font: 0.92rem/1.4 var(--font-roll);
   overflow-wrap: anywhere;
-  outline: none;
 }
+
+/* The ring is drawn inside, since the mask below would cut it off. */
+.paper:focus-visible { outline: 2px solid; outline-offset: -0.6rem; }
 
 h2 { padding-bottom: 0.6rem; border-bottom: var(--tear-line); font: 700 1rem var(--font-roll); letter-spacing: 0.1em; text-align: center; text-transform: uppercase; }
 .paper :global(h3) { margin-top: 0.5rem; padding-top: 0.7rem; border-top: var(--tear-line); font: 700 0.8rem var(--font-roll); letter-spacing: 0.1em; text-transform: uppercase; }

@@ -4,7 +4,7 @@ import ./words { dollars }
 // The buttons stay in view below the paper, however long it gets.
 pub view Paper(title: Str, children: view(), buttons: view()) {
   <aside aria-label={title}>
-    <div class="paper light" id="paper" tabindex="-1">
+    <div class="paper light" id="paper" tabindex="0">
       <h2>{title}</h2>
       children()
     </div>

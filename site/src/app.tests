@@ -1,4 +1,4 @@
-import test_tabs { css, wait }
+import test_tabs { css, open_tab, role, wait }
 import ./steps { lines, offer, open_till, ring_up, sell }
 
 with test_tabs
@@ -57,4 +57,21 @@ test "Tab reaches the till roll on every screen that has one, so that keys can s
 
     expect tab.is_focused(css(".paper"))
   }
+}
+
+test "a tab that can never save again goes on saying so, and asks before it's reloaded" {
+  first = open_till([])
+  second = open_tab("/")
+  first.set_storage_full(true)
+  sell(first, ["Water"], ["$1 bill"])
+  first.click("Dismiss")
+
+  // Once the second tab has saved, the first can't without erasing that.
+  first.set_storage_full(false)
+  ring_up(second, ["Apple"])
+  sell(first, ["Water"], ["$1 bill"])
+  wait(1m)
+  expect first.texts(role(:alert)).any(text => text.contains("aren't being saved"))
+  first.reload()
+  expect first.browser_messages() == ["Leave site?"]
 }

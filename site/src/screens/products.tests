@@ -1,4 +1,4 @@
-import test_tabs { BrowserTab, css }
+import test_tabs { BrowserTab, css, wait }
 import ../steps { lines, open_till, ring_up }
 
 with test_tabs
@@ -53,4 +53,17 @@ test "the keys can be put in another order" {
   tab.press("space")
   tab.click("Sell")
   expect tab.texts(css(".key strong"))[..2] == ["Pizza slice", "Hot dog"]
+}
+
+test "a price that couldn't be saved is saved once there's room" {
+  tab = open_products()
+  tab.set_storage_full(true)
+  tab.click("Edit Soda")
+  tab.type("Price", "2")
+  tab.click("Save")
+  tab.set_storage_full(false)
+  wait(10s)
+  tab.reload()
+  ring_up(tab, ["Soda"])
+  expect lines(tab) == ["1 × Soda $2.00"]
 }

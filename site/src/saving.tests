@@ -1,0 +1,52 @@
+// Whatever a volunteer changes is either saved, or they're warned for as long as it isn't.
+import test_tabs { BrowserTab, role, wait }
+import ./steps { open_till, ring_up }
+
+with test_tabs
+
+// There's one for each kind of thing that's saved.
+const changes: List<List<Text>> = [
+  ["Void one Water"],
+  ["Pay $1.00", "Card", "Complete sale"],
+  ["Drawer", "One dime more", "Record it"],
+  ["Close", "One dime more"],
+  ["Close", "Close the till", "Close it"],
+  ["Products", "Edit Soda", "Remove"],
+]
+
+fn all_saved(tab: BrowserTab) -> List<Text?> {
+  tab.stored_keys(:unsent).map(key => tab.stored(:unsent, key))
+}
+
+fn is_warning(tab: BrowserTab) -> Bool {
+  tab.texts(role(:alert)).any(text => text.contains("aren't being saved"))
+}
+
+fn with_unsaved_change() -> BrowserTab {
+  tab = open_till([])
+  ring_up(tab, ["Water"])
+  tab.set_storage_full(true)
+  for key in changes[each(0..changes.size)] { tab.click(key) }
+  tab
+}
+
+test "any change is saved once there's room, and the warnings then stop" {
+  set_time_limit(120s)
+  tab = with_unsaved_change()
+  before = all_saved(tab)
+  tab.set_storage_full(false)
+  wait(5s)
+  expect all_saved(tab) != before and not is_warning(tab)
+  tab.reload()
+  expect tab.browser_messages() == []
+}
+
+test "until then there's a warning that stays, and a reload asks first" {
+  set_time_limit(120s)
+  tab = with_unsaved_change()
+  tab.click("Dismiss")
+  wait(5s)
+  expect is_warning(tab)
+  tab.reload()
+  expect tab.browser_messages() == ["Leave site?"]
+}

@@ -103,7 +103,7 @@ small.aside { display: block; font-size: 0.75rem; }
 
 /* Only the till roll is printed. */
 @media print {
-  .bar, .work { display: none; }
+  .bar, .alert, .work { display: none; }
   .till { background: none; }
   .station { display: block; max-width: 100mm; margin: auto; padding: 0; }
 }

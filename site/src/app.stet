@@ -2,6 +2,7 @@ import icons { Icon }
 import widgets/dialog
 import widgets/tabs
 import widgets/toasts
+import ./parts/warnings { Warnings }
 import ./parts/words { dollars }
 import ./screens/closing_up { ClosingUp }
 import ./screens/journal { Journal }
@@ -31,11 +32,7 @@ view Page() {
       </tabs.Tabs>
       <Readout/>
     </header>
-    if till.is_unreadable {
-      <p class="alert danger" role="alert">
-        "The saved day is damaged or doesn't add up, so it's been set aside. Count the drawer to start afresh."
-      </p>
-    }
+    <Warnings/>
     <main><tabs.Panel id="screens" class="station"><Station/></tabs.Panel></main>
     <dialog.ConfirmDialog/>
     <toasts.ToastList/>

@@ -51,3 +51,13 @@ test "a receipt is printed with its voided lines, and without the journal" {
   expect lines(tab) == ["VOID 1 × Cookie $0.85", "1 × Apple $0.70"]
   expect figures(tab) == ["Total $0.70", "Card $0.70"] and shows_only_paper(tab)
 }
+
+test "a report that can't be saved is printed without the warning" {
+  set_time_limit(120s)
+  tab = open_till([])
+  tab.set_storage_full(true)
+  close_till(tab, [])
+  expect tab.is_visible(css(".alert"))
+  tab.set_printing(true)
+  expect shows_only_paper(tab)
+}

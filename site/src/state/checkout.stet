@@ -9,7 +9,11 @@ var begun_for: Sale? = none
 
 pub var tender = Tender {}
 
-live on_counter: Sale? = if till.stage is :open(shift) and shift.current is some(id) { shift.sales[id] } else { none }
+live on_counter: Sale? = if till.stage is :open(shift) and shift.current is some(id) {
+  shift.sales[id]
+} else {
+  none
+}
 
 // If another tab changes the sale or takes it off the counter, the payment starts over.
 task cancel_if_interrupted {

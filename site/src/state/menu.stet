@@ -3,6 +3,7 @@ import json { Json }
 import storage
 import extra/sortable
 import ../rules/sale { Price }
+import ./till
 
 pub type Color = yellow | pink | blue | green
 
@@ -31,6 +32,16 @@ const starters: List<Product> = [
 live saved = storage.slot("products", starters, area: :unsent)
 
 pub live products = @saved.value
+pub live has_failed = @saved.has_failed
+
+task save_again {
+  run while @saved.has_failed
+
+  loop {
+    await sleep(till.retry_delay)
+    @saved.change(_ => {})
+  }
+}
 
 // Replaces the product that has its id, or else adds it.
 pub fn save(product: Product) {

@@ -17,6 +17,7 @@ pub live count = @saved.value.count
 pub live closed_days = @saved.value.closed_days()
 pub live earlier_days = @saved.value.earlier
 pub live is_unreadable = @saved.is_unreadable and @stage is :unused
+pub live has_failed = @saved.has_failed
 
 task save_again {
   run while @saved.has_failed

@@ -1,0 +1,25 @@
+// Trouble with what's saved. Each warning stays on every screen for as long as it's true.
+import router
+import ../state/menu
+import ../state/till
+
+pub view Warnings() {
+  live has_unsaved_changes = till.has_failed or menu.has_failed
+
+  task ask_before_leaving {
+    run while @has_unsaved_changes
+
+    await router.ask_before_leaving("Leave, and lose the changes that haven't been saved?")
+  }
+
+  if @has_unsaved_changes {
+    <p class="alert danger" role="alert">
+      "This tab's changes aren't being saved, so a reload would lose them. If this doesn't go away, close the day here and print its report."
+    </p>
+  }
+  if till.is_unreadable {
+    <p class="alert danger" role="alert">
+      "The saved day is damaged or doesn't add up, so it's been set aside. Count the drawer to start afresh."
+    </p>
+  }
+}

@@ -67,3 +67,10 @@ test "a price that couldn't be saved is saved once there's room" {
   ring_up(tab, ["Soda"])
   expect lines(tab) == ["1 × Soda $2.00"]
 }
+
+test "the sample prices don't take the place of damaged ones unannounced" {
+  tab = open_till([])
+  tab.store(:unsent, "products", `[{"id":"Soda","price":2`)
+  tab.reload()
+  expect tab.has_text(css(".alert"), "sample products")
+}

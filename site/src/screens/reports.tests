@@ -75,3 +75,11 @@ test "the end of a long report can be reached with the keyboard" {
   tab.press("end")
   expect becomes_true(10s, () => tab.bounding_box(difference).y < edge)
 }
+
+test "Reports says how many days it can't read" {
+  tab = open_till([])
+  for key in ["days/1", "days/2"] { tab.store_file(key, `{"shift":{}}`.bytes) }
+  tab.reload()
+  tab.click("Reports")
+  expect tab.has_text(css(".alert"), "2 reports")
+}

@@ -50,3 +50,28 @@ test "until then there's a warning that stays, and a reload asks first" {
   tab.reload()
   expect tab.browser_messages() == ["Leave site?"]
 }
+
+test "whichever saved thing is damaged, the page says so" {
+  set_time_limit(120s)
+  tab = open_till([])
+  for key in ["Products", "Edit Soda", "Remove", "Reports"] { tab.click(key) }
+  expect tab.count(role(:alert)) == 0
+
+  for key in tab.stored_keys(:unsent) {
+    whole = tab.stored(:unsent, key) else panic("the key was just listed")
+    for damaged in ["7", whole.first_bytes(whole.size / 2)] {
+      tab.store(:unsent, key, damaged)
+      tab.reload()
+      expect tab.count(role(:alert)) == 1
+    }
+
+    tab.store(:unsent, key, whole)
+  }
+
+  for damaged in ["7", `{"shift":`] {
+    tab.store_file("days/1", damaged.bytes)
+    tab.reload()
+    tab.click("Reports")
+    expect tab.count(role(:alert)) == 1
+  }
+}

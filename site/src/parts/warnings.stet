@@ -22,4 +22,9 @@ pub view Warnings() {
       "The saved day is damaged or doesn't add up, so it's been set aside. Count the drawer to start afresh."
     </p>
   }
+  if menu.is_unreadable {
+    <p class="alert danger" role="alert">
+      "The saved products are damaged, so these are the sample products. Check their prices on the Products screen."
+    </p>
+  }
 }

@@ -43,6 +43,15 @@ pub view Reports() {
 
   <div class="work">
     <h1>"Closed days"</h1>
+    if archive.is_unavailable {
+      <p class="alert danger" role="alert">
+        "This browser won't open the filed reports, so some days may be missing here."
+      </p>
+    } else if archive.unreadable_count > 0 {
+      <p class="alert danger" role="alert">
+        "This list leaves out {archive.unreadable_count.with_noun("report", "reports")} that can't be read."
+      </p>
+    }
     <div class="ledger">
       <data_table.Table table={@table} label="Closed days" empty="No day has been closed yet.">
         view cell(row, field) {

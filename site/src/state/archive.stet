@@ -12,6 +12,8 @@ live safely_filed = till.earlier_days.filter(day => @filed.is_saved and is_filed
 
 pub live days = with_days(@filed.all, @unfiled)
 pub live has_failed = @filed.has_failed or @filed.is_unavailable
+pub live is_unavailable = @filed.is_unavailable
+pub live unreadable_count = @filed.unreadable.size
 
 task file_closed_days {
   run while not @filed.is_loading and not @unfiled.is_empty()

@@ -32,6 +32,7 @@ const starters: List<Product> = [
 live saved = storage.slot("products", starters, area: :unsent)
 
 pub live products = @saved.value
+pub live is_unreadable = @saved.is_unreadable
 pub live has_failed = @saved.has_failed
 
 task save_again {

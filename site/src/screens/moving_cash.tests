@@ -1,5 +1,7 @@
 import test_tabs
-import ../steps { close_till, count, figures, holdings, offer, open_till, pile, readout }
+import ../steps {
+  close_till, count, figures, holdings, offer, open_next_day, open_till, pile, readout, sell,
+}
 
 with test_tabs
 
@@ -40,4 +42,20 @@ test "a move is on the report, and counts toward the expected cash" {
   expect figures(tab)[7..] == [
     "+ Put in $2.00", "− Taken out $5.00", "Expected $7.00", "Counted $7.00", "Difference $0.00",
   ]
+}
+
+test "a move that's half entered waits while a customer is served" {
+  tab = open_till([])
+  tab.click("Drawer")
+  count(tab, [("quarters", 40)])
+  tab.click("Sell")
+  sell(tab, ["Water"], ["Card"])
+  tab.click("Drawer")
+  expect figures(tab) == ["Going in $10.00", "Coming out $0.00"]
+
+  // It isn't carried into the next day, whose count already has that money.
+  close_till(tab, [])
+  open_next_day(tab)
+  tab.click("Drawer")
+  expect figures(tab) == ["Going in $0.00", "Coming out $0.00"]
 }

@@ -1,5 +1,5 @@
 import test_tabs { css, open_tab, role }
-import ../steps { count, figures, open_till, readout }
+import ../steps { close_till, count, figures, open_till, readout }
 
 with test_tabs
 
@@ -42,4 +42,14 @@ test "a saved day that's been tampered with is set aside" {
   tab.store(:unsent, "till", saved.replace(`"drawer":{"counts":[7`, `"drawer":{"counts":[6`))
   tab.reload()
   expect tab.has_text(role(:alert), "doesn't add up") and readout(tab) == "Closed"
+}
+
+test "a volunteer's name outlasts a look at the products, and is for that day alone" {
+  tab = open_tab("/")
+  tab.type("Who's on the till? (optional)", "Ana")
+  for key in ["Products", "Open", "Open with $0.00"] { tab.click(key) }
+  close_till(tab, [])
+  expect tab.is_visible("On the till: Ana")
+  tab.click("Open")
+  expect tab.value("Who's on the till? (optional)") == ""
 }

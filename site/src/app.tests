@@ -1,5 +1,5 @@
 import test_tabs { css, open_tab, role, wait }
-import ./steps { lines, offer, open_till, ring_up, sell }
+import ./steps { figures, lines, offer, open_till, ring_up, sell }
 
 with test_tabs
 
@@ -74,4 +74,24 @@ test "a tab that can never save again goes on saying so, and asks before it's re
   expect first.texts(role(:alert)).any(text => text.contains("aren't being saved"))
   first.reload()
   expect first.browser_messages() == ["Leave site?"]
+}
+
+test "every screen that has fields is found as it was left" {
+  (screen, field) = each(
+    ("Open", "Who's on the till? (optional)"),
+    ("Open", "Number of dimes"),
+    ("Sell", "Or part on card"),
+    ("Drawer", "Number of dimes"),
+    ("Drawer", "What's it for? (optional)"),
+    ("Close", "Number of dimes"),
+  )
+
+  tab = if screen == "Open" { open_tab("/") } else { open_till([]) }
+  tab.click(screen)
+  if screen == "Sell" { offer(tab, ["Hot dog"], ["$1 bill"]) }
+  if screen == "Drawer" { tab.click(each("Put in", "Take out")) }
+  tab.type(field, "2")
+  before = figures(tab)
+  for key in ["Reports", screen] { tab.click(key) }
+  expect tab.value(field).to_float() == 2.0 and figures(tab) == before
 }

@@ -92,6 +92,6 @@ test "every screen that has fields is found as it was left" {
   if screen == "Drawer" { tab.click(each("Put in", "Take out")) }
   tab.type(field, "2")
   before = figures(tab)
-  for key in ["Reports", screen] { tab.click(key) }
+  for key in ["Reports", screen] { tab.click(role(:tab, key)) }
   expect tab.value(field).to_float() == 2.0 and figures(tab) == before
 }

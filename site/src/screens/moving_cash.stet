@@ -10,11 +10,23 @@ import ../rules/cash { Cash, Piece }
 import ../rules/shift { Shift }
 import ../state/till
 
+// A move that's half entered outlasts a visit to another screen, but not the day.
+var going_in = Cash.empty()
+var coming_out = Cash.empty()
+var note = ""
+
+fn clear() {
+  (@going_in, @coming_out, @note) = (Cash.empty(), Cash.empty(), "")
+}
+
+task clear_once_closed {
+  run while till.stage is not :open(_)
+
+  clear()
+}
+
 pub view MovingCash(shift: Shift) {
-  var going_in = Cash.empty()
-  var coming_out = Cash.empty()
-  var is_taking_out = false
-  var note = ""
+  var is_taking_out = not @coming_out.is_empty()
 
   live filled = shift.drawer.plus(@going_in)
   live lacking =
@@ -22,8 +34,7 @@ pub view MovingCash(shift: Shift) {
   live is_blank = @going_in.is_empty() and @coming_out.is_empty()
 
   fn record() {
-    if not till.move_cash(@going_in, @coming_out, unicode.trim(@note)) { return }
-    (@going_in, @coming_out, @note) = (Cash.empty(), Cash.empty(), "")
+    if till.move_cash(@going_in, @coming_out, unicode.trim(@note)) { clear() }
   }
 
   <div class="work">

@@ -11,9 +11,16 @@ const sample_float: Cash = Cash.of([
   (:ten, 2), (:five, 6), (:one, 25), (:quarter, 40), (:dime, 30), (:nickel, 30), (:penny, 50),
 ])
 
-pub view Opening() {
-  var volunteer = ""
+// It outlasts a visit to another screen, but not the opening.
+var volunteer = ""
 
+task clear_once_open {
+  run while till.stage is :open(_)
+
+  @volunteer = ""
+}
+
+pub view Opening() {
   <div class="work">
     <header>
       <hgroup>

@@ -33,14 +33,17 @@ spec fn helps(drawer: Cash, owed: Int, extra: Cash, change: Cash) -> Bool {
   }
 }
 
+pub spec fn nothing_helps(drawer: Cash, owed: Int) -> Bool {
+  every extra in handfuls {
+    every change: Cash { not helps(drawer, owed, extra, change) }
+  }
+}
+
 // Asks for as few pieces as will help, and among those, for the ones that leave the least change.
 pub fn suggest(drawer: Cash, owed: Int) -> Suggestion? {
   claim if result is some(found) { helps(drawer, owed, found.extra, found.change) }
-  claim if result is none {
-    every extra in handfuls {
-      every change: Cash { not helps(drawer, owed, extra, change) }
-    }
-  }
+  claim if result is some(found) { handfuls.has(found.extra) }
+  claim if result is none { nothing_helps(drawer, owed) }
 
   plain = make_change(drawer, owed)
   var best: Suggestion? = none

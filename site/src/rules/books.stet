@@ -2,7 +2,7 @@
 import json { Json }
 import ./cash { Cash, Piece }
 import ./closing { Closing }
-import ./shift { Refusal, Shift }
+import ./shift { Refusal, Shift, keeps_payments, keeps_record }
 
 pub type Stage = unused | open(Shift) | closed(Closing)
 
@@ -16,7 +16,25 @@ pub type Books {
   // Nothing but `release` drops or changes a closed day.
   claim every method except [release] { (old self).closed_days().is_prefix_of(@closed_days()) }
 
+  // Nothing drops the day that's open, or swaps it for one that lacks any of its record.
+  claim every method {
+    if (old self).stage is :open(was) {
+      match @stage {
+        :unused => false
+        :open(shift) => carries_on(was, shift)
+        :closed(day) => carries_on(was, day.shift)
+      }
+    }
+  }
+
 pub Books is Json
+
+spec fn carries_on(before: Shift, after: Shift) -> Bool {
+  after.opening == before.opening
+    and before.moves.is_prefix_of(after.moves)
+    and keeps_record(before.sales, after.sales)
+    and keeps_payments(before.sales, after.sales)
+}
 
 pub fn Books.new() -> Books { Books {} }
 

@@ -1,5 +1,5 @@
 // Works out how to undo a payment with what the drawer holds now.
-import ./advice { suggest }
+import ./advice { nothing_helps, suggest }
 import ./cash { Cash }
 import ./change { make_change }
 import ./sale { Payment }
@@ -11,6 +11,11 @@ pub fn plan_refund(paid: Payment, drawer: Cash) -> Payment? {
     if drawer.holds(cash) and cash.cents() == paid.taken.cents() - paid.given.cents() {
       result is some(refund) and refund.taken.cents() == 0
     }
+  }
+
+  // Nobody is refused a refund that a few coins from their pocket would make possible.
+  claim if result is none {
+    nothing_helps(drawer, paid.taken.cents() - paid.given.cents())
   }
 
   owed = paid.taken.cents() - paid.given.cents()

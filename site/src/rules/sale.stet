@@ -146,6 +146,10 @@ pub fn grouped(lines: [Line]) -> List<Group> {
     group.quantity == lines.count(line => is_in_group(line, group))
   }
 
+  claim every line in lines {
+    any group in result { is_in_group(line, group) }
+  }
+
   // So a group's Void button voids one of its own lines.
   claim every group in result {
     lines.get(group.last) is some(line) and is_in_group(line, group)

@@ -55,7 +55,7 @@ pub spec fn keeps_record(before: [Sale], after: [Sale]) -> Bool {
     and every id, sale in before { keeps_lines(sale.lines, after[id].lines) }
 }
 
-spec fn keeps_payments(before: [Sale], after: [Sale]) -> Bool {
+pub spec fn keeps_payments(before: [Sale], after: [Sale]) -> Bool {
   before.size <= after.size and every id, sale in before {
     now = after[id].status
     sale.is_unfinished()

@@ -6,6 +6,15 @@ A touch till for a small counter. It knows every bill and coin in its drawer, ma
     stet prove --thorough           # proves the claims
     stet test --thorough --scripts  # runs the tests, a few of which need Chromium and Node
 
+## Questions for the owner
+
+1. **Should only one tab be allowed to sell?** Today every tab can. If one has changes that it couldn't save, and another then saves, the first can never save again. It says so, and closing the day there files its report, but the two records aren't merged. Two tabs that save within a few milliseconds can also lose one change.
+2. **Should selling stop while nothing can be saved?** Today it goes on under a warning, so a crash, or a reload that's confirmed, loses those sales and voids.
+3. **Should a day that's closed twice have one report?** That takes a failed save and a reload. Today both are kept, and nothing marks them as overlapping, so adding up the rows counts some sales twice.
+4. **Should closing open the print dialog by itself?** The brief says that it prints. Today the report is shown, and printing takes one press.
+5. **Should a mistyped count stop the volunteer?** Today an entry such as "4o" is outlined in red, gets a notice and counts as none. The day can still be opened or closed, or the move recorded, and none of those can be edited afterward.
+6. **Should "Clear the count" and a product's Remove ask first?** Today each takes one tap, with no undo.
+
 ## Using it
 
 1. **Open.** Count the drawer, or tap "Try a sample drawer".
@@ -25,9 +34,11 @@ Everything is saved in this browser only, so clearing its site data erases the r
 - Change is never rounded. A customer can donate all of it, or the odd cents that the drawer can't make, and the report shows that apart from sales.
 - Money that's moved without a sale counts as cash taken or given back, and has its own lines on the report.
 - A refund is of a whole sale, on the same day, and goes back as it was paid. Its lines become voided, and so do those of a sale that's unpaid at closing.
-- A reload keeps sales and a half-finished count. It drops a payment that wasn't completed.
-- If storage is full, the till says so, goes on working, and tries to save again every two seconds. A reload before that succeeds goes back to what was last saved. A new day can open meanwhile, and the till holds each closed day until its report is safely stored.
+- A reload keeps sales and a half-finished count. It drops a payment or a move that wasn't completed, though those outlast a visit to another screen.
+- If another tab changes a sale or takes it off the counter, its payment starts over. A button that was shown for a sale is refused once that sale has changed.
+- If storage is full, the till keeps a warning up, goes on working, and tries to save again every two seconds. A reload before that succeeds asks first, and then goes back to what was last saved. A new day can open meanwhile, and the till holds each closed day until its report is safely stored.
 - If a day's report was stored but its closing wasn't, a reload finds the day still open. Closing it again adds a second report, and both are kept.
+- Going back to an older release drops any saved field that it doesn't know, which can include a closed day that's waiting to be filed.
 
 ## The rules, and what's proved
 
@@ -38,13 +49,13 @@ These are proved of the code in site/src/rules, for any call that returns.
 | Change is exact, and the drawer holds it. | change.stet, tender.stet |
 | If the drawer can make the change at all, the till finds it, in the fewest pieces. | change.stet, tender.stet |
 | The amounts for "Still to pay", "Rest on card" and change that the drawer can't make are exact. | tender.stet |
-| The change in a suggestion or a refund is in the drawer too. A suggestion always helps, and one is made whenever a handful on the till's list would. That list is only tested. A donation of odd cents is the smallest that works. | advice.stet, refund.stet |
+| The change in a suggestion or a refund is in the drawer too. A suggestion is a handful from the till's list that helps, and one is made whenever any would. A refund is offered whenever the drawer can make it, alone or with such a handful. That list is only tested. A donation of odd cents is the smallest that works. | advice.stet, refund.stet |
 | The change that's worked out for a sale with something to pay is accepted, is what's recorded, and is what leaves the drawer. So is a refund. A customer who adds the suggested coins gets the amount that they were told, in no more pieces. | promises.stet |
 | Expected cash is the opening count, plus cash taken, minus cash given back, in total and for each kind of piece. The opening count, moves and earlier payments are never rewritten, even by closing. | shift.stet, closing.stet |
-| An unpaid sale's payment is accepted just when it comes to the total, the card isn't charged more than that, and the drawer holds its change. | shift.stet, sale.stet |
+| An unpaid sale's payment is accepted just when it comes to the total, the card isn't charged more than that, and the drawer holds its change. It's then the latest payment, whatever the clock says. | shift.stet, sale.stet |
 | A sale can be voided, parked or resumed just when it's unpaid, and a line can be voided just when it still stands on such a sale. A void takes off those lines and no others. Parking and resuming change no sale's lines or total. | shift.stet |
 | A paid sale's refund is accepted just when it reverses the payment and the drawer holds it. It voids that sale's lines, and changes no other sale. | shift.stet |
-| No line is removed from a day, even by closing it, and a voided line never changes. | shift.stet, closing.stet |
+| No line is removed from a day, even by closing it, and a voided line never changes. No change that's made through these rules drops the open day, or swaps it for one that lacks any of its record. | shift.stet, closing.stet, books.stet |
 | An open day closes unless its figures have changed since the volunteer saw them. Closing voids every unpaid sale, and changes no other. The difference is the counted cash minus the expected cash, and the pieces to count again are just those that differ. | books.stet, closing.stet |
 | The report lists each voided line once, and no other line as voided. Sales plus voids come to all that was rung up. | totals.stet |
 | Sales, donations, card and the cash totals each match the record. The items sold have their true quantities, and add up to the total of sales. Sales plus donations equal cash plus card. | totals.stet |
@@ -52,12 +63,13 @@ These are proved of the code in site/src/rules, for any call that returns.
 
 The search for change tries only two counts of each piece: as many as fit, and one fewer. change_proof.stet shows why that's enough. It depends on the values of US money, so another currency needs that proof redone.
 
-A saved day is checked at run time, as it's read. If the day in the till doesn't add up, it's set aside and the page says so. A filed report that doesn't is left out of Reports.
+A saved day is checked at run time, as it's read. If the day in the till doesn't add up, it's set aside and the page says so. A filed report that doesn't is left out of Reports, which says how many are. If the products can't be read, the samples take their place, under a warning.
 
 These are only tested:
 
 - What each piece is worth, what the page draws, and that each button passes the right values to the rules. promises.stet makes the same calls as the screens, but no proof says so.
-- Saving, reloading, using two tabs, and filing closed days, including while storage is full.
+- Saving, reloading, using two tabs, and filing closed days, including while storage is full. No proof stops state/till.stet from saving a fresh till over the old one.
+- That a button changes only the sale that it was shown for, and that closing shows that day's report.
 - The order of a ticket's lines, and which suggestion is chosen when several would help.
 - Printing. Both Print buttons are pressed in the built site, and a report of several sheets is read back from Chromium's PDF. No other browser has been tried, and no real printer.
 

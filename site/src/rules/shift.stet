@@ -1,5 +1,5 @@
-// A day at the till, from the opening count on. Only this file can change a Shift, so its claims
-// hold whatever the page does. A saved Shift is tested against them as it's read.
+// A day at the till, from the opening count on. Only this file can change a Shift, and
+// books.stet rules out swapping it for another. A saved Shift has to add up as it's read.
 import json { Json }
 import ./cash { Cash, Piece }
 import ./sale { Line, Payment, Price, Sale, Void, keeps_lines, voids_the_rest }

@@ -6,15 +6,6 @@ A touch till for a small counter. It knows every bill and coin in its drawer, ma
     stet prove --thorough           # proves the claims
     stet test --thorough --scripts  # runs the tests, a few of which need Chromium and Node
 
-## Questions for the owner
-
-1. **Should only one tab be allowed to sell?** Today every tab can. If one has changes that it couldn't save, and another then saves, the first can never save again. It says so, and closing the day there files its report, but the two records aren't merged. Two tabs that save within a few milliseconds can also lose one change.
-2. **Should selling stop while nothing can be saved?** Today it goes on under a warning, so a crash, or a reload that's confirmed, loses those sales and voids.
-3. **Should a day that's closed twice have one report?** That takes a failed save and a reload. Today both are kept, and nothing marks them as overlapping, so adding up the rows counts some sales twice.
-4. **Should closing open the print dialog by itself?** The brief says that it prints. Today the report is shown, and printing takes one press.
-5. **Should a mistyped count stop the volunteer?** Today an entry such as "4o" is outlined in red, gets a notice and counts as none. The day can still be opened or closed, or the move recorded, and none of those can be edited afterward.
-6. **Should "Clear the count" and a product's Remove ask first?** Today each takes one tap, with no undo.
-
 ## Using it
 
 1. **Open.** Count the drawer, or tap "Try a sample drawer".
@@ -29,15 +20,22 @@ Everything is saved in this browser only, so clearing its site data erases the r
 ## Where the brief was silent
 
 - The money is US dollars, from the penny to the $100 bill. There's no tax.
+- A count is a whole number from 0 to 9,999, and a blank means none. While a count or the card amount is mistyped, its opening, closing, move or payment can't be recorded, and a message by the main button names the field. That goes for both sides of a move.
+- "Clear the count" and a product's "Remove" ask first. Declining changes nothing.
 - The customer's money goes into the drawer first, so it can be part of their own change.
 - An extra coin *helps* if it makes change possible, or if fewer pieces then cross the counter. The till asks for at most four pennies, nickels, dimes, quarters or $1 bills.
+- Advice never calls a customer's own money change. Where it would, the till asks for the extra pieces instead of theirs, and "Swap it" does both in one tap. Money that's handed back is neither cash taken nor cash given back.
 - Change is never rounded. A customer can donate all of it, or the odd cents that the drawer can't make, and the report shows that apart from sales.
 - Money that's moved without a sale counts as cash taken or given back, and has its own lines on the report.
 - A refund is of a whole sale, on the same day, and goes back as it was paid. Its lines become voided, and so do those of a sale that's unpaid at closing.
+- Closing shows the report, and doesn't open the print dialog. A button does that.
 - A reload keeps sales and a half-finished count. It drops a payment or a move that wasn't completed, though those outlast a visit to another screen.
+- Every tab may sell, but **use just one tab.** If one has changes that it couldn't save, and another then saves, the first can never save again. It says so, and closing the day there files its report, but the two records aren't merged. Two tabs that save within a few milliseconds can also lose one change.
 - If another tab changes a sale or takes it off the counter, its payment starts over. A button that was shown for a sale is refused once that sale has changed.
 - If storage is full, the till keeps a warning up, goes on working, and tries to save again every two seconds. A reload before that succeeds asks first, and then goes back to what was last saved. A new day can open meanwhile, and the till holds each closed day until its report is safely stored.
-- If a day's report was stored but its closing wasn't, a reload finds the day still open. Closing it again adds a second report, and both are kept.
+- Selling goes on under that warning, so a crash, or a reload that's confirmed, loses the sales and voids that weren't saved.
+- If a day's report was stored but its closing wasn't, a reload finds the day still open. Closing it again adds a second report, and both are kept, since each may have sales that the other lacks. Each is marked "Closed more than once", in the list, on the report and in print, and their sales shouldn't be added together.
+- Reports are taken to be of one day when they have the same opening time and the same opening count, piece for piece. So two different days that share both, as they could if the clock were stuck, are marked too.
 - Going back to an older release drops any saved field that it doesn't know, which can include a closed day that's waiting to be filed.
 
 ## The rules, and what's proved

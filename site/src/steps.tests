@@ -15,6 +15,16 @@ pub fn open_till(counts: [(Str, Int)]) -> BrowserTab {
   tab
 }
 
+pub fn open_sample_till() -> BrowserTab {
+  tab = open_tab("/")
+  tab.click("Try a sample drawer")
+  press_main(tab)
+  tab
+}
+
+// What the message by the main button says, or "" if there's none.
+pub fn objection(tab: BrowserTab) -> Text { tab.texts(css("aside footer [role=alert]")).join("") }
+
 pub fn figures(tab: BrowserTab) -> List<Text> { tab.texts(css(".figure")) }
 
 pub fn readout(tab: BrowserTab) -> Text { tab.texts(css(".readout")).join("") }

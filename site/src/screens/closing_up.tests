@@ -1,5 +1,7 @@
 import test_tabs { css, open_tab }
-import ../steps { close_till, count, figures, open_till, readout, ring_up, sell }
+import ../steps {
+  close_till, count, figures, objection, open_sample_till, open_till, readout, ring_up, sell,
+}
 
 with test_tabs
 
@@ -74,4 +76,12 @@ test "the till isn't closed on figures that another tab has since changed" {
   tab.click("Close it")
   expect readout(tab) == "In the drawer $1.00"
   expect tab.is_visible("The day's figures have changed. Please check the count again.")
+}
+
+test "the day can't be closed on a mistyped count" {
+  tab = open_sample_till()
+  tab.click("Close")
+  tab.type("Number of pennies", "-1")
+  expect tab.is_disabled("Close the till")
+  expect objection(tab) == "Enter a whole number from 0 to 9,999 for the pennies."
 }

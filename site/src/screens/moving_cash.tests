@@ -1,6 +1,7 @@
 import test_tabs
 import ../steps {
-  close_till, count, figures, holdings, offer, open_next_day, open_till, pile, readout, sell,
+  close_till, count, figures, holdings, objection, offer, open_next_day, open_sample_till,
+  open_till, pile, readout, sell,
 }
 
 with test_tabs
@@ -58,4 +59,20 @@ test "a move that's half entered waits while a customer is served" {
   open_next_day(tab)
   tab.click("Drawer")
   expect figures(tab) == ["Going in $0.00", "Coming out $0.00"]
+}
+
+test "a move can't be recorded while a count on its other side is mistyped" {
+  tab = open_sample_till()
+  tab.click("Drawer")
+  tab.type("Number of $20 bills", "1o")
+  tab.click("Take out")
+  count(tab, [("$10 bills", 2)])
+  expect tab.is_disabled("Record it")
+  expect objection(tab) == "Enter a whole number from 0 to 9,999 for the $20 bills to put in."
+  tab.click("Put in")
+  expect tab.value("Number of $20 bills") == "1o"
+  count(tab, [("$20 bills", 1)])
+  tab.click("Record it")
+  expect readout(tab) == "In the drawer $90.00"
+  expect holdings(tab) == "0 0 1 0 6 0 25 0 0 40 30 30 50"
 }

@@ -1,5 +1,5 @@
 import test_tabs { css, open_tab, role }
-import ../steps { close_till, count, figures, open_till, readout }
+import ../steps { close_till, count, figures, objection, open_till, readout }
 
 with test_tabs
 
@@ -52,4 +52,20 @@ test "a volunteer's name outlasts a look at the products, and is for that day al
   expect tab.is_visible("On the till: Ana")
   tab.click("Open")
   expect tab.value("Who's on the till? (optional)") == ""
+}
+
+test "the till can't be opened until each mistyped count is put right" {
+  tab = open_tab("/")
+  tab.click("Try a sample drawer")
+  tab.type("Number of quarters", "4o")
+  tab.type("Number of dimes", "10000")
+  expect tab.is_disabled(css("aside .primary"))
+  expect objection(tab) == "Enter a whole number from 0 to 9,999 for the quarters and dimes."
+  tab.type("Number of quarters", "40")
+  expect tab.is_disabled(css("aside .primary"))
+  expect objection(tab) == "Enter a whole number from 0 to 9,999 for the dimes."
+  tab.type("Number of dimes", "")
+  expect objection(tab) == ""
+  tab.click("Open with $87.00")
+  expect readout(tab) == "In the drawer $87.00"
 }

@@ -1,6 +1,7 @@
 import test_tabs { css, open_tab, wait }
 import ../steps {
-  count, figures, holdings, lines, offer, open_till, pile, readout, ring_up, saved_till, sell,
+  count, figures, holdings, lines, objection, offer, open_sample_till, open_till, pile, readout,
+  ring_up, saved_till, sell,
 }
 
 with test_tabs
@@ -203,4 +204,16 @@ test "all of the change can be donated, whatever the drawer holds" {
   expect figures(tab)[2..] == ["Change $0.00", "Donated {change}"]
   for key in ["Complete sale", "Journal"] { tab.click(key) }
   expect tab.texts(css(".stats dd")) == ["$3.25", "$0.00", change, "0"]
+}
+
+test "a sale can't be completed while the card amount is mistyped" {
+  tab = open_sample_till()
+  offer(tab, ["Hot dog", "Cookie"], ["$5 bill"])
+  tab.type("Or part on card", "2.5o")
+  expect tab.is_disabled("Complete sale")
+  expect objection(tab) == "Enter a card amount from 0 to 99,999.99, such as 2.50."
+  tab.type("Or part on card", "2.50")
+  expect objection(tab) == ""
+  tab.click("Complete sale")
+  expect figures(tab) == ["Paid $4.10", "Change $3.40"]
 }

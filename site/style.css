@@ -36,6 +36,7 @@
 /* Quick taps on one key mustn't zoom the page or select its words. */
 button { touch-action: manipulation; user-select: none; }
 dialog button, dialog input, .paper input { min-height: 2.75rem; }
+input[aria-invalid="true"] { outline: 2px solid var(--destructive); }
 button.primary { border-color: transparent; background: var(--brass); color: #231a05; }
 
 .bar { display: flex; flex-wrap: wrap; align-items: center; gap: 0.5rem 1.5rem; padding: 0.55rem 1.25rem; background: #0004; }
@@ -96,6 +97,9 @@ small.aside { display: block; font-size: 0.75rem; }
 }
 
 @media screen and (width < 56rem) {
+  /* A field that gets the focus is scrolled out from behind the buttons at the bottom. */
+  html:has(input:focus) { scroll-padding-bottom: 6rem; }
+
   .bar { column-gap: 0.5rem; }
   .bar [role="tablist"] { order: 1; flex-basis: 100%; gap: 0; }
   .bar [role="tab"] { flex: 1 1 auto; justify-content: center; padding: 0 0.3rem; font-size: 0.85rem; }

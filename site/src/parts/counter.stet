@@ -1,42 +1,51 @@
 // The drawer with a field under each compartment, for the opening and the closing count.
 import ../rules/cash { Piece }
+import ../rules/closing { mismatches }
 import ../state/till
 import ./drawer { Drawer }
+import ./entries { Counts, largest_count }
 
-const largest_count = 9999
+// The count is saved, and shared by every tab. `typed` is the text of this tab's fields.
+pub view Counter(edit typed: Counts) {
+  task follow_count {
+    restart on till.count
 
-type Count = Int where 0 <= it <= largest_count, "Enter a count from 0 to 9,999."
+    for piece in mismatches(till.count, @typed.cash()) {
+      @typed.set(piece, till.count.count(piece))
+    }
+  }
 
-pub view Counter() {
   <Drawer cash={till.count} is_large={true}>
     view under(piece) {
-      <CountField
-        piece={piece}
-        count={till.count.count(piece)}
-        on.count={till.set_count(piece, value)}
-      />
+      <CountField piece={piece} typed={edit @typed} on.count={till.set_count(piece, value)}/>
     }
   </Drawer>
 }
 
-pub view CountField(piece: Piece, count: u32, on.count: u32) {
-  var typed: Count? = none
+pub view ClearCount(edit typed: Counts) {
+  fn clear() {
+    @typed = Counts {}
+    till.clear_count()
+  }
 
-  // A zero is left blank, so that there's nothing to delete before typing.
-  task follow_count {
-    restart on count
+  <button on.click={clear()}>"Clear the count"</button>
+}
 
-    if (@typed else 0) != count {
-      @typed = if count == 0 { none } else { Count.of(Int(count)) }
-    }
+pub view CountField(piece: Piece, edit typed: Counts, on.count: u32) {
+  live count = @typed.cash().count(piece)
+
+  fn step_to(number: u32) {
+    @typed.set(piece, number)
+    on.count(number)
   }
 
   <input
     inputmode="numeric"
     placeholder="0"
     aria-label="Number of {piece.plural}"
-    value={edit @typed}
-    on.input={on.count(u32(@typed else 0))}
+    aria-invalid={@typed.is_mistyped(piece)}
+    value={edit @typed.entries[Int(piece)]}
+    on.input={on.count(@count)}
   />
 
   // These are for fingers. Tab skips them, and goes straight to the next count.
@@ -44,16 +53,16 @@ pub view CountField(piece: Piece, count: u32, on.count: u32) {
     <button
       tabindex="-1"
       aria-label="One {piece.singular} fewer"
-      disabled={count == 0}
-      on.click={on.count(count - 1)}
+      disabled={@count == 0}
+      on.click={step_to(@count - 1)}
     >
       "−"
     </button>
     <button
       tabindex="-1"
       aria-label="One {piece.singular} more"
-      disabled={count >= largest_count}
-      on.click={on.count(count + 1)}
+      disabled={@count >= largest_count}
+      on.click={step_to(@count + 1)}
     >
       "+"
     </button>

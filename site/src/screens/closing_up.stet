@@ -1,6 +1,7 @@
 // The end of the day, when the drawer is counted again.
 import widgets/dialog
-import ../parts/counter { Counter }
+import ../parts/counter { ClearCount, Counter }
+import ../parts/entries { Counts, objection_to_counts }
 import ../parts/paper { Figure, Paper }
 import ../parts/report { Reconciliation, Stamp }
 import ../parts/words { verdict }
@@ -25,6 +26,9 @@ action close(take shift: Shift, take counted: Cash) {
 }
 
 pub view ClosingUp(shift: Shift) {
+  var typed = Counts {}
+
+  live objection = objection_to_counts(@typed.mistyped())
   live unpaid = shift.sales.count(sale => sale.is_unfinished())
 
   <div class="work">
@@ -34,12 +38,12 @@ pub view ClosingUp(shift: Shift) {
         <p>"Enter what's really there. Any difference goes on the report."</p>
       </hgroup>
       if not till.count.is_empty() {
-        <button on.click={till.clear_count()}>"Clear the count"</button>
+        <ClearCount typed={edit @typed}/>
       }
     </header>
-    <Counter/>
+    <Counter typed={edit @typed}/>
   </div>
-  <Paper title="Closing count">
+  <Paper title="Closing count" objection={@objection}>
     if @unpaid > 0 {
       <p class="problem">"Closing will void {@unpaid.with_noun("unpaid sale", "unpaid sales")}."</p>
     }
@@ -51,7 +55,9 @@ pub view ClosingUp(shift: Shift) {
       <Reconciliation expected={shift.drawer} counted={till.count}/>
     }
     view buttons() {
-      <button class="primary" on.click={close(shift, till.count)}>"Close the till"</button>
+      <button class="primary" disabled={@objection is not none} on.click={close(shift, till.count)}>
+        "Close the till"
+      </button>
     }
   </Paper>
 }

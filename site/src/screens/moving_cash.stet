@@ -3,21 +3,31 @@ import locale
 import unicode
 import ../parts/counter { CountField }
 import ../parts/drawer { Drawer }
+import ../parts/entries { Counts, objection_to_counts }
 import ../parts/paper { Figure, Paper }
 import ../parts/pieces { Pile }
 import ../parts/report { Moves }
-import ../rules/cash { Cash, Piece }
 import ../rules/shift { Shift }
 import ../state/till
 
 // A move that's half entered outlasts a visit to another screen, but not the day.
-var going_in = Cash.empty()
-var coming_out = Cash.empty()
+var typed_in = Counts {}
+var typed_out = Counts {}
 var note = ""
 
-fn clear() {
-  (@going_in, @coming_out, @note) = (Cash.empty(), Cash.empty(), "")
+live going_in = @typed_in.cash()
+live coming_out = @typed_out.cash()
+
+live objection =
+  objection_to_counts(mistyped_on(@typed_in, "put in") + mistyped_on(@typed_out, "take out"))
+
+// Only one side's fields are in view, so the message says which side it means.
+fn mistyped_on(typed: Counts, side: Str) -> List<Text> {
+  names = typed.mistyped()
+  if names.is_empty() { [] } else { ["{locale.list(names)} to {side}"] }
 }
+
+fn clear() { (@typed_in, @typed_out, @note) = (Counts {}, Counts {}, "") }
 
 task clear_once_closed {
   run while till.stage is not :open(_)
@@ -54,22 +64,14 @@ pub view MovingCash(shift: Shift) {
       view under(piece) {
         <small>"Holds " <b class="held">"{shift.drawer.count(piece)}"</b></small>
         if @is_taking_out {
-          <CountField
-            piece={piece}
-            count={@coming_out.count(piece)}
-            on.count={@coming_out.set(piece, value)}
-          />
+          <CountField piece={piece} typed={edit @typed_out}/>
         } else {
-          <CountField
-            piece={piece}
-            count={@going_in.count(piece)}
-            on.count={@going_in.set(piece, value)}
-          />
+          <CountField piece={piece} typed={edit @typed_in}/>
         }
       }
     </Drawer>
   </div>
-  <Paper title="No sale">
+  <Paper title="No sale" objection={@objection}>
     <Figure label="Going in" cents={@going_in.cents()} is_total={true}/>
     <Pile cash={@going_in}/>
     <Figure label="Coming out" cents={@coming_out.cents()} is_total={true}/>
@@ -82,7 +84,11 @@ pub view MovingCash(shift: Shift) {
     <label>"What's it for? (optional)" <input maxlength="40" value={edit @note}/></label>
     <Moves moves={shift.moves}/>
     view buttons() {
-      <button class="primary" disabled={@is_blank or not @lacking.is_empty()} on.click={record()}>
+      <button
+        class="primary"
+        disabled={@is_blank or not @lacking.is_empty() or @objection is not none}
+        on.click={record()}
+      >
         "Record it"
       </button>
     }

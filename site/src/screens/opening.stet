@@ -1,6 +1,7 @@
 // The start of the day, when the drawer is counted.
 import unicode
-import ../parts/counter { Counter }
+import ../parts/counter { ClearCount, Counter }
+import ../parts/entries { Counts, objection_to_counts }
 import ../parts/paper { Figure, Paper }
 import ../parts/words { counted, dollars }
 import ../rules/cash { Cash }
@@ -21,6 +22,15 @@ task clear_once_open {
 }
 
 pub view Opening() {
+  var typed = Counts {}
+
+  live objection = objection_to_counts(@typed.mistyped())
+
+  fn start_from(cash: Cash) {
+    @typed = Counts {}
+    till.replace_count(cash)
+  }
+
   <div class="work">
     <header>
       <hgroup>
@@ -28,16 +38,16 @@ pub view Opening() {
         <p>"Enter how many of each bill and coin there are. Change is made from just these."</p>
       </hgroup>
       if not till.count.is_empty() {
-        <button on.click={till.clear_count()}>"Clear the count"</button>
+        <ClearCount typed={edit @typed}/>
       } else if till.stage is :closed(last) and not last.counted.is_empty() {
-        <button on.click={till.replace_count(last.counted)}>"Start from the last count"</button>
+        <button on.click={start_from(last.counted)}>"Start from the last count"</button>
       } else {
-        <button on.click={till.replace_count(sample_float)}>"Try a sample drawer"</button>
+        <button on.click={start_from(sample_float)}>"Try a sample drawer"</button>
       }
     </header>
-    <Counter/>
+    <Counter typed={edit @typed}/>
   </div>
-  <Paper title="Opening count">
+  <Paper title="Opening count" objection={@objection}>
     if archive.has_failed and till.stage is :closed(_) {
       <p class="problem">
         "This browser couldn't file the last report. The till will keep trying, but print it to be safe."
@@ -55,7 +65,11 @@ pub view Opening() {
     <div class="sum"><Figure label="Total" cents={till.count.cents()} is_total={true}/></div>
     <label>"Who's on the till? (optional)" <input maxlength="40" value={edit @volunteer}/></label>
     view buttons() {
-      <button class="primary" on.click={till.open(unicode.trim(@volunteer))}>
+      <button
+        class="primary"
+        disabled={@objection is not none}
+        on.click={till.open(unicode.trim(@volunteer))}
+      >
         "Open with {dollars(till.count.cents())}"
       </button>
     }

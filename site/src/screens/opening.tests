@@ -69,3 +69,26 @@ test "the till can't be opened until each mistyped count is put right" {
   tab.click("Open with $87.00")
   expect readout(tab) == "In the drawer $87.00"
 }
+
+test "a step, the sample drawer and clearing each replace a mistyped count" {
+  tab = open_tab("/")
+  for (key, left) in [
+    ("Try a sample drawer", ""),
+    ("Clear the count", ""),
+    ("One $2 bill more", "1"),
+  ] {
+    tab.type("Number of $2 bills", "1o")
+    tab.click(key)
+    expect tab.value("Number of $2 bills") == left and objection(tab) == ""
+  }
+}
+
+test "a mistyped count stays while another tab counts, until it counts that piece" {
+  first = open_tab("/")
+  second = open_tab("/")
+  first.type("Number of quarters", "4o")
+  count(second, [("dimes", 3)])
+  expect first.value("Number of quarters") == "4o" and first.is_disabled("Open with $0.30")
+  count(second, [("quarters", 4)])
+  expect first.value("Number of quarters") == "4" and first.is_enabled("Open with $1.30")
+}

@@ -1,4 +1,5 @@
 // Taking payment: the money that's handed over, a card, and the change.
+import editing { Draft }
 import icons { Icon }
 import ../parts/drawer { Holdings }
 import ../parts/paper { Figure, Paper }
@@ -9,7 +10,25 @@ import ../rules/sale { Sale }
 import ../state/checkout
 import ./change_due { ChangeDue }
 
+type CardAmount = Dollars where 0 <= it.units <= 9_999_999
+
+fn is_mistyped(typed: Draft<CardAmount>) -> Bool {
+  typed.value() is none and not typed.text().is_blank()
+}
+
 pub view Paying(id: Size, sale: Sale, drawer: Cash) {
+  var typed = if checkout.tender.card is :fixed(cents) {
+    Draft.of(CardAmount(Dollars.units(cents)))
+  } else {
+    Draft<CardAmount>.blank()
+  }
+
+  live objection: Text? = if is_mistyped(@typed) {
+    "Enter a card amount from 0 to 99,999.99, such as 2.50."
+  } else {
+    none
+  }
+
   live total = sale.total()
   live filled = drawer.plus(checkout.tender.handed)
   live outcome = checkout.tender.outcome(@total, drawer)
@@ -17,10 +36,10 @@ pub view Paying(id: Size, sale: Sale, drawer: Cash) {
 
   <div class="work">
     <h1>"Tap the money that's handed over"</h1>
-    <MoneyPad/>
+    <MoneyPad typed={edit @typed}/>
     <div class="wide-only"><Holdings cash={@filled} lit={@change else Cash.empty()}/></div>
   </div>
-  <Paper title={sale_name(id, sale)}>
+  <Paper title={sale_name(id, sale)} objection={@objection}>
     <Figure label="Total" cents={@total} is_total={true}/>
     <Offered total={@total}/>
     <ChangeDue outcome={@outcome} drawer={@filled}/>
@@ -28,7 +47,7 @@ pub view Paying(id: Size, sale: Sale, drawer: Cash) {
       <button on.click={checkout.cancel()}><Icon name={icons.arrow_left}/>"Cancel payment"</button>
       <button
         class="primary"
-        disabled={@change is none}
+        disabled={@change is none or @objection is not none}
         on.click={checkout.complete(id, sale, @change else return)}
       >
         "Complete sale"
@@ -37,24 +56,18 @@ pub view Paying(id: Size, sale: Sale, drawer: Cash) {
   </Paper>
 }
 
-type CardAmount = Dollars where 0 <= it.units <= 9_999_999, "Enter an amount such as 2.50."
-
-view MoneyPad() {
-  var typed: CardAmount? = if checkout.tender.card is :fixed(cents) {
-    CardAmount.of(Dollars.units(cents))
-  } else {
-    none
-  }
-
+view MoneyPad(edit typed: Draft<CardAmount>) {
   live is_card_for_rest = checkout.tender.card is :rest
 
   fn toggle_card() {
-    @typed = none
+    @typed = Draft<CardAmount>.blank()
     checkout.set_card(if @is_card_for_rest { :unused } else { :rest })
   }
 
   fn fix_card() {
-    checkout.set_card(if @typed is some(amount) { :fixed(u32(amount.units)) } else { :unused })
+    checkout.set_card(
+      if @typed.value() is some(amount) { :fixed(u32(amount.units)) } else { :unused }
+    )
   }
 
   <div class="pad">
@@ -69,7 +82,13 @@ view MoneyPad() {
       for piece in Piece.all if piece.is_coin() { <MoneyKey piece={piece}/> }
       <label>
         "Or part on card"
-        <input inputmode="decimal" placeholder="0.00" value={edit @typed} on.input={fix_card()}/>
+        <input
+          inputmode="decimal"
+          placeholder="0.00"
+          aria-invalid={is_mistyped(@typed)}
+          value={edit @typed}
+          on.input={fix_card()}
+        />
       </label>
     </div>
   </div>

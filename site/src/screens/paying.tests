@@ -1,7 +1,7 @@
 import test_tabs { css, open_tab, wait }
 import ../steps {
-  count, figures, holdings, lines, objection, offer, open_sample_till, open_till, pile, readout,
-  ring_up, saved_till, sell,
+  close_till, count, figures, holdings, lines, objection, offer, open_sample_till, open_till, pile,
+  readout, ring_up, saved_till, sell,
 }
 
 with test_tabs
@@ -216,4 +216,45 @@ test "a sale can't be completed while the card amount is mistyped" {
   expect objection(tab) == ""
   tab.click("Complete sale")
   expect figures(tab) == ["Paid $4.10", "Change $3.40"]
+}
+
+test "a smaller bill is asked for instead of theirs, which is then on no record" {
+  tab = open_sample_till()
+  offer(tab, ["Apple"], ["$10 bill"])
+  expect figures(tab).last() == "Change $9.30"
+  expect tab.texts(css(".advice p"))
+    == ["Ask for 1 × $1 instead of their 1 × $10. Their change would be $0.30, in 2 pieces."]
+  tab.click("Swap it")
+  expect figures(tab) == ["Total $0.70", "Cash $1.00", "Change $0.30"]
+  expect pile(tab) == ["25¢×1", "5¢×1"]
+  tab.click("Complete sale")
+  close_till(tab, [])
+  expect figures(tab)[5..8] == ["+ Taken $1.00", "− Given back $0.30", "Expected $90.70"]
+}
+
+test "a swap hands back just the bills that aren't needed" {
+  tab = open_sample_till()
+  offer(tab, ["Hot dog", "Pizza slice"], ["$5 bill", "$5 bill"])
+  expect tab.texts(css(".advice p"))
+    == ["Ask for 1 × $1 instead of their 1 × $5. There would be no change."]
+  tab.click("Swap it")
+  expect tab.texts(css(".handed .counted")).map(text => text.replace(" ", "")) == ["$5×1", "$1×1"]
+}
+
+test "an empty drawer asks for exact money instead of their bill" {
+  tab = open_till([])
+  offer(tab, ["Apple"], ["$10 bill"])
+  expect tab.is_visible("The drawer can't make $9.30 in change.")
+  expect tab.texts(css(".advice p"))
+    == ["Ask for 2 quarters and 2 dimes instead of their 1 × $10. There would be no change."]
+  tab.click("Swap it")
+  tab.click("Complete sale")
+  expect holdings(tab) == "0 0 0 0 0 0 0 0 0 2 2 0 0"
+}
+
+test "advice that gives back none of their money is to add a coin" {
+  tab = open_sample_till()
+  offer(tab, ["Hot dog", "Cookie"], ["$5 bill"])
+  expect tab.texts(css(".advice p")) == ["Ask for 1 dime. Their change would be $1.00, in 1 piece."]
+  expect tab.texts(css(".advice button")) == ["Add it"]
 }

@@ -1,7 +1,7 @@
 // What the till shows is what it then does. These make the same calls as the screens, and are here
 // to be proved: the page never runs them.
 import ./advice { suggest }
-import ./cash { Cash }
+import ./cash { Cash, Piece }
 import ./refund { plan_refund }
 import ./sale { Payment }
 import ./shift { Shift }
@@ -39,17 +39,21 @@ pub fn shown_refund_is_given(before: Shift, id: Size, at: Moment) -> Bool {
     and after.drawer == before.drawer.plus(plan.taken).minus(plan.given)
 }
 
+// The amount that the till gives advice on, if it does.
+fn owed_for_advice(tender: Tender, total: Int, drawer: Cash) -> Int? {
+  match tender.outcome(total, drawer) {
+    :ready(change) if change.cents() > 0 => change.cents()
+    :no_change(cents) => cents
+    else => none
+  }
+}
+
 // A customer who finds the extra coin gets the change that they were told, in no more pieces.
 pub fn suggested_change_is_made(tender: Tender, total: Int, drawer: Cash) -> Bool {
   require tender.gift == 0
   claim result
 
-  owed = match tender.outcome(total, drawer) {
-    :ready(change) if change.cents() > 0 => change.cents()
-    :no_change(cents) => cents
-    else => return true
-  }
-
+  owed = owed_for_advice(tender, total, drawer) else return true
   told = suggest(drawer.plus(tender.handed), owed) else return true
   more = Tender { handed: tender.handed.plus(told.extra), card: tender.card }
   outcome = more.outcome(total, drawer)
@@ -57,4 +61,12 @@ pub fn suggested_change_is_made(tender: Tender, total: Int, drawer: Cash) -> Boo
   outcome is :ready(change)
     and change.cents() == told.change.cents()
     and change.size() <= told.change.size()
+}
+
+// Advice never names as change a kind of piece that the customer would be paying with.
+pub fn own_money_is_not_change(drawer: Cash, handed: Cash, owed: Int, piece: Piece) -> Bool {
+  claim result
+
+  told = suggest(drawer.plus(handed), owed) else return true
+  handed.plus(told.extra).count(piece) == 0 or told.change.count(piece) == 0
 }

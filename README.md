@@ -49,7 +49,8 @@ These are proved of the code in site/src/rules, for any call that returns.
 | If the drawer can make the change at all, the till finds it, in the fewest pieces. | change.stet, tender.stet |
 | The amounts for "Still to pay", "Rest on card" and change that the drawer can't make are exact. | tender.stet |
 | The change in a suggestion or a refund is in the drawer too. A suggestion is a handful from the till's list that helps, and one is made whenever any would. A refund is offered whenever the drawer can make it, alone or with such a handful. That list is only tested. A donation of odd cents is the smallest that works. | advice.stet, refund.stet |
-| The change that's worked out for a sale with something to pay is accepted, is what's recorded, and is what leaves the drawer. So is a refund. A customer who adds the suggested coins gets the amount that they were told, in no more pieces. | promises.stet |
+| The change that's worked out for a sale with something to pay is accepted, is what's recorded, and is what leaves the drawer. So is a refund. | promises.stet |
+| Advice hands back just the customer's pieces that are in its suggestion's change, and never names as change a kind of piece that they'd be paying with. The change that it names is in the drawer, even without their money. A customer who follows it gets the amount that they were told, in no more pieces. That they're the very same pieces is only tested. | advice.stet, promises.stet |
 | Expected cash is the opening count, plus cash taken, minus cash given back, in total and for each kind of piece. The opening count, moves and earlier payments are never rewritten, even by closing. | shift.stet, closing.stet |
 | An unpaid sale's payment is accepted just when it comes to the total, the card isn't charged more than that, and the drawer holds its change. It's then the latest payment, whatever the clock says. | shift.stet, sale.stet |
 | A sale can be voided, parked or resumed just when it's unpaid, and a line can be voided just when it still stands on such a sale. A void takes off those lines and no others. Parking and resuming change no sale's lines or total. | shift.stet |

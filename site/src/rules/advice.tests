@@ -35,3 +35,13 @@ test "the nearest amount below is less than a dollar short" {
   expect nearest_below(Cash.of([(:one, 1)]), 199) == Cash.of([(:one, 1)])
   expect nearest_below(Cash.of([(:one, 1)]), 200) is none
 }
+
+test "no more of a kind is handed back than was handed over" {
+  advice = advise(Cash.of([(:five, 3)]), Cash.of([(:twenty, 1), (:five, 1)]), 1400)
+  expect advice == Advice {
+    extra: Cash.of([(:one, 1)]),
+    handed_back: Cash.of([(:five, 1)]),
+    paying: Cash.of([(:twenty, 1), (:one, 1)]),
+    change: Cash.of([(:five, 2)]),
+  }
+}

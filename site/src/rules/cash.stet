@@ -87,6 +87,15 @@ pub fn Cash.plus(self, other: Cash) -> Cash {
   Cash { counts: List.filled_by(kinds, kind => @counts[kind] + other.counts[kind]) }
 }
 
+// The pieces that are in both piles.
+pub fn Cash.shared_with(self, other: Cash) -> Cash {
+  claim every piece: Piece {
+    result.count(piece) == min(@count(piece), other.count(piece))
+  }
+
+  Cash { counts: List.filled_by(kinds, kind => min(@counts[kind], other.counts[kind])) }
+}
+
 pub fn Cash.minus(self, part: Cash) -> Cash {
   proved require @holds(part)
   claim every piece: Piece { result.count(piece) == @count(piece) - part.count(piece) }

@@ -1,6 +1,6 @@
 // What the till shows is what it then does. These make the same calls as the screens, and are here
 // to be proved: the page never runs them.
-import ./advice { suggest }
+import ./advice { advise }
 import ./cash { Cash, Piece }
 import ./refund { plan_refund }
 import ./sale { Payment }
@@ -48,14 +48,14 @@ fn owed_for_advice(tender: Tender, total: Int, drawer: Cash) -> Int? {
   }
 }
 
-// A customer who finds the extra coin gets the change that they were told, in no more pieces.
+// A customer who follows the advice gets the change that they were told, in no more pieces.
 pub fn suggested_change_is_made(tender: Tender, total: Int, drawer: Cash) -> Bool {
   require tender.gift == 0
   claim result
 
   owed = owed_for_advice(tender, total, drawer) else return true
-  told = suggest(drawer.plus(tender.handed), owed) else return true
-  more = Tender { handed: tender.handed.plus(told.extra), card: tender.card }
+  told = advise(drawer, tender.handed, owed) else return true
+  more = Tender { handed: copy told.paying, card: tender.card }
   outcome = more.outcome(total, drawer)
   prove drawer.plus(more.handed).holds(told.change)
   outcome is :ready(change)
@@ -67,6 +67,6 @@ pub fn suggested_change_is_made(tender: Tender, total: Int, drawer: Cash) -> Boo
 pub fn own_money_is_not_change(drawer: Cash, handed: Cash, owed: Int, piece: Piece) -> Bool {
   claim result
 
-  told = suggest(drawer.plus(handed), owed) else return true
-  handed.plus(told.extra).count(piece) == 0 or told.change.count(piece) == 0
+  told = advise(drawer, handed, owed) else return true
+  told.paying.count(piece) == 0 or told.change.count(piece) == 0
 }

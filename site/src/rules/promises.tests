@@ -8,11 +8,32 @@ test "a payment, its suggestion and its refund are all carried out" {
 
   expect tender.outcome(125, shift.drawer) == :ready(change)
   expect shown_change_is_given(shift, 0, tender, noon)
-  expect suggest(shift.drawer.plus(tender.handed), 375)?.extra == Cash.of([(:quarter, 1)])
+  expect advise(shift.drawer, tender.handed, 375)?.extra == Cash.of([(:quarter, 1)])
   expect suggested_change_is_made(tender, 125, shift.drawer)
 
   paid = tender.payment(125, change, noon)
   shift.pay(0, paid)
   expect plan_refund(paid, shift.drawer)?.given == Cash.of([(:one, 1), (:quarter, 1)])
   expect shown_refund_is_given(shift, 0, noon + 1h)
+}
+
+type Few = List<Piece> where it.size <= 4
+
+// The proof gives the amount, and at most that many pieces. Here they're the very pieces.
+test "a customer who follows the advice is shown just the change that it named" (
+  float: List<Piece>,
+  pocket: Few,
+  price: u16,
+  is_part_on_card: Bool,
+) {
+  drawer = Cash.of(float.map(piece => (piece, u32(1))))
+  handed = Cash.of(pocket.map(piece => (piece, u32(1))))
+  if handed.is_empty() { return }
+  tender = Tender { handed, card: if is_part_on_card { :fixed(1) } else { :rest } }
+  total = Int(price) % handed.cents() + 1
+  owed = owed_for_advice(tender, total, drawer) else return
+  told = advise(drawer, handed, owed) else return
+
+  expect told.paying.plus(told.handed_back) == handed.plus(told.extra)
+  expect Tender { ..tender, handed: told.paying }.outcome(total, drawer) == :ready(told.change)
 }

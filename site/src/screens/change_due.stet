@@ -3,12 +3,12 @@ import icons { Icon }
 import ../parts/paper { Figure }
 import ../parts/pieces { Pile }
 import ../parts/words { dollars, listed }
-import ../rules/advice { nearest_below, suggest }
+import ../rules/advice { advise, nearest_below }
 import ../rules/cash { Cash }
 import ../rules/tender { Outcome }
 import ../state/checkout
 
-// `drawer` includes the money that's been handed over.
+// `drawer` doesn't include the money that's been handed over.
 pub view ChangeDue(outcome: Outcome, drawer: Cash) {
   <div class="due" role="status">
     match outcome {
@@ -50,7 +50,7 @@ view Donated() {
 view WaysOut(drawer: Cash, owed: Int) {
   <Advice drawer={drawer} owed={owed}/>
   <p class="aside">"You can hand their money back, and take other money or a card."</p>
-  if nearest_below(drawer, owed) is some(nearest) {
+  if nearest_below(drawer.plus(checkout.tender.handed), owed) is some(nearest) {
     gift = owed - nearest.cents()
     <button on.click={checkout.set_gift(gift)}>
       <Icon name={icons.heart}/>"They'll donate {dollars(gift)}"
@@ -60,13 +60,21 @@ view WaysOut(drawer: Cash, owed: Int) {
 }
 
 view Advice(drawer: Cash, owed: Int) {
-  if suggest(drawer, owed) is some(suggestion) {
+  if advise(drawer, checkout.tender.handed, owed) is some(told) {
+    is_swap = not told.handed_back.is_empty()
+    instead = if is_swap { " instead of their {listed(told.handed_back)}" } else { "" }
     <div class="advice">
       <p>
-        <strong>"Ask for {listed(suggestion.extra)}. "</strong>
-        "Their change would be {dollars(suggestion.change.cents())}, in {suggestion.change.size().with_noun("piece", "pieces")}."
+        <strong>"Ask for {listed(told.extra)}{instead}. "</strong>
+        if told.change.is_empty() {
+          "There would be no change."
+        } else {
+          "Their change would be {dollars(told.change.cents())}, in {told.change.size().with_noun("piece", "pieces")}."
+        }
       </p>
-      <button on.click={checkout.hand_over(suggestion.extra)}>"Add it"</button>
+      <button on.click={checkout.follow(told)}>
+        if is_swap { "Swap it" } else { "Add it" }
+      </button>
     </div>
   }
 }

@@ -42,7 +42,7 @@ pub view Paying(id: Size, sale: Sale, drawer: Cash) {
   <Paper title={sale_name(id, sale)} objection={@objection}>
     <Figure label="Total" cents={@total} is_total={true}/>
     <Offered total={@total}/>
-    <ChangeDue outcome={@outcome} drawer={@filled}/>
+    <ChangeDue outcome={@outcome} drawer={drawer}/>
     view buttons() {
       <button on.click={checkout.cancel()}><Icon name={icons.arrow_left}/>"Cancel payment"</button>
       <button

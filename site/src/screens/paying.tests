@@ -109,7 +109,7 @@ test "the drawer and the advice count the money that's just been handed over" {
   tab = open_till([])
   offer(tab, ["Coffee"], ["$2 bill", "$1 bill"])
   expect holdings(tab) == "0 0 0 0 0 1 1 0 0 0 0 0 0"
-  expect tab.has_text(css(".advice"), "Ask for 3 quarters.")
+  expect tab.has_text(css(".advice"), "Ask for 3 quarters instead of their 1 × $2.")
     and tab.is_visible("They'll donate $0.25")
 }
 

@@ -1,4 +1,5 @@
 // The payment that's being taken. Nothing reaches the drawer or the record until it's completed.
+import ../rules/advice { Advice }
 import ../rules/cash { Cash, Piece }
 import ../rules/sale { Sale }
 import ../rules/tender { Card, Tender }
@@ -38,6 +39,8 @@ pub fn hand_back(piece: Piece) {
   handed.remove(piece)
   offer(handed, @tender.card)
 }
+
+pub fn follow(advice: Advice) { offer(advice.paying, @tender.card) }
 
 pub fn set_card(card: Card) { offer(@tender.handed, card) }
 

@@ -1,0 +1,36 @@
+// What a volunteer can see on a phone without scrolling.
+import test_tabs { BrowserTab, css }
+import ../steps { offer, open_sample_till }
+
+with test_tabs
+
+fn open_on_phone() -> BrowserTab {
+  tab = open_sample_till()
+  tab.resize(390, 800)
+  tab
+}
+
+// Taps each key, and checks that no key moves, and that what's due ends above the bottom buttons.
+fn tap_money(tab: BrowserTab, keys: [Str]) {
+  places = tab.bounding_boxes(css(".pad button"))
+  for key in keys {
+    tab.press_in(key, "enter")  // A key that's clicked shrinks for a moment.
+    expect tab.bounding_boxes(css(".pad button")) == places
+
+    edge = tab.bounding_box(css("aside footer")).y
+    for box in tab.bounding_boxes(
+      css(".due :is(.figure, .problem, .counted, .advice, .advice *)")
+    ) {
+      expect box.y >= 0.0 and box.y + box.height <= edge
+    }
+  }
+}
+
+test "a phone shows the change, its pieces, the advice and its button" {
+  set_time_limit(120s)
+  tab = open_on_phone()
+  is_swap = each(true, false)
+  if is_swap { offer(tab, ["Apple"], []) } else { offer(tab, ["Hot dog", "Cookie"], []) }
+  tap_money(tab, [if is_swap { "$10 bill" } else { "$5 bill" }])
+  expect tab.is_visible(if is_swap { "Swap it" } else { "Add it" })
+}

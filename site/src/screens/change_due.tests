@@ -1,5 +1,7 @@
 // What a volunteer can see on a phone without scrolling.
+import random
 import test_tabs { BrowserTab, css }
+import ../rules/cash { Piece }
 import ../steps { offer, open_sample_till }
 
 with test_tabs
@@ -33,4 +35,17 @@ test "a phone shows the change, its pieces, the advice and its button" {
   if is_swap { offer(tab, ["Apple"], []) } else { offer(tab, ["Hot dog", "Cookie"], []) }
   tap_money(tab, [if is_swap { "$10 bill" } else { "$5 bill" }])
   expect tab.is_visible(if is_swap { "Swap it" } else { "Add it" })
+}
+
+test "so it does for any product, paid for with any bill and another piece" {
+  set_time_limit(120s)
+  bill = Piece.all[each(Int(Piece.one)..Piece.all.size)]
+  var rng = random.new(u64(Int(bill)))
+  tab = open_on_phone()
+  names = tab.texts(css(".key strong"))
+  for _ in 0..4 {
+    offer(tab, [names[rng.below(names.size)]], [])
+    tap_money(tab, [bill.singular, Piece.all[rng.below(Piece.all.size)].singular])
+    for key in ["Cancel payment", "Void sale", "Void it"] { tab.click(key) }
+  }
 }

@@ -21,10 +21,20 @@
 .pad .bank-card[aria-pressed="true"] { box-shadow: 0 0 0 3px var(--brass), 0 0 1.1rem var(--brass); }
 
 .handed { display: flex; flex-wrap: wrap; gap: 0.3rem; }
+.handed :global(.figure) { flex: 1 1 100%; }
 .handed button { display: flex; align-items: center; gap: 0.4rem; width: auto; min-height: 2.6rem; padding: 0.15rem 0.5rem; border-radius: 0.5rem; background: #0000000d; font-size: 0.8rem; }
 
 @media (width < 40rem) {
   .bills { font-size: 5cqi; }
   .coins { font-size: 5.6cqi; }
   .coins label { display: flex; width: 100%; white-space: nowrap; align-items: center; gap: 1rem; }
+
+  /* This leaves room for the change and the advice, since scrolling to them would move the keys. */
+  :global(.station:has(.pad)), :global(.work:has(.pad)), .pad { gap: 0.5rem; }
+  :global(.station:has(.pad)) { padding-top: 0.5rem; }
+  :global(.station .paper:has(.due)) { gap: 0.25rem; padding: 0.5rem 0.8rem 1rem; }
+  :global(.paper:has(.due) h2) { padding-bottom: 0.3rem; }
+  :global(.paper:has(.due) .total) { line-height: 1.1; }
+  h1.prompt { font-size: 1.1rem; }
+  .handed :global(.figure) { order: 1; flex-basis: auto; justify-content: end; align-self: center; }
 }

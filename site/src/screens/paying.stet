@@ -35,7 +35,7 @@ pub view Paying(id: Size, sale: Sale, drawer: Cash) {
   live change: Cash? = if @outcome is :ready(cash) { cash } else { none }
 
   <div class="work">
-    <h1>"Tap the money that's handed over"</h1>
+    <h1 class="prompt">"Tap the money that's handed over"</h1>
     <MoneyPad typed={edit @typed}/>
     <div class="wide-only"><Holdings cash={@filled} lit={@change else Cash.empty()}/></div>
   </div>
@@ -109,8 +109,8 @@ view Offered(total: Int) {
   live on_card = checkout.tender.on_card(total)
 
   if not @handed.is_empty() {
-    <Figure label="Cash" cents={@handed.cents()}/>
     <div class="handed">
+      <Figure label="Cash" cents={@handed.cents()}/>
       for piece in @handed.pieces() {
         <button
           class="plain"

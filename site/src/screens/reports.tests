@@ -83,3 +83,53 @@ test "Reports says how many days it can't read" {
   tab.click("Reports")
   expect tab.has_text(css(".alert"), "2 reports")
 }
+
+// Closes the day, and reloads as if its report had been filed but its closing hadn't been saved.
+fn close_and_lose_it(tab: BrowserTab) {
+  still_open = saved_till(tab)
+  close_till(tab, [])
+  tab.store(:unsent, "till", still_open)
+  tab.reload()
+}
+
+const mark = "Closed more than once"
+
+// The sales of each row that's marked. Its report has to say the same, and no other may.
+fn marked_sales(tab: BrowserTab) -> List<Text> {
+  var marked = List<Text>()
+  for at, sold in tab.texts(css("tbody tr > :nth-child(3)")) {
+    row = "tbody tr:nth-child({at + 1})"
+    tab.click(css("{row} .row-link"))
+    is_marked = tab.has_text(css(row), mark)
+    expect figures(tab).has("Total sales {sold}") and tab.has_text(css(".paper"), mark) == is_marked
+    if is_marked { marked.push(sold) }
+  }
+
+  marked.sorted()
+}
+
+test "both reports of a day that's closed twice are marked, and the next day's isn't" {
+  tab = open_till([])
+  sell(tab, ["Apple"], ["Card"])
+  close_and_lose_it(tab)
+  sell(tab, ["Water"], ["Card"])
+  close_till(tab, [])
+  expect marked_sales(tab) == ["$0.70", "$1.70"]
+
+  wait(1m)
+  open_next_day(tab)
+  sell(tab, ["Soda"], ["Card"])
+  close_till(tab, [])
+  expect tab.count(css("tbody tr")) == 3 and marked_sales(tab) == ["$0.70", "$1.70"]
+}
+
+test "the mark is printed, with what it means" {
+  set_time_limit(120s)
+  tab = open_till([])
+  close_and_lose_it(tab)
+  sell(tab, ["Water"], ["Card"])
+  close_till(tab, [])
+  tab.set_printing(true)
+  expect tab.texts(css(".overlap"))
+    == ["{mark} Its sales overlap another report's, and shouldn't be added to them."]
+}

@@ -1,6 +1,6 @@
 import test_tabs { BrowserTab, becomes_true, css, open_tab, wait }
 import ../steps {
-  close_till, figures, open_next_day, open_till, press_main, ring_up, saved_till, sell,
+  close_till, count, figures, open_next_day, open_till, press_main, ring_up, saved_till, sell,
 }
 
 with test_tabs
@@ -132,4 +132,29 @@ test "the mark is printed, with what it means" {
   tab.set_printing(true)
   expect tab.texts(css(".overlap"))
     == ["{mark} Its sales overlap another report's, and shouldn't be added to them."]
+}
+
+test "just the days with several reports are marked, whatever else the days share" {
+  set_time_limit(120s)
+  closings = each([1, 1], [1, 2], [3, 1], [2, 2])
+  (gap, next_float) = each((1s, "$1 bills"), (0s, "dollar coins"))
+  tab = open_till([("$1 bills", 1)])
+  var repeated = List<Text>()
+  for day, times in closings {
+    if day > 0 {
+      wait(gap)
+      tab.click("Open")
+      count(tab, [(next_float, 1)])
+      press_main(tab)
+      sell(tab, ["Apple"], ["Card"])
+    }
+
+    for waters in 1..=times {
+      sell(tab, ["Water"], ["Card"])
+      if waters < times { close_and_lose_it(tab) } else { close_till(tab, []) }
+      if times > 1 { repeated.push("${waters}.{7 * day}0") }
+    }
+  }
+
+  expect marked_sales(tab) == repeated.sorted()
 }

@@ -13,6 +13,9 @@
 
 .balanced { color: #17683f; }
 
+.overlap { margin: 0; padding: 0.4rem 0.6rem; border: 2px solid; color: #a5281b; }
+.overlap strong { display: block; }
+
 @media screen and (prefers-reduced-motion: no-preference) {
   .verdict { animation: stamp 250ms ease-in; }
 }

@@ -8,10 +8,18 @@ import ../rules/totals { Totals, items_sold, voided_lines }
 import ./paper { Figure, Paper }
 import ./words { dollars, verdict }
 
-pub view Report(day: Closing) {
+pub const overlap_mark = "Closed more than once"
+
+pub view Report(day: Closing, has_other_closing: Bool) {
   live totals = Totals.of(day.shift)
 
   <Paper title="Closing report">
+    if has_other_closing {
+      <p class="overlap">
+        <strong>"{overlap_mark} "</strong>
+        "Its sales overlap another report's, and shouldn't be added to them."
+      </p>
+    }
     <p class="aside">"Opened {locale.date_time(day.shift.opened_at)}"</p>
     <p class="aside">"Closed {locale.date_time(day.closed_at)}"</p>
     if not day.shift.volunteer.is_empty() {

@@ -26,3 +26,12 @@ pub fn with_days(filed: Map<Text, Closing>, days: [Closing]) -> Map<Text, Closin
 
   all
 }
+
+// Whether another report is of the same day as the one under `key`. A day has no id, so it's known
+// by its opening time and its opening count.
+pub fn has_other_closing(days: Map<Text, Closing>, key: Str) -> Bool {
+  shift = days[key].shift
+  days.any((other_key, other) => {
+    other.shift.opened_at == shift.opened_at and other.shift.opening == shift.opening and other_key != key
+  })
+}

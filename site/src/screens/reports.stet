@@ -3,9 +3,10 @@ import fields
 import locale
 import extra/data_table
 import ../parts/paper { Paper }
-import ../parts/report { Report }
+import ../parts/report { Report, overlap_mark }
 import ../parts/words { dollars, verdict }
 import ../rules/closing { Closing }
+import ../rules/filing { has_other_closing }
 import ../rules/totals { Totals }
 import ../state/archive
 import ../state/till
@@ -56,16 +57,21 @@ pub view Reports() {
       <data_table.Table table={@table} label="Closed days" empty="No day has been closed yet.">
         view cell(row, field) {
           match field {
-            "opened_at" => <button
-              class="link row-link"
-              aria-current={if @shown == row.id { "true" }}
-              on.click={
-                @chosen = row.id
-                Window.scroll_into_view("paper")
+            "opened_at" => {
+              <button
+                class="link row-link"
+                aria-current={if @shown == row.id { "true" }}
+                on.click={
+                  @chosen = row.id
+                  Window.scroll_into_view("paper")
+                }
+              >
+                {locale.date_time(row.opened_at)}
+              </button>
+              if has_other_closing(archive.days, row.id) {
+                <div><span class="badge warning">{overlap_mark}</span></div>
               }
-            >
-              {locale.date_time(row.opened_at)}
-            </button>
+            }
             "sold" => "{dollars(row.sold)}"
             "cents_over" => "{verdict(row.cents_over)}"
             else => "{@table.cell_text(row, field)}"
@@ -76,7 +82,11 @@ pub view Reports() {
     </div>
   </div>
   if @shown is some(id) {
-    <Report key={id} day={archive.days[id]}/>
+    <Report
+      key={id}
+      day={archive.days[id]}
+      has_other_closing={has_other_closing(archive.days, id)}
+    />
   } else {
     <Paper title="Closing report">
       <p class="aside">"A report is printed here when the till is closed."</p>

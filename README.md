@@ -22,7 +22,7 @@ Everything is saved in this browser only, so clearing its site data erases the r
 - The money is US dollars, from the penny to the $100 bill. There's no tax.
 - A count is a whole number from 0 to 9,999, and a blank means none. While a count or the card amount is mistyped, its opening, closing, move or payment can't be recorded, and a message by the main button names the field. That goes for both sides of a move.
 - Meanwhile the figures on the screen leave that entry out. It's known to its own tab alone. A reload blanks its field, and so does a visit to another screen, except in a move.
-- "Clear the count" and a product's "Remove" ask first. Declining changes nothing.
+- "Clear the count" and a product's "Remove" ask first. Declining changes nothing, and a count isn't cleared if another tab has changed it meanwhile.
 - The customer's money goes into the drawer first, so it can be part of their own change.
 - An extra coin *helps* if it makes change possible, or if fewer pieces then cross the counter. The till asks for at most four pennies, nickels, dimes, quarters or $1 bills.
 - Advice never calls a customer's own money change. Where it would, the till asks for the extra pieces instead of theirs, and "Swap it" does both in one tap. Money that's handed back is neither cash taken nor cash given back.

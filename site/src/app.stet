@@ -11,11 +11,14 @@ import ./screens/opening { Opening }
 import ./screens/products { Products }
 import ./screens/reports { Reports }
 import ./screens/selling { Selling }
+import ./state/menu
 import ./state/screen
 import ./state/till
 
-// Closing can't be undone.
+// These can't be undone.
 claim before till.close(_, _) { dialog.confirm returned true }
+claim before till.clear_count(_) { dialog.confirm returned true }
+claim before menu.remove(_) { dialog.confirm returned true }
 
 view Page() {
   <div class="till dark">

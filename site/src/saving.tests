@@ -11,7 +11,7 @@ const changes: List<List<Text>> = [
   ["Drawer", "One dime more", "Record it"],
   ["Close", "One dime more"],
   ["Close", "Close the till", "Close it"],
-  ["Products", "Edit Soda", "Remove"],
+  ["Products", "Edit Soda", "Remove", "Remove it"],
 ]
 
 fn all_saved(tab: BrowserTab) -> List<Text?> {
@@ -54,7 +54,7 @@ test "until then there's a warning that stays, and a reload asks first" {
 test "whichever saved thing is damaged, the page says so" {
   set_time_limit(120s)
   tab = open_till([])
-  for key in ["Products", "Edit Soda", "Remove", "Reports"] { tab.click(key) }
+  for key in ["Products", "Edit Soda", "Remove", "Remove it", "Reports"] { tab.click(key) }
   expect tab.count(role(:alert)) == 0
 
   for key in tab.stored_keys(:unsent) {

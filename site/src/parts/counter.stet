@@ -1,5 +1,6 @@
 // The drawer with a field under each compartment, for the opening and the closing count.
-import ../rules/cash { Piece }
+import widgets/dialog
+import ../rules/cash { Cash, Piece }
 import ../rules/closing { mismatches }
 import ../state/till
 import ./drawer { Drawer }
@@ -23,12 +24,15 @@ pub view Counter(edit typed: Counts) {
 }
 
 pub view ClearCount(edit typed: Counts) {
-  fn clear() {
-    @typed = Counts {}
-    till.clear_count()
+  action clear(take seen: Cash) {
+    skip if running
+
+    if await dialog.confirm("Clear the count?", detail: "Every bill and coin goes back to none.", accept: "Clear it", decline: "Keep it", is_destructive: true) {
+      if till.clear_count(seen) { @typed = Counts {} }
+    }
   }
 
-  <button on.click={clear()}>"Clear the count"</button>
+  <button on.click={clear(till.count)}>"Clear the count"</button>
 }
 
 pub view CountField(piece: Piece, edit typed: Counts, on.count: u32) {

@@ -49,6 +49,12 @@ pub fn Books.set_count(edit self, piece: Piece, number: u32) { @count.set(piece,
 
 pub fn Books.replace_count(edit self, cash: Cash) { @count = cash }
 
+// `seen` is the count that the volunteer agreed to lose. Another tab may have changed it since.
+pub fn Books.clear_count(edit self, seen: Cash) {
+  if @count != seen { fail Refusal.day_changed }
+  @count = Cash.empty()
+}
+
 // Does nothing if a day is open already, as it is when another tab got there first.
 pub fn Books.open(edit self, volunteer: Str, at: Moment) {
   claim if old @stage is :open(_) {

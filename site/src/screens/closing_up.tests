@@ -85,3 +85,15 @@ test "the day can't be closed on a mistyped count" {
   expect tab.is_disabled("Close the till")
   expect objection(tab) == "Enter a whole number from 0 to 9,999 for the pennies."
 }
+
+test "the closing count is only cleared once that's confirmed, slips and all" {
+  tab = open_till([])
+  tab.click("Close")
+  count(tab, [("dimes", 3)])
+  tab.type("Number of pennies", "1o")
+  for (answer, left) in [("Keep it", ["3", "1o"]), ("Clear it", ["", ""])] {
+    tab.click("Clear the count")
+    tab.click(answer)
+    expect [tab.value("Number of dimes"), tab.value("Number of pennies")] == left
+  }
+}

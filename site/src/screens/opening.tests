@@ -28,11 +28,13 @@ test "an entry that isn't a count adds nothing" {
   expect figures(tab) == ["Total $0.00"]
 }
 
-test "the sample drawer can be filled in and cleared" {
+test "the sample drawer can be filled in, and is only cleared once that's confirmed" {
   tab = open_tab("/")
   tab.click("Try a sample drawer")
   expect tab.is_visible("Open with $90.00")
-  tab.click("Clear the count")
+  for key in ["Clear the count", "Keep it"] { tab.click(key) }
+  expect figures(tab).last() == "Total $90.00"
+  for key in ["Clear the count", "Clear it"] { tab.click(key) }
   expect figures(tab) == ["Total $0.00"]
 }
 
@@ -79,6 +81,7 @@ test "a step, the sample drawer and clearing each replace a mistyped count" {
   ] {
     tab.type("Number of $2 bills", "1o")
     tab.click(key)
+    if key == "Clear the count" { tab.click("Clear it") }
     expect tab.value("Number of $2 bills") == left and objection(tab) == ""
   }
 }
@@ -91,4 +94,14 @@ test "a mistyped count stays while another tab counts, until it counts that piec
   expect first.value("Number of quarters") == "4o" and first.is_disabled("Open with $0.30")
   count(second, [("quarters", 4)])
   expect first.value("Number of quarters") == "4" and first.is_enabled("Open with $1.30")
+}
+
+test "a question about the opening count can't clear another tab's closing count" {
+  first = open_tab("/")
+  for key in ["Try a sample drawer", "Clear the count"] { first.click(key) }
+  second = open_tab("/")
+  for key in ["Open with $90.00", "Close", "One dime more"] { second.click(key) }
+  first.click("Clear it")
+  expect first.is_visible("The day's figures have changed. Please check the count again.")
+  expect second.value("Number of dimes") == "1"
 }

@@ -89,6 +89,21 @@ view ProductDialog(product: Product?, on.close) {
     on.close()
   }
 
+  action remove(take known: Product) {
+    skip if running
+
+    if await dialog.confirm(
+      "Remove {known.name}?",
+      detail: "Its key goes, and what's been rung up stays.",
+      accept: "Remove it",
+      decline: "Keep it",
+      is_destructive: true,
+    ) {
+      menu.remove(known.id)
+      await on.close()
+    }
+  }
+
   <dialog.Dialog aria-label={@title} on.close={on.close()}>
     <form on.submit={save()}>
       <h2>{@title}</h2>
@@ -116,16 +131,7 @@ view ProductDialog(product: Product?, on.close) {
       </div>
       <footer>
         if product is some(known) {
-          <button
-            type="button"
-            class="danger"
-            on.click={
-              menu.remove(known.id)
-              on.close()
-            }
-          >
-            "Remove"
-          </button>
+          <button type="button" class="danger" on.click={remove(known)}>"Remove"</button>
         }
         <button type="button" on.click={on.close()}>"Cancel"</button>
         <button class="primary" disabled={unicode.trim(@name).is_empty()}>"Save"</button>

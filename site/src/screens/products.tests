@@ -40,6 +40,7 @@ test "changing or removing a product leaves what's been rung up alone" {
   tab.click("Save")
   tab.click("Edit Apple")
   tab.click("Remove")
+  tab.click("Remove it")
   tab.click("Sell")
   ring_up(tab, ["Soda"])
   expect lines(tab) == ["1 × Soda $1.40", "1 × Apple $0.70", "1 × Soda $2.00"]
@@ -73,4 +74,16 @@ test "the sample prices don't take the place of damaged ones unannounced" {
   tab.store(:unsent, "products", `[{"id":"Soda","price":2`)
   tab.reload()
   expect tab.has_text(css(".alert"), "sample products")
+}
+
+test "a product is only removed once that's confirmed" {
+  tab = open_products()
+  tab.click("Edit Apple")
+  tab.type("Name", "Pear")
+  for key in ["Remove", "Keep it"] { tab.click(key) }
+  expect tab.value("Name") == "Pear"
+  for key in ["Cancel", "Sell"] { tab.click(key) }
+  expect tab.texts(css(".key strong")).has("Apple")
+  for key in ["Products", "Edit Apple", "Remove", "Remove it", "Sell"] { tab.click(key) }
+  expect not tab.texts(css(".key strong")).has("Apple")
 }

@@ -32,7 +32,14 @@ pub fn set_count(piece: Piece, number: u32) { @saved.change(it => it.set_count(p
 
 pub fn replace_count(cash: Cash) { @saved.change(it => it.replace_count(cash)) }
 
-pub fn clear_count() { replace_count(Cash.empty()) }
+pub fn clear_count(seen: Cash) -> Bool {
+  @saved.change(it => it.clear_count(seen)) catch refusal {
+    toasts.show(refusal.message, kind: :error)
+    return false
+  }
+
+  true
+}
 
 pub fn open(volunteer: Str) {
   now = Clock.now()

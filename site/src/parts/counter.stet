@@ -27,7 +27,13 @@ pub view ClearCount(edit typed: Counts) {
   action clear(take seen: Cash) {
     skip if running
 
-    if await dialog.confirm("Clear the count?", detail: "Every bill and coin goes back to none.", accept: "Clear it", decline: "Keep it", is_destructive: true) {
+    if await dialog.confirm(
+      "Clear the count?",
+      detail: "Every bill and coin goes back to none.",
+      accept: "Clear it",
+      decline: "Keep it",
+      is_destructive: true,
+    ) {
       if till.clear_count(seen) { @typed = Counts {} }
     }
   }

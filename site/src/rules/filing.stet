@@ -32,6 +32,8 @@ pub fn with_days(filed: Map<Text, Closing>, days: [Closing]) -> Map<Text, Closin
 pub fn has_other_closing(days: Map<Text, Closing>, key: Str) -> Bool {
   shift = days[key].shift
   days.any((other_key, other) => {
-    other.shift.opened_at == shift.opened_at and other.shift.opening == shift.opening and other_key != key
+    other.shift.opened_at == shift.opened_at
+      and other.shift.opening == shift.opening
+      and other_key != key
   })
 }

@@ -21,7 +21,7 @@ Everything is saved in this browser only, so clearing its site data erases the r
 
 - The money is US dollars, from the penny to the $100 bill. There's no tax.
 - A count is a whole number from 0 to 9,999, and a blank means none. While a count or the card amount is mistyped, its opening, closing, move or payment can't be recorded, and a message by the main button names the field. That goes for both sides of a move.
-- Meanwhile the figures on the screen leave that entry out. It's known to its own tab alone. A reload blanks its field, and so does a visit to another screen, except in a move.
+- The figures on the screen leave a mistyped entry out, and another tab shows its field as blank. A reload blanks its field, and so does a visit to another screen, except in a move.
 - "Clear the count" and a product's "Remove" ask first. Declining changes nothing, and a count isn't cleared if another tab has changed it meanwhile.
 - The customer's money goes into the drawer first, so it can be part of their own change.
 - An extra coin *helps* if it makes change possible, or if fewer pieces then cross the counter. The till asks for at most four pennies, nickels, dimes, quarters or $1 bills.
@@ -61,6 +61,8 @@ These are proved of the code in site/src/rules, for any call that returns.
 | Sales, donations, card and the cash totals each match the record. The items sold have their true quantities, and add up to the total of sales. Sales plus donations equal cash plus card. | totals.stet |
 | Opening a day never replaces one that's open, or drops one that's closed. The till lets go of a closed day only when it's told that that very day is filed, and a new report never takes the key of one that's been read. Telling it so only once the day is on disk is only tested. | books.stet, filing.stet |
 
+It's also proved, in app.stet, that closing a day, "Clear the count" and removing a product each come after a yes in a dialog.
+
 The search for change tries only two counts of each piece: as many as fit, and one fewer. change_proof.stet shows why that's enough. It depends on the values of US money, so another currency needs that proof redone.
 
 A saved day is checked at run time, as it's read. If the day in the till doesn't add up, it's set aside and the page says so. A filed report that doesn't is left out of Reports, which says how many are. If the products can't be read, the samples take their place, under a warning.
@@ -69,6 +71,9 @@ These are only tested:
 
 - What each piece is worth, what the page draws, and that each button passes the right values to the rules. promises.stet makes the same calls as the screens, but no proof says so.
 - Saving, reloading, using two tabs, and filing closed days, including while storage is full. No proof stops state/till.stet from saving a fresh till over the old one.
+- That nothing is recorded while one of its fields is mistyped, and what the message then says.
+- Which reports are marked "Closed more than once".
+- That a 390×800 phone shows the change and the advice without scrolling, and that its money keys stay put. That's tried with up to two kinds of money handed over. More kinds, a warning or a smaller screen can still take a scroll.
 - That a button changes only the sale that it was shown for, and that closing shows that day's report.
 - The order of a ticket's lines, and which suggestion is chosen when several would help.
 - Printing. Both Print buttons are pressed in the built site, and a report of several sheets is read back from Chromium's PDF. No other browser has been tried, and no real printer.

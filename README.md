@@ -13,22 +13,43 @@ A touch till for a small counter. It knows every bill and coin in its drawer, ma
 3. **Pay.** Tap the money that's handed over, a card, or both. The till shows the pieces to give back, and lights them up in the drawer on a wide screen. If an extra coin would help, it says which to ask for.
 4. **Close.** Count the drawer again. The report has the sales, the voided lines and any difference, and a button sends it to a printer.
 
-**Drawer** moves money without a sale, **Journal** lists the day's sales and refunds them, **Products** sets up the keys, and **Reports** keeps every closed day.
+**Drawer** moves money without a sale or recounts it, **Journal** lists the day's sales, refunds them and undoes their payments, **Products** sets up the keys, and **Reports** keeps every closed day.
 
 Everything is saved in this browser only, so clearing its site data erases the record. The till notes card amounts, but doesn't talk to a card reader.
+
+## Putting the till right
+
+**Recount,** on Drawer, starts from what the till holds. Correct any counts, leaving out money from an unfinished payment, and name whoever is taking over. A blank keeps the same volunteer. Recording asks first, and needs no difference.
+
+- The till then holds just what was counted, also for a payment that's under way. Expected cash doesn't move, and can later fall below zero.
+- If what the till holds changes first, the recount starts over and says why. It never touches a half-finished closing count.
+- Closing gives the whole day's difference. The pieces to count again are those that differ from what the till holds.
+- On a day with recounts, "Counts" lists each one and then the closing, with who was on the till up to it. Their differences add up to the day's. "On the till" names the day's volunteers in order.
+
+**Undo payment** is under "Last sale" and on a paid sale's receipt, and asks first. The very pieces that were given come back, those that were taken leave, and the sale returns to the counter unpaid. Any sale that was there is parked.
+
+- It's refused if there's been a recount since the payment, if the drawer with the change back in lacks the pieces that were taken, or if the sale has changed.
+- An undone payment counts in no total. It stays on its receipt, marked "Undone", and the report lists it.
+
+A recount or an undone payment is never changed or removed.
 
 ## Where the brief was silent
 
 - The money is US dollars, from the penny to the $100 bill. There's no tax.
 - A count is a whole number from 0 to 9,999, and a blank means none. While a count or the card amount is mistyped, its opening, closing, move or payment can't be recorded, and a message by the main button names the field. That goes for both sides of a move.
-- The figures on the screen leave a mistyped entry out, and another tab shows its field as blank. A reload blanks its field, and so does a visit to another screen, except in a move.
+- The figures on the screen leave a mistyped entry out, and another tab shows its field as blank. A reload blanks its field, and so does a visit to another screen, except in a move or a recount.
 - "Clear the count" and a product's "Remove" ask first. Declining changes nothing, and a count isn't cleared if another tab has changed it meanwhile.
 - The customer's money goes into the drawer first, so it can be part of their own change.
 - An extra coin *helps* if it makes change possible, or if fewer pieces then cross the counter. The till asks for at most four pennies, nickels, dimes, quarters or $1 bills.
 - Advice never calls a customer's own money change. Where it would, the till asks for the extra pieces instead of theirs, and "Swap it" does both in one tap. Money that's handed back is neither cash taken nor cash given back.
+- "Keep the change" takes no tap for 0.7 seconds after "Swap it" or "Add it", so a double tap doesn't donate it.
 - Change is never rounded. A customer can donate all of it, or the odd cents that the drawer can't make, and the report shows that apart from sales.
 - Money that's moved without a sale counts as cash taken or given back, and has its own lines on the report.
 - A refund is of a whole sale, on the same day, and goes back as it was paid. Its lines become voided, and so do those of a sale that's unpaid at closing.
+- Undoing a payment goes to Sell, where the sale is waiting. The report lists undone payments by sale, as it does voided lines.
+- A recount that isn't recorded outlasts a visit to another screen or to a move, but not a reload or the day. When it starts over, it keeps the name that was typed, and takes down its question. A sale that leaves the drawer as it was, such as one by card, doesn't disturb it.
+- Moves and sales can take a kind past 9,999. A recount then starts with that field refused, as any count over 9,999 is.
+- "On the till" leaves out a volunteer who gave no name, and doesn't repeat one who took over from themselves.
 - Closing shows the report, and doesn't open the print dialog. A button does that.
 - A reload keeps sales and a half-finished count. It drops a payment or a move that wasn't completed, though those outlast a visit to another screen.
 - Every tab may sell, but **use just one tab.** If one has changes that it couldn't save, and another then saves, the first can never save again. It says so, and closing the day there files its report, but the two records aren't merged. Two tabs that save within a few milliseconds can also lose one change.
@@ -37,7 +58,7 @@ Everything is saved in this browser only, so clearing its site data erases the r
 - Selling goes on under that warning, so a crash, or a reload that's confirmed, loses the sales and voids that weren't saved.
 - If a day's report was stored but its closing wasn't, a reload finds the day still open. Closing it again adds a second report, and both are kept, since each may have sales that the other lacks. Each is marked "Closed more than once", in the list, on the report and in print, and their sales shouldn't be added together.
 - Reports are taken to be of one day when they have the same opening time and the same opening count, piece for piece. So two different days that share both, as they could if the clock were stuck, are marked too.
-- Going back to an older release drops any saved field that it doesn't know, which can include a closed day that's waiting to be filed.
+- Going back to an older release drops any saved field that it doesn't know, which can include undone payments, recounts and a closed day that's waiting to be filed. It can't read a day whose recounts changed the drawer, since that no longer adds up.
 
 ## The rules, and what's proved
 

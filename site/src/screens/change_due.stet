@@ -8,6 +8,15 @@ import ../rules/cash { Cash }
 import ../rules/tender { Outcome }
 import ../state/checkout
 
+const double_tap_time = 700ms
+
+// Once advice is followed, "Keep the change" moves up into its button's place.
+action wait_out_double_tap() {
+  restart if running
+
+  await sleep(double_tap_time)
+}
+
 // `drawer` doesn't include the money that's been handed over.
 pub view ChangeDue(outcome: Outcome, drawer: Cash) {
   <div class="due" role="status">
@@ -32,7 +41,9 @@ view Change(drawer: Cash, change: Cash) {
 }
 
 view KeepTheChange(owed: Int) {
-  <button on.click={checkout.set_gift(owed)}><Icon name={icons.heart}/>"“Keep the change”"</button>
+  <button disabled={wait_out_double_tap.running} on.click={checkout.set_gift(owed)}>
+    <Icon name={icons.heart}/>"“Keep the change”"
+  </button>
 }
 
 view NoChange(drawer: Cash, owed: Int) {
@@ -72,7 +83,12 @@ view Advice(drawer: Cash, owed: Int) {
           "Their change would be {dollars(told.change.cents())}, in {told.change.size().with_noun("piece", "pieces")}."
         }
       </p>
-      <button on.click={checkout.follow(told)}>
+      <button
+        on.click={
+          checkout.follow(told)
+          wait_out_double_tap()
+        }
+      >
         if is_swap { "Swap it" } else { "Add it" }
       </button>
     </div>

@@ -1,8 +1,8 @@
 // What a volunteer can see on a phone without scrolling.
 import random
-import test_tabs { BrowserTab, css }
+import test_tabs { BrowserTab, css, wait }
 import ../rules/cash { Piece }
-import ../steps { offer, open_sample_till }
+import ../steps { figures, offer, open_sample_till }
 
 with test_tabs
 
@@ -48,4 +48,39 @@ test "so it does for any product, paid for with any bill and another piece" {
     tap_money(tab, [bill.singular, Piece.all[rng.below(Piece.all.size)].singular])
     for key in ["Cancel payment", "Void sale", "Void it"] { tab.click(key) }
   }
+}
+
+// The second tap lands on whatever has come to be where the button was.
+fn double_tap(tab: BrowserTab, target: Str, gap: Duration) {
+  button = tab.bounding_box(target)
+  tab.click(target)
+  wait(gap)
+  page = tab.bounding_box(css("html"))
+  tab.point_at(css("html"), button.x + button.width / 2.0, button.y + button.height / 2.0 - page.y)
+  tab.pointer_down()
+  tab.pointer_up()
+}
+
+test "a double tap on the advice's button doesn't donate the change" {
+  set_time_limit(120s)
+  tab = if each(true, false) { open_on_phone() } else { open_sample_till() }
+  is_swap = each(true, false)
+  if is_swap {
+    offer(tab, ["Apple"], ["$10 bill"])
+  } else {
+    offer(tab, ["Hot dog", "Cookie"], ["$5 bill"])
+  }
+
+  double_tap(tab, if is_swap { "Swap it" } else { "Add it" }, each(50ms, 500ms))
+  expect figures(tab).last() == if is_swap { "Change $0.30" } else { "Change $1.00" }
+}
+
+test "the change can be donated a moment after the advice is followed" {
+  tab = open_sample_till()
+  offer(tab, ["Apple"], ["$10 bill", "Swap it"])
+  expect tab.is_disabled("“Keep the change”")
+  wait(750ms)
+  expect tab.is_enabled("“Keep the change”")
+  tab.click("“Keep the change”")
+  expect figures(tab).last() == "Donated $0.30"
 }

@@ -2,7 +2,7 @@
 import icons { Icon }
 import locale
 import ../rules/cash { Cash }
-import ../rules/closing { Closing, difference, mismatches }
+import ../rules/closing { Closing, day_difference, mismatches }
 import ../rules/shift { Move, Shift }
 import ../rules/totals { Totals, items_sold, voided_lines }
 import ./paper { Figure, Paper }
@@ -35,7 +35,7 @@ pub view Report(day: Closing, has_other_closing: Bool) {
     <Figure label="− Given back" cents={@totals.given}/>
     if @totals.put_in > 0 { <Figure label="+ Put in" cents={@totals.put_in}/> }
     if @totals.taken_out > 0 { <Figure label="− Taken out" cents={@totals.taken_out}/> }
-    <Reconciliation expected={day.shift.drawer} counted={day.counted}/>
+    <Reconciliation shift={day.shift} counted={day.counted}/>
     view buttons() {
       <button on.click={Window.print()}><Icon name={icons.printer}/>"Print the report"</button>
     }
@@ -89,13 +89,13 @@ pub view Stamp(cents_over: Int) {
   <p class="verdict" class.balanced={cents_over == 0}>{verdict(cents_over)}</p>
 }
 
-pub view Reconciliation(expected: Cash, counted: Cash) {
-  <b><Figure label="Expected" cents={expected.cents()}/></b>
+pub view Reconciliation(shift: Shift, counted: Cash) {
+  <b><Figure label="Expected" cents={shift.expected_cents()}/></b>
   <b><Figure label="Counted" cents={counted.cents()}/></b>
-  <b><Figure label="Difference" cents={difference(expected, counted)}/></b>
-  for piece in mismatches(expected, counted) {
+  <b><Figure label="Difference" cents={day_difference(shift, counted)}/></b>
+  for piece in mismatches(shift.drawer, counted) {
     <small class="aside mismatch">
-      "{piece.plural}: counted {counted.count(piece)}, expected {expected.count(piece)}"
+      "{piece.plural}: counted {counted.count(piece)}, expected {shift.drawer.count(piece)}"
     </small>
   }
 }

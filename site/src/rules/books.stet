@@ -32,6 +32,7 @@ pub Books is Json
 spec fn carries_on(before: Shift, after: Shift) -> Bool {
   after.opening == before.opening
     and before.moves.is_prefix_of(after.moves)
+    and before.recounts.is_prefix_of(after.recounts)
     and keeps_record(before.sales, after.sales)
     and keeps_payments(before.sales, after.sales)
 }
@@ -71,6 +72,9 @@ pub fn Books.open(edit self, volunteer: Str, at: Moment) {
 
 pub fn Books.change_shift(edit self, change: pure fn(edit Shift) fails Refusal) {
   claim if old @stage is not :open(_) { fails and identical(self, old self) }
+
+  // Not even a recount touches a half-finished closing count.
+  claim @count == old @count
 
   if edit @stage is :open(shift) { change(edit shift) } else { fail Refusal.closed }
 }

@@ -43,6 +43,7 @@ spec fn is_same_day(before: Shift, after: Shift) -> Bool {
     and after.opening == before.opening
     and after.drawer == before.drawer
     and after.moves == before.moves
+    and after.recounts == before.recounts
     and after.sales.size == before.sales.size
 }
 
@@ -59,7 +60,14 @@ pub fn Closing.cents_over(self) -> Int {
     - cash_given(@shift.sales, @shift.moves)
   claim result == @counted.cents() - expected
 
-  difference(@shift.drawer, @counted)
+  day_difference(@shift, @counted)
+}
+
+// The whole day's difference, including what its recounts have already found.
+pub fn day_difference(shift: Shift, counted: Cash) -> Int {
+  claim result == counted.cents() - shift.expected_cents()
+
+  shift.recounts.sum(recount => recount.cents_over()) + difference(shift.drawer, counted)
 }
 
 // It's positive when the drawer is over, and negative when it's short.

@@ -7,6 +7,7 @@ import ./sale { Line, Payment, Price, Sale, Void, keeps_lines, voids_the_rest }
 pub table Refusal | message: Str {
   sale_changed    | "That sale has changed. Please look at it again."
   day_changed     | "The day's figures have changed. Please check the count again."
+  drawer_changed  | "What the till holds has changed, so the recount has started over."
   wrong_amount    | "That money doesn't come to the right amount."
   not_in_drawer   | "The drawer doesn't hold that money."
   closed          | "The till has been closed."
@@ -15,26 +16,37 @@ pub table Refusal | message: Str {
 // Money that went in or out with no sale, such as a top-up or a bill that was broken.
 pub data Move { at: Moment, taken: Cash, given: Cash, note: Text }
 
+// A count in the middle of the day. `held` is what the till held just before it. `successor` is who
+// took over, and is empty if nobody did.
+pub data Recount { at: Moment, held: Cash, counted: Cash, successor: Text }
+
+pub fn Recount.cents_over(self) -> Int { @counted.cents() - @held.cents() }
+
 pub type Shift {
   pub readonly opened_at: Moment,
+  // The one who opened the till.
   pub readonly volunteer: Text,
   pub readonly opening: Cash,
+  // What the till holds. After a recount, that may not come to the expected cash.
   pub readonly drawer: Cash,
   // A sale's id is its position here.
   pub readonly sales: List<Sale> = [],
   pub readonly moves: List<Move> = [],
+  pub readonly recounts: List<Recount> = [],
   // The sale on the counter. Any other that's unfinished is parked.
   pub readonly current: Size? = none,
   // The payments' times can't tell us this, since the clock may be set back.
   last_paid: Size? = none,
 }
-  // Expected cash is the opening count, plus cash taken, minus cash given back.
-  claim @drawer.cents()
+  // Apart from what recounts found, the till holds the opening count, plus cash taken, minus cash
+  // given back.
+  claim @drawer.cents() - @recounts.sum(recount => recount.cents_over())
     == @opening.cents() + cash_taken(@sales, @moves) - cash_given(@sales, @moves)
 
   // The same goes for each kind of bill and coin.
   claim every piece in Piece.all {
-    @drawer.count(piece) == @opening.count(piece) + pieces_gained(@sales, @moves, piece)
+    @drawer.count(piece) - pieces_found(@recounts, piece)
+      == @opening.count(piece) + pieces_gained(@sales, @moves, piece)
   }
 
   claim if @current is some(id) { id < @sales.size and @sales[id].is_unfinished() }
@@ -47,6 +59,9 @@ pub type Shift {
     was = old self
     @opening == was.opening and was.moves.is_prefix_of(@moves) and keeps_payments(was.sales, @sales)
   }
+
+  // A recount is never changed or removed.
+  claim every method { (old self).recounts.is_prefix_of(@recounts) }
 
 pub Shift is Json
 
@@ -64,9 +79,10 @@ pub spec fn keeps_payments(before: [Sale], after: [Sale]) -> Bool {
   }
 }
 
-// No sale or move has been added, and no sale but this one has changed.
+// No sale, move or recount has been added, and no sale but this one has changed.
 spec fn changes_only(id: Size, before: Shift, after: Shift) -> Bool {
   after.moves == before.moves
+    and after.recounts == before.recounts
     and after.sales.size == before.sales.size
     and every other, sale in before.sales { other == id or after.sales[other] == sale }
 }
@@ -105,11 +121,22 @@ spec fn gained(payment: Payment, piece: Piece) -> Int {
   payment.taken.count(piece) - payment.given.count(piece)
 }
 
+spec fn pieces_found(recounts: [Recount], piece: Piece) -> Int {
+  recounts.sum(recount => recount.counted.count(piece) - recount.held.count(piece))
+}
+
 pub fn Shift.new(opened_at: Moment, volunteer: Str, take opening: Cash) -> Shift {
   claim result.opening == opening and result.drawer == opening
-  claim result.sales.is_empty() and result.moves.is_empty()
+  claim result.sales.is_empty() and result.moves.is_empty() and result.recounts.is_empty()
 
   Shift { opened_at, volunteer, opening, drawer: opening }
+}
+
+// It can fall below zero, if money that a recount found is then taken out.
+pub fn Shift.expected_cents(self) -> Int {
+  claim result == @opening.cents() + cash_taken(@sales, @moves) - cash_given(@sales, @moves)
+
+  @drawer.cents() - @recounts.sum(recount => recount.cents_over())
 }
 
 pub fn Shift.is_unfinished(self, id: Size) -> Bool {
@@ -291,6 +318,23 @@ pub fn Shift.move_cash(edit self, move: Move) {
 
   @drawer = exchanged(@drawer, move.taken, move.given)
   @moves.push(move)
+}
+
+pub fn Shift.recount(edit self, recount: Recount) {
+  claim succeeds == (recount.held == old @drawer)
+  claim if fails { identical(self, old self) }
+  claim if succeeds {
+    @drawer == recount.counted and @recounts == old @recounts + [recount]
+  }
+
+  claim identical(self, Shift { ..old self, drawer: @drawer, recounts: @recounts })
+
+  // Nobody can make a loss go away by counting again.
+  claim @expected_cents() == old @expected_cents()
+
+  if recount.held != @drawer { fail Refusal.drawer_changed }
+  @drawer = recount.counted
+  @recounts.push(recount)
 }
 
 spec fn can_exchange(drawer: Cash, taken: Cash, given: Cash) -> Bool {

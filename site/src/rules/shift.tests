@@ -82,3 +82,29 @@ test "a sale that's been paid for or voided can't be voided, parked or resumed" 
   expect shift.park(0, "") fails Refusal.sale_changed
   expect shift.resume(0) fails Refusal.sale_changed
 }
+
+fn recount_of(shift: Shift, counts: [(Piece, u32)]) -> Recount {
+  Recount { at: noon, held: shift.drawer, counted: Cash.of(counts), successor: "" }
+}
+
+test "after a recount, change has to come from what was counted, and as much is expected" {
+  var shift = shift_with_tea()
+  shift.recount(recount_of(shift, [(:one, 3)]))
+  expect shift.drawer == Cash.of([(:one, 3)]) and shift.expected_cents() == 375
+  expect shift.pay(0, five_for_tea()) fails Refusal.not_in_drawer
+}
+
+test "a recount is refused if the drawer has changed since it began" {
+  var shift = shift_with_tea()
+  begun = recount_of(shift, [(:one, 3)])
+  shift.pay(0, five_for_tea())
+  expect shift.recount(begun) fails Refusal.drawer_changed
+}
+
+test "a saved shift doesn't add up without its recount" {
+  var shift = shift_with_tea()
+  shift.recount(recount_of(shift, [(:one, 3)]))
+  saved = json.encode(shift)
+  expect json.try_decode<Shift>(saved) == shift
+  expect json.try_decode<Shift>(saved.replace(`"recounts"`, `"unknown"`)) is none
+}

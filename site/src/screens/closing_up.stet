@@ -6,7 +6,7 @@ import ../parts/paper { Figure, Paper }
 import ../parts/report { Reconciliation, Stamp }
 import ../parts/words { verdict }
 import ../rules/cash { Cash }
-import ../rules/closing { difference }
+import ../rules/closing { day_difference }
 import ../rules/shift { Shift }
 import ../state/screen
 import ../state/till
@@ -14,7 +14,7 @@ import ../state/till
 action close(take shift: Shift, take counted: Cash) {
   skip if running
 
-  detail = "{verdict(difference(shift.drawer, counted))}. A day that's closed can't be changed."
+  detail = "{verdict(day_difference(shift, counted))}. A day that's closed can't be changed."
   if await dialog.confirm(
     "Close the till?",
     detail: detail,
@@ -48,11 +48,11 @@ pub view ClosingUp(shift: Shift) {
       <p class="problem">"Closing will void {@unpaid.with_noun("unpaid sale", "unpaid sales")}."</p>
     }
     if till.count.is_empty() {
-      <b><Figure label="Expected" cents={shift.drawer.cents()}/></b>
+      <b><Figure label="Expected" cents={shift.expected_cents()}/></b>
       <p class="aside">"Nothing is counted yet."</p>
     } else {
-      <Stamp cents_over={difference(shift.drawer, till.count)}/>
-      <Reconciliation expected={shift.drawer} counted={till.count}/>
+      <Stamp cents_over={day_difference(shift, till.count)}/>
+      <Reconciliation shift={shift} counted={till.count}/>
     }
     view buttons() {
       <button class="primary" disabled={@objection is not none} on.click={close(shift, till.count)}>

@@ -5,8 +5,8 @@ import widgets/toasts
 import ./parts/warnings { Warnings }
 import ./parts/words { dollars }
 import ./screens/closing_up { ClosingUp }
+import ./screens/drawer_jobs { DrawerJobs }
 import ./screens/journal { Journal }
-import ./screens/moving_cash { MovingCash }
 import ./screens/opening { Opening }
 import ./screens/products { Products }
 import ./screens/reports { Reports }
@@ -18,6 +18,7 @@ import ./state/till
 // These can't be undone.
 claim before till.close(_, _) { dialog.confirm returned true }
 claim before till.clear_count(_) { dialog.confirm returned true }
+claim before till.recount(_, _, _, _) { dialog.confirm returned true }
 claim before menu.remove(_) { dialog.confirm returned true }
 
 view Page() {
@@ -46,7 +47,7 @@ view Station() {
   match screen.shown {
     :opening => <Opening/>
     :selling => if till.stage is :open(shift) { <Selling shift={shift}/> }
-    :moving_cash => if till.stage is :open(shift) { <MovingCash shift={shift}/> }
+    :moving_cash => if till.stage is :open(shift) { <DrawerJobs shift={shift}/> }
     :journal => if till.stage is :open(shift) { <Journal shift={shift}/> }
     :closing_up => if till.stage is :open(shift) { <ClosingUp shift={shift}/> }
     :products => <Products/>

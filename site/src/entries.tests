@@ -2,11 +2,11 @@
 import random
 import test_tabs { BrowserTab, css, open_blank_tab, open_tab, role }
 import ./rules/cash { Piece }
-import ./steps { figures, objection, offer, press_main }
+import ./steps { figures, objection, offer, press_main, start_recount }
 
 with test_tabs
 
-type Form = opening | closing | move | payment
+type Form = opening | closing | recount | move | payment
 
 // `side` is the button that shows the field, and `name` is what a message calls it.
 data Field { side: Text? = none, label: Text, name: Text }
@@ -14,7 +14,7 @@ data Field { side: Text? = none, label: Text, name: Text }
 fn fields_of(form: Form) -> List<Field> {
   counts = Piece.all.map(piece => Field { label: "Number of {piece.plural}", name: piece.plural })
   match form {
-    :opening | :closing => counts
+    :opening | :closing | :recount => counts
     :move => ["Put in", "Take out"].flat_map(side => counts.map(field => Field { ..field, side }))
     :payment => [Field { label: "Or part on card", name: "card amount" }]
   }
@@ -29,6 +29,7 @@ fn ready_for(form: Form) -> BrowserTab {
   if form is :payment { offer(tab, ["Hot dog"], ["$5 bill"]) }
   if form is :closing { tab.click("Close") }
   if form is :move { tab.click("Drawer") }
+  if form is :recount { start_recount(tab, []) }
   tab
 }
 
@@ -92,12 +93,15 @@ test "a bad entry is only forgotten along with its text" {
   if each(true, false) { tab.reload() } else { tab.click("Products") }
   tab.click(screen)
   if tab.is_visible("Pay $3.25") { offer(tab, [], ["$5 bill"]) }
+  if form is :recount { tab.click("Recount") }
   if form is :move { enter(tab, fields[1], "1") }
 
+  // A recount starts from what the till holds.
+  untouched = if form is :recount { "9999" } else { "" }
   shown = shown_in(tab, fields[0])
-  expect shown == "2o" or shown == ""
+  expect shown == "2o" or shown == untouched
   expect tab.is_disabled(css("aside .primary")) == (shown == "2o")
-  expect objection(tab).is_empty() == (shown == "")
+  expect objection(tab).is_empty() == (shown == untouched)
 }
 
 test "the message is in view, and covers nothing that was in view before it" {

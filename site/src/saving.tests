@@ -9,6 +9,7 @@ const changes: List<List<Text>> = [
   ["Void one Water"],
   ["Pay $1.00", "Card", "Complete sale"],
   ["Drawer", "One dime more", "Record it"],
+  ["Drawer", "Recount", "Record recount", "Record it"],
   ["Close", "One dime more"],
   ["Close", "Close the till", "Close it"],
   ["Products", "Edit Soda", "Remove", "Remove it"],

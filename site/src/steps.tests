@@ -54,6 +54,23 @@ pub fn pile(tab: BrowserTab) -> List<Text> {
   tab.texts(css(".pile .counted")).map(text => text.replace(" ", ""))
 }
 
+pub fn start_recount(tab: BrowserTab, counts: [(Str, Int)]) {
+  tab.click("Drawer")
+  tab.click("Recount")
+  count(tab, counts)
+}
+
+pub fn record_recount(tab: BrowserTab) {
+  tab.click("Record recount")
+  tab.click("Record it")
+}
+
+pub fn recount(tab: BrowserTab, counts: [(Str, Int)], successor: Str = "") {
+  start_recount(tab, counts)
+  if not successor.is_empty() { tab.type("Who's taking over? (optional)", successor) }
+  record_recount(tab)
+}
+
 pub fn close_till(tab: BrowserTab, counts: [(Str, Int)]) {
   tab.click("Close")
   count(tab, counts)

@@ -99,3 +99,11 @@ pub view Reconciliation(shift: Shift, counted: Cash) {
     </small>
   }
 }
+
+pub view KindsThatDiffer(held: Cash, counted: Cash) {
+  for piece in mismatches(held, counted) {
+    <small class="aside differs">
+      "{piece.plural}: counted {counted.count(piece)} against {held.count(piece)}"
+    </small>
+  }
+}

@@ -9,6 +9,7 @@ import ../parts/pieces { Pile }
 import ../parts/report { Moves }
 import ../rules/shift { Shift }
 import ../state/till
+import ./recounting { LastRecount }
 
 // A move that's half entered outlasts a visit to another screen, but not the day.
 var typed_in = Counts {}
@@ -16,7 +17,7 @@ var typed_out = Counts {}
 var note = ""
 
 live going_in = @typed_in.cash()
-live coming_out = @typed_out.cash()
+pub live coming_out = @typed_out.cash()
 
 live objection =
   objection_to_counts(mistyped_on(@typed_in, "put in") + mistyped_on(@typed_out, "take out"))
@@ -35,9 +36,8 @@ task clear_once_closed {
   clear()
 }
 
-pub view MovingCash(shift: Shift) {
-  var is_taking_out = not @coming_out.is_empty()
-
+// `children` is drawn beside the heading.
+pub view MovingCash(shift: Shift, is_taking_out: Bool, children: view()) {
   live filled = shift.drawer.plus(@going_in)
   live lacking =
     @coming_out.pieces().filter(piece => @coming_out.count(piece) > @filled.count(piece))
@@ -53,17 +53,12 @@ pub view MovingCash(shift: Shift) {
         <h1>"Move money without a sale"</h1>
         <p>"Top up coins, or pay for supplies. To break a bill, use both sides."</p>
       </hgroup>
-      <div class="segmented">
-        <button aria-pressed={not @is_taking_out} on.click={@is_taking_out = false}>
-          "Put in"
-        </button>
-        <button aria-pressed={@is_taking_out} on.click={@is_taking_out = true}>"Take out"</button>
-      </div>
+      children()
     </header>
     <Drawer cash={@filled} lit={@coming_out} is_large={true}>
       view under(piece) {
         <small>"Holds " <b class="held">"{shift.drawer.count(piece)}"</b></small>
-        if @is_taking_out {
+        if is_taking_out {
           <CountField piece={piece} typed={edit @typed_out}/>
         } else {
           <CountField piece={piece} typed={edit @typed_in}/>
@@ -82,6 +77,7 @@ pub view MovingCash(shift: Shift) {
       </p>
     }
     <label>"What's it for? (optional)" <input maxlength="40" value={edit @note}/></label>
+    if shift.recounts.last() is some(recount) { <LastRecount recount={recount}/> }
     <Moves moves={shift.moves}/>
     view buttons() {
       <button

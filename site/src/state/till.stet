@@ -5,7 +5,7 @@ import ../rules/books { Books }
 import ../rules/cash { Cash, Piece }
 import ../rules/closing { Closing }
 import ../rules/sale { Payment, Price, Sale, Void }
-import ../rules/shift { Move, Refusal, Shift }
+import ../rules/shift { Move, Recount, Refusal, Shift }
 
 // Nothing tells the page when full storage has room again, so a failed save is tried this often.
 pub const retry_delay = 2s
@@ -96,6 +96,14 @@ pub fn pay(id: Size, seen: Sale, payment: Payment) -> Bool {
 
 pub fn move_cash(taken: Cash, given: Cash, note: Str) -> Bool {
   change_shift((edit shift, now) => shift.move_cash(Move { at: now, taken, given, note }))
+}
+
+// `opened_at` and `held` are the day and the drawer that the recount began from.
+pub fn recount(opened_at: Moment, held: Cash, counted: Cash, successor: Str) -> Bool {
+  change_shift((edit shift, now) => {
+    if shift.opened_at != opened_at { fail Refusal.day_changed }
+    shift.recount(Recount { at: now, held, counted, successor })
+  })
 }
 
 pub fn refund(id: Size, seen: Sale, planned: Payment) {

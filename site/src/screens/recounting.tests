@@ -1,0 +1,151 @@
+import test_tabs { BrowserTab, css, open_tab }
+import ../steps {
+  close_till, count, figures, objection, offer, open_next_day, open_sample_till, open_till, pile,
+  readout, record_recount, recount, saved_till, sell, start_recount,
+}
+
+with test_tabs
+
+const name_field = "Who's taking over? (optional)"
+
+fn says_started_over(tab: BrowserTab) -> Bool {
+  tab.is_visible("What the till holds has changed, so the recount has started over.")
+}
+
+test "a recount starts from what the till holds, and shows what differs" {
+  tab = open_sample_till()
+  start_recount(tab, [])
+  expect tab.value("Number of quarters") == "40" and tab.texts(css(".verdict")) == ["Balanced"]
+  expect tab.has_text(css("hgroup"), "Leave out money from an unfinished payment.")
+  count(tab, [("quarters", 38), ("dimes", 32)])
+  expect figures(tab) == ["The till holds $90.00", "Counted $89.70", "Difference −$0.30"]
+  expect tab.texts(css(".differs"))
+    == ["quarters: counted 38 against 40", "dimes: counted 32 against 30"]
+}
+
+test "nothing is recorded until it's confirmed" {
+  tab = open_sample_till()
+  before = saved_till(tab)
+  start_recount(tab, [("quarters", 0)])
+  tab.type(name_field, " Lunch ")
+  tab.click("Record recount")
+  expect tab.has_text(
+    css("dialog"),
+    "Short by $10.00. The till will hold $80.00. Lunch takes over.",
+  )
+  tab.click("Not yet")
+  expect saved_till(tab) == before
+  record_recount(tab)
+  tab.reload()
+  tab.click("Drawer")
+  expect readout(tab) == "In the drawer $80.00"
+  expect tab.is_visible("Recounted at 9:00 AM: Short by $10.00")
+}
+
+test "a payment that's under way goes by the recount, and the loss shows at closing" {
+  tab = open_sample_till()
+  offer(tab, ["Hot dog", "Cookie"], ["$5 bill"])
+  expect pile(tab) == ["25¢×3", "10¢×1", "5¢×1"]
+  start_recount(tab, [("quarters", 0)])
+  expect tab.texts(css(".verdict")) == ["Short by $10.00"]
+  record_recount(tab)
+  expect readout(tab) == "In the drawer $80.00"
+  tab.click("Sell")
+  expect figures(tab) == ["Total $4.10", "Cash $5.00", "Change $0.90"] and pile(tab) == ["10¢×9"]
+  tab.click("Complete sale")
+  close_till(tab, [
+    ("$10 bills", 2), ("$5 bills", 7), ("$1 bills", 25), ("dimes", 21), ("nickels", 30),
+    ("pennies", 50),
+  ])
+  expect figures(tab)[6..11] == [
+    "+ Taken $5.00", "− Given back $0.90", "Expected $94.10", "Counted $84.10",
+    "Difference −$10.00",
+  ]
+  expect tab.count(css(".mismatch")) == 0
+}
+
+test "expected cash can fall below zero" {
+  tab = open_till([])
+  start_recount(tab, [("$20 bills", 1)])
+  expect tab.texts(css(".verdict")) == ["Over by $20.00"]
+  record_recount(tab)
+  for key in ["Take out", "One $20 bill more", "Record it", "Close"] { tab.click(key) }
+  expect figures(tab)[0] == "Expected −$20.00"
+  tab.click("Close the till")
+  expect tab.has_text(css("dialog"), "Over by $20.00.")
+  tab.click("Close it")
+  expect figures(tab)[8..11] == ["Expected −$20.00", "Counted $0.00", "Difference $20.00"]
+  expect tab.texts(css(".verdict")) == ["Over by $20.00"]
+}
+
+test "a recount waits for a slip, starts over after a sale, and leaves the closing count alone" {
+  tab = open_sample_till()
+  tab.click("Close")
+  count(tab, [("pennies", 7)])
+  start_recount(tab, [])
+  tab.type("Number of quarters", "4o")
+  expect tab.is_disabled("Record recount")
+  expect objection(tab) == "Enter a whole number from 0 to 9,999 for the quarters."
+  count(tab, [("quarters", 39)])
+  tab.click("Sell")
+  sell(tab, ["Water"], ["$1 bill"])
+  tab.click("Drawer")
+  expect tab.value("Number of quarters") == "40" and tab.value("Number of $1 bills") == "26"
+  expect says_started_over(tab)
+  record_recount(tab)
+  tab.click("Close")
+  expect tab.value("Number of pennies") == "7" and figures(tab).has("Counted $0.07")
+
+  start_recount(tab, [])
+  expect not says_started_over(tab)
+}
+
+test "a sale by card leaves a recount alone, and a move starts it over but for the name" {
+  tab = open_sample_till()
+  start_recount(tab, [("quarters", 39)])
+  tab.type(name_field, "Lunch")
+  tab.click("Sell")
+  sell(tab, ["Water"], ["Card"])
+  for key in ["Drawer", "Put in", "One quarter more", "Recount"] { tab.click(key) }
+  expect tab.value("Number of quarters") == "39" and not says_started_over(tab)
+  expect tab.is_focused("Recount")
+  for key in ["Put in", "Record it", "Recount"] { tab.click(key) }
+  expect tab.value("Number of quarters") == "41" and says_started_over(tab)
+  expect tab.value(name_field) == "Lunch"
+}
+
+test "another tab's recount starts this one over, even while its question is up" {
+  tab = open_sample_till()
+  start_recount(tab, [("quarters", 39)])
+  tab.click("Record recount")
+  recount(open_tab("/"), [("quarters", 12)])
+  expect not tab.is_visible("Record it") and says_started_over(tab)
+  expect tab.value("Number of quarters") == "12"
+}
+
+test "a tab that's out of date can't record its recount on another drawer, or on another day" {
+  tab = open_till([("pennies", 5)])
+  start_recount(tab, [("pennies", 4)])
+  is_same_day = each(true, false)
+  (was, now) = if is_same_day { ("[5,", "[6,") } else { ("-03-01T", "-03-02T") }
+  newer = saved_till(tab).replace(was, now)
+  tab.store(:unsent, "till", newer, is_heard: false)
+  record_recount(tab)
+  expect saved_till(tab) == newer
+  if is_same_day {
+    expect says_started_over(tab) and tab.value("Number of pennies") == "6"
+  } else {
+    expect tab.is_visible("The day's figures have changed. Please check the count again.")
+  }
+}
+
+test "a recount isn't carried into the next day" {
+  tab = open_till([])
+  start_recount(tab, [("dimes", 3)])
+  tab.type(name_field, "Lunch")
+  close_till(tab, [])
+  open_next_day(tab)
+  start_recount(tab, [])
+  expect tab.value("Number of dimes") == "" and tab.value(name_field) == ""
+  expect not says_started_over(tab)
+}

@@ -5,13 +5,15 @@ import ../rules/cash { Cash }
 import ../rules/closing { Closing, day_difference, mismatches }
 import ../rules/shift { Move, Shift }
 import ../rules/totals { Totals, items_sold, voided_lines }
+import ../rules/turns { turns }
 import ./paper { Figure, Paper }
-import ./words { dollars, verdict }
+import ./words { dollars, verdict, volunteer_names }
 
 pub const overlap_mark = "Closed more than once"
 
 pub view Report(day: Closing, has_other_closing: Bool) {
   live totals = Totals.of(day.shift)
+  live names = volunteer_names(day.shift)
 
   <Paper title="Closing report">
     if has_other_closing {
@@ -22,8 +24,8 @@ pub view Report(day: Closing, has_other_closing: Bool) {
     }
     <p class="aside">"Opened {locale.date_time(day.shift.opened_at)}"</p>
     <p class="aside">"Closed {locale.date_time(day.closed_at)}"</p>
-    if not day.shift.volunteer.is_empty() {
-      <p class="aside">"On the till: {day.shift.volunteer}"</p>
+    if not @names.is_empty() {
+      <p class="aside">"On the till: {@names}"</p>
     }
     <Stamp cents_over={day.cents_over()}/>
     <Sales shift={day.shift} totals={@totals}/>
@@ -36,6 +38,7 @@ pub view Report(day: Closing, has_other_closing: Bool) {
     if @totals.put_in > 0 { <Figure label="+ Put in" cents={@totals.put_in}/> }
     if @totals.taken_out > 0 { <Figure label="− Taken out" cents={@totals.taken_out}/> }
     <Reconciliation shift={day.shift} counted={day.counted}/>
+    <Turns shift={day.shift} counted={day.counted}/>
     view buttons() {
       <button on.click={Window.print()}><Icon name={icons.printer}/>"Print the report"</button>
     }
@@ -97,6 +100,24 @@ pub view Reconciliation(shift: Shift, counted: Cash) {
     <small class="aside mismatch">
       "{piece.plural}: counted {counted.count(piece)}, expected {shift.drawer.count(piece)}"
     </small>
+  }
+}
+
+// While `is_uncounted`, the closing gets no difference, which would be the whole drawer.
+pub view Turns(shift: Shift, counted: Cash, is_uncounted: Bool = false) {
+  if shift.recounts.is_empty() { return }
+  <h3>"Counts"</h3>
+  for i, turn in turns(shift, counted) key i {
+    title = if turn.recounted_at is some(at) { "Recount at {locale.moment_time(at)}" } else { "Closing" }
+    label = if turn.volunteer.is_empty() { title } else { "{turn.volunteer} · {title}" }
+    <div class="turn">
+      if is_uncounted and turn.recounted_at is none {
+        <p class="aside">"{label}: not counted yet"</p>
+      } else {
+        <Figure label={label} cents={turn.cents_over()}/>
+        <KindsThatDiffer held={turn.held} counted={turn.counted}/>
+      }
+    </div>
   }
 }
 

@@ -2,6 +2,8 @@
 import locale
 import ../rules/cash { Cash, Piece }
 import ../rules/sale { Group, Line, Sale, grouped }
+import ../rules/shift { Shift }
+import ../rules/turns { volunteers }
 
 // An amount as it's typed.
 pub type Dollars = Decimal(2)
@@ -27,6 +29,8 @@ pub fn listed(cash: Cash) -> Text {
 pub fn sale_name(id: Size, sale: Sale) -> Text {
   if sale.label.is_empty() { "Sale {id + 1}" } else { "Sale {id + 1} · {sale.label}" }
 }
+
+pub fn volunteer_names(shift: Shift) -> Text { volunteers(shift).join(", then ") }
 
 pub fn summary(lines: [Line]) -> Text { grouped(lines).map(describe).join(", ") }
 

@@ -3,7 +3,7 @@ import widgets/dialog
 import ../parts/counter { ClearCount, Counter }
 import ../parts/entries { Counts, objection_to_counts }
 import ../parts/paper { Figure, Paper }
-import ../parts/report { Reconciliation, Stamp }
+import ../parts/report { Reconciliation, Stamp, Turns }
 import ../parts/words { verdict }
 import ../rules/cash { Cash }
 import ../rules/closing { day_difference }
@@ -54,6 +54,11 @@ pub view ClosingUp(shift: Shift) {
       <Stamp cents_over={day_difference(shift, till.count)}/>
       <Reconciliation shift={shift} counted={till.count}/>
     }
+    <Turns
+      shift={shift}
+      counted={till.count}
+      is_uncounted={till.count.is_empty() and not shift.drawer.is_empty()}
+    />
     view buttons() {
       <button class="primary" disabled={@objection is not none} on.click={close(shift, till.count)}>
         "Close the till"

@@ -1,4 +1,4 @@
-import test_tabs { BrowserTab, css, open_tab }
+import test_tabs { BrowserTab, css, open_tab, wait }
 import ../steps {
   close_till, count, figures, objection, offer, open_next_day, open_sample_till, open_till, pile,
   readout, record_recount, recount, saved_till, sell, start_recount,
@@ -11,6 +11,8 @@ const name_field = "Who's taking over? (optional)"
 fn says_started_over(tab: BrowserTab) -> Bool {
   tab.is_visible("What the till holds has changed, so the recount has started over.")
 }
+
+fn counts_listed(tab: BrowserTab) -> List<Text> { tab.texts(css(".turn")) }
 
 test "a recount starts from what the till holds, and shows what differs" {
   tab = open_sample_till()
@@ -62,6 +64,42 @@ test "a payment that's under way goes by the recount, and the loss shows at clos
     "Difference −$10.00",
   ]
   expect tab.count(css(".mismatch")) == 0
+  expect counts_listed(tab)
+    == ["Recount at 9:00 AM −$10.00 quarters: counted 0 against 40", "Closing $0.00"]
+}
+
+test "Close and the report list each count, with who was on the till up to it" {
+  tab = open_tab("/")
+  tab.click("Try a sample drawer")
+  tab.type("Who's on the till? (optional)", "Morning")
+  tab.click("Open with $90.00")
+  recount(tab, [("$1 bills", 24)], successor: "Lunch")
+  wait(5m)
+  recount(tab, [("$1 bills", 25), ("quarters", 36)])
+  tab.click("Close")
+  expect counts_listed(tab).last() == "Lunch · Closing: not counted yet"
+  count(tab, [
+    ("$10 bills", 2), ("$5 bills", 6), ("$1 bills", 25), ("quarters", 36), ("dimes", 31),
+    ("nickels", 30), ("pennies", 50),
+  ])
+  listed: List<Text> = [
+    "Morning · Recount at 9:00 AM −$1.00 $1 bills: counted 24 against 25",
+    "Lunch · Recount at 9:05 AM $0.00 $1 bills: counted 25 against 24 quarters: counted 36 against 40",
+    "Lunch · Closing $0.10 dimes: counted 31 against 30",
+  ]
+  expect tab.is_visible("Counts") and counts_listed(tab) == listed
+  expect tab.texts(css(".mismatch")) == ["dimes: counted 31, expected 30"]
+  expect tab.texts(css(".verdict")) == ["Short by $0.90"]
+
+  for key in ["Close the till", "Close it"] { tab.click(key) }
+  open_next_day(tab)
+  tab.reload()
+  tab.click("Reports")
+  expect counts_listed(tab) == listed and tab.is_visible("On the till: Morning, then Lunch")
+  expect figures(tab)[6..9] == ["Expected $90.00", "Counted $89.10", "Difference −$0.90"]
+  expect tab.texts(css("tbody tr > *"))[1..] == ["Morning, then Lunch", "$0.00", "Short by $0.90"]
+  tab.click("Close")
+  expect not tab.is_visible("Counts")
 }
 
 test "expected cash can fall below zero" {
@@ -70,11 +108,13 @@ test "expected cash can fall below zero" {
   expect tab.texts(css(".verdict")) == ["Over by $20.00"]
   record_recount(tab)
   for key in ["Take out", "One $20 bill more", "Record it", "Close"] { tab.click(key) }
-  expect figures(tab)[0] == "Expected −$20.00"
+  expect figures(tab)[0] == "Expected −$20.00" and counts_listed(tab).last() == "Closing $0.00"
   tab.click("Close the till")
   expect tab.has_text(css("dialog"), "Over by $20.00.")
   tab.click("Close it")
   expect figures(tab)[8..11] == ["Expected −$20.00", "Counted $0.00", "Difference $20.00"]
+  expect counts_listed(tab)
+    == ["Recount at 9:00 AM $20.00 $20 bills: counted 1 against 0", "Closing $0.00"]
   expect tab.texts(css(".verdict")) == ["Over by $20.00"]
 }
 

@@ -4,21 +4,21 @@ import locale
 import extra/data_table
 import ../parts/paper { Paper }
 import ../parts/report { Report, overlap_mark }
-import ../parts/words { dollars, verdict }
+import ../parts/words { dollars, verdict, volunteer_names }
 import ../rules/closing { Closing }
 import ../rules/filing { has_other_closing }
 import ../rules/totals { Totals }
 import ../state/archive
 import ../state/till
 
-pub data Row { id: Text, opened_at: Moment, volunteer: Text, sold: Int, cents_over: Int }
+pub data Row { id: Text, opened_at: Moment, volunteers: Text, sold: Int, cents_over: Int }
 pub Row is fields.Fields
 
 fn row_for(id: Str, day: Closing) -> Row {
   Row {
     id,
     opened_at: day.shift.opened_at,
-    volunteer: day.shift.volunteer,
+    volunteers: volunteer_names(day.shift),
     sold: Totals.of(day.shift).sold,
     cents_over: day.cents_over(),
   }
@@ -36,7 +36,7 @@ pub view Reports() {
   live rows = archive.days.map((id, day) => row_for(id, day))
   live columns = [
     data_table.column("opened_at", "Day"),
-    data_table.column("volunteer", "On the till"),
+    data_table.column("volunteers", "On the till", cell_class: "wrap"),
     data_table.column("sold", "Sales"),
     data_table.column("cents_over", "Drawer"),
   ]

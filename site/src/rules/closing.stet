@@ -51,6 +51,7 @@ spec fn is_same_day(before: Shift, after: Shift) -> Bool {
 spec fn closes_as(before: Sale, after: Sale, at: Moment) -> Bool {
   if not before.is_unfinished() { return after == before }
   after.status is :canceled
+    and after.undone == before.undone
     and voids_the_rest(before.lines, after.lines, Void { at, reason: :abandoned })
 }
 

@@ -4,8 +4,9 @@ import ./advice { advise }
 import ./cash { Cash, Piece }
 import ./refund { plan_refund }
 import ./sale { Payment }
-import ./shift { Shift }
+import ./shift { Recount, Shift }
 import ./tender { Tender }
+import ./totals { Totals }
 
 // The change that's shown is accepted, is the change on the record, and is what leaves the drawer.
 pub fn shown_change_is_given(before: Shift, id: Size, tender: Tender, at: Moment) -> Bool {
@@ -37,6 +38,32 @@ pub fn shown_refund_is_given(before: Shift, id: Size, at: Moment) -> Bool {
 
   after.sales[id].status == :refunded(paid, refund)
     and after.drawer == before.drawer.plus(plan.taken).minus(plan.given)
+}
+
+// Undoing a payment straight after it always works, and leaves the drawer, the sale's lines and
+// the day's totals as they were before it.
+pub fn undoing_puts_all_back(before: Shift, id: Size, payment: Payment, at: Moment) -> Bool {
+  claim succeeds and result
+
+  var after = copy before
+  after.pay(id, payment) catch _ { return true }
+  after.undo_payment(id, at)
+
+  after.drawer == before.drawer
+    and after.sales[id].lines == before.sales[id].lines
+    and after.expected_cents() == before.expected_cents()
+    and Totals.of(after) == Totals.of(before)
+}
+
+// A mistake isn't put right twice: once a recount covers a payment, it can't be undone, whatever
+// the clock says.
+pub fn recount_covers_every_payment(before: Shift, recount: Recount, id: Size, at: Moment) -> Bool {
+  claim result
+
+  var after = copy before
+  after.recount(recount) catch _ { return true }
+  after.undo_payment(id, at) catch _ { return true }
+  false
 }
 
 // The amount that the till gives advice on, if it does.

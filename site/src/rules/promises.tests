@@ -12,9 +12,13 @@ test "a payment, its suggestion and its refund are all carried out" {
   expect suggested_change_is_made(tender, 125, shift.drawer)
 
   paid = tender.payment(125, change, noon)
+  expect undoing_puts_all_back(shift, 0, paid, noon)
   shift.pay(0, paid)
   expect plan_refund(paid, shift.drawer)?.given == Cash.of([(:one, 1), (:quarter, 1)])
   expect shown_refund_is_given(shift, 0, noon + 1h)
+
+  recount = Recount { at: noon, held: shift.drawer, counted: shift.drawer, successor: "" }
+  expect recount_covers_every_payment(shift, recount, 0, noon)
 }
 
 type Few = List<Piece> where it.size <= 4

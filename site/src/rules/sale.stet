@@ -40,6 +40,9 @@ pub fn Payment.reverses(self, paid: Payment) -> Bool {
   @amount() == -paid.amount() and @card == -paid.card and @donated == -paid.donated
 }
 
+// A payment that was taken back, just as it was made. `at` is when it was undone.
+pub data Undone { payment: Payment, at: Moment }
+
 pub type Status = unfinished | paid(Payment) | refunded(paid: Payment, refund: Payment) | canceled
 
 pub type Sale {
@@ -47,6 +50,10 @@ pub type Sale {
   pub readonly lines: List<Line> = [],
   pub readonly status: Status = :unfinished,
   pub readonly label: Text = "",
+  pub readonly undone: List<Undone> = [],
+  // How many recounts the day had when this was last paid. Times can't tell us which came first,
+  // since the clock may be set back.
+  pub readonly recounts_when_paid: Size = 0,
 }
   // What was paid is the price of the lines that still stand.
   claim match @status {
@@ -98,10 +105,18 @@ pub fn Sale.void_line(edit self, position: Size, at: Moment) {
   @lines[position].void = Void { at, reason: :removed }
 }
 
-pub fn Sale.pay(edit self, payment: Payment) {
+pub fn Sale.pay(edit self, payment: Payment, recounts_so_far: Size) {
   proved require @is_unfinished() and payment.settles(@total())
 
   @status = :paid(payment)
+  @recounts_when_paid = recounts_so_far
+}
+
+pub fn Sale.undo_payment(edit self, undone: Undone) {
+  proved require @status == :paid(undone.payment)
+
+  @undone.push(undone)
+  @status = :unfinished
 }
 
 pub fn Sale.cancel(edit self, void: Void) {

@@ -52,7 +52,7 @@ test "a sale is refunded once, in the way that it was paid" {
   paid = five_with_change(3)
   refund = Payment { at: noon, taken: paid.given, given: paid.taken }
   expect not sale.refund(refund)
-  sale.pay(paid)
+  sale.pay(paid, 0)
   expect not sale.refund(Payment { at: noon, taken: Cash.empty(), given: Cash.empty(), card: -425 })
   expect sale.refund(refund)
   expect not sale.refund(refund)

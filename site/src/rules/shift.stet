@@ -2,7 +2,7 @@
 // books.stet rules out swapping it for another. A saved Shift has to add up as it's read.
 import json { Json }
 import ./cash { Cash, Piece }
-import ./sale { Line, Payment, Price, Sale, Void, keeps_lines, voids_the_rest }
+import ./sale { Line, Payment, Price, Sale, Undone, Void, keeps_lines, voids_the_rest }
 
 pub table Refusal | message: Str {
   sale_changed    | "That sale has changed. Please look at it again."
@@ -10,6 +10,7 @@ pub table Refusal | message: Str {
   drawer_changed  | "What the till holds has changed, so the recount has started over."
   wrong_amount    | "That money doesn't come to the right amount."
   not_in_drawer   | "The drawer doesn't hold that money."
+  recounted       | "The drawer has been recounted since this payment, and that already covers the mistake."
   closed          | "The till has been closed."
 }
 
@@ -36,7 +37,7 @@ pub type Shift {
   // The sale on the counter. Any other that's unfinished is parked.
   pub readonly current: Size? = none,
   // The payments' times can't tell us this, since the clock may be set back.
-  last_paid: Size? = none,
+  pub readonly last_paid: Size? = none,
 }
   // Apart from what recounts found, the till holds the opening count, plus cash taken, minus cash
   // given back.
@@ -50,6 +51,7 @@ pub type Shift {
   }
 
   claim if @current is some(id) { id < @sales.size and @sales[id].is_unfinished() }
+  claim every sale in @sales { sale.recounts_when_paid <= @recounts.size }
 
   // No sale or line is ever removed, and a line that's voided stays just as it is.
   claim every method { keeps_record((old self).sales, @sales) }
@@ -58,6 +60,13 @@ pub type Shift {
   claim every method {
     was = old self
     @opening == was.opening and was.moves.is_prefix_of(@moves) and keeps_payments(was.sales, @sales)
+  }
+
+  // A payment keeps its place among the recounts.
+  claim every method {
+    every id, sale in (old self).sales {
+      sale.is_unfinished() or @sales[id].recounts_when_paid == sale.recounts_when_paid
+    }
   }
 
   // A recount is never changed or removed.
@@ -70,12 +79,15 @@ pub spec fn keeps_record(before: [Sale], after: [Sale]) -> Bool {
     and every id, sale in before { keeps_lines(sale.lines, after[id].lines) }
 }
 
+// An undone payment stays just as it is. Any other still stands, or is kept as refunded or undone.
 pub spec fn keeps_payments(before: [Sale], after: [Sale]) -> Bool {
   before.size <= after.size and every id, sale in before {
-    now = after[id].status
-    sale.is_unfinished()
-      or now == sale.status
-      or (now is :refunded(paid, _) and sale.status == :paid(paid))
+    now = after[id]
+    sale.undone.is_prefix_of(now.undone)
+      and (sale.is_unfinished()
+        or now.status == sale.status
+        or (now.status is :refunded(paid, _) and sale.status == :paid(paid))
+        or (now.undone.get(sale.undone.size) is some(next) and sale.status == :paid(next.payment)))
   }
 }
 
@@ -272,14 +284,50 @@ pub fn Shift.pay(edit self, id: Size, payment: Payment) {
   }
 
   // The change that stays in view to be counted out is this customer's.
-  claim if succeeds { @latest_payment() == payment }
+  claim if succeeds { @latest_payment() == payment and @last_paid == id }
+  claim if succeeds { @sales[id].recounts_when_paid == @recounts.size }
 
   if not @is_unfinished(id) { fail Refusal.sale_changed }
   if not payment.settles(@sales[id].total()) { fail Refusal.wrong_amount }
   @drawer = exchanged(@drawer, payment.taken, payment.given)
-  @sales[id].pay(payment)
+  @sales[id].pay(payment, @recounts.size)
   @last_paid = id
   if @current == id { @current = none }
+}
+
+// Fails with the reason if this sale has no payment that can be undone.
+pub fn Shift.payment_to_undo(self, id: Size) -> Payment {
+  some(:paid(paid)) = @sales.get(id)?.status else fail Refusal.sale_changed
+  if @sales[id].recounts_when_paid < @recounts.size { fail Refusal.recounted }
+  if not @drawer.plus(paid.given).holds(paid.taken) { fail Refusal.not_in_drawer }
+  paid
+}
+
+// Whichever sale was on the counter is parked in its place.
+pub fn Shift.undo_payment(edit self, id: Size, at: Moment) {
+  claim succeeds
+    == old (id < @sales.size
+      and @sales[id].status is :paid(paid)
+      and @sales[id].recounts_when_paid == @recounts.size
+      and can_exchange(@drawer, paid.given, paid.taken))
+  claim if fails { identical(self, old self) } else { @current == id }
+  claim changes_only(id, old self, self)
+
+  // The very pieces change hands again, nothing is voided, and the payment stays on the record.
+  claim if succeeds and (old @sales)[id].status is :paid(payment) {
+    (was, now) = ((old @sales)[id], @sales[id])
+    now.lines == was.lines
+      and now.undone == was.undone + [Undone { payment, at }]
+      and payment.amount() == was.total()
+      and every piece: Piece {
+        @drawer.count(piece) == (old @drawer).count(piece) - gained(payment, piece)
+      }
+  }
+
+  payment = @payment_to_undo(id)
+  @drawer = exchanged(@drawer, payment.given, payment.taken)
+  @sales[id].undo_payment(Undone { payment, at })
+  @current = id
 }
 
 pub fn Shift.refund(edit self, id: Size, refund: Payment) {

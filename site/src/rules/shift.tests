@@ -108,3 +108,38 @@ test "a saved shift doesn't add up without its recount" {
   expect json.try_decode<Shift>(saved) == shift
   expect json.try_decode<Shift>(saved.replace(`"recounts"`, `"unknown"`)) is none
 }
+
+test "a sale can be paid and undone again and again, and voiding it keeps each payment" {
+  var shift = shift_with_tea()
+  by_card = Payment { at: noon, taken: Cash.empty(), given: Cash.empty(), card: 275 }
+  shift.pay(0, five_for_tea())
+  shift.undo_payment(0, noon + 1m)
+  expect shift.drawer == shift.opening and shift.current == 0 and shift.latest_payment() is none
+  expect shift.undo_payment(0, noon) fails Refusal.sale_changed
+  shift.ring_up("Bun", 150, noon)
+  shift.pay(0, by_card)
+  shift.undo_payment(0, noon + 2m)
+  shift.void_sale(0, Void { at: noon, reason: :abandoned })
+  expect shift.sales[0].undone == [
+    Undone { payment: five_for_tea(), at: noon + 1m },
+    Undone { payment: by_card, at: noon + 2m },
+  ]
+}
+
+test "a payment can be undone when some of its own pieces were its change" {
+  var shift = Shift(noon, "", Cash.empty())
+  shift.ring_up("Water", 100, noon)
+  shift.pay(0, Payment { at: noon, taken: Cash.of([(:one, 2)]), given: Cash.of([(:one, 1)]) })
+  shift.undo_payment(0, noon)
+  expect shift.drawer.is_empty()
+}
+
+test "a recount covers just the payments recorded before it, whatever the clock says" {
+  var shift = shift_with_tea()
+  at = each(noon - 1h, noon, noon + 1h)
+  shift.recount(Recount { ..recount_of(shift, [(:one, 3), (:quarter, 3)]), at })
+  shift.pay(0, five_for_tea())
+  expect shift.payment_to_undo(0) == five_for_tea()
+  shift.recount(Recount { ..recount_of(shift, [(:five, 1)]), at })
+  expect shift.undo_payment(0, noon) fails Refusal.recounted
+}

@@ -3,7 +3,7 @@ import json
 import ./cash { Cash, Piece }
 import ./closing { Closing }
 import ./refund { plan_refund }
-import ./shift { Move }
+import ./shift { Move, Recount }
 import ./tender { Tender }
 
 const noon = Moment.epoch() + 12h
@@ -20,8 +20,18 @@ type Step =
   | pay(Piece)
   | refund(Id)
   | take_out(Piece)
+  | undo(Id)
+  | recount(lost: Piece, found: Piece?)
 
-data Model { pieces: List<Piece>, card: Int = 0, lines: Int = 0 }
+// `over` is what has turned up, less what has gone missing.
+data Model {
+  pieces: List<Piece>,
+  card: Int = 0,
+  lines: Int = 0,
+  over: Int = 0,
+  undone: Int = 0,
+  paid_since_recount: Map<Size, Payment> = Map(),
+}
 
 fn pile_of(pieces: [Piece]) -> Cash { Cash.of(pieces.map(piece => (piece, u32(1)))) }
 
@@ -33,6 +43,13 @@ fn Model.exchange(edit self, taken: Cash, given: Cash, card: Int) {
       _ = @pieces.remove(@pieces.find(piece) else panic("gave a piece that wasn't there"))
     }
   }
+}
+
+fn Model.can_undo(self, id: Size) -> Bool {
+  paid = @paid_since_recount.get(id) else return false
+  Piece.all.all(piece => {
+    @pieces.count(other => other == piece) + paid.given.count(piece) >= paid.taken.count(piece)
+  })
 }
 
 fn play(edit shift: Shift, edit model: Model, step: Step) {
@@ -51,12 +68,35 @@ fn play(edit shift: Shift, edit model: Model, step: Step) {
       :ready(change) = tender.outcome(total, shift.drawer) else return
       shift.pay(id, tender.payment(total, change, noon))
       model.exchange(tender.handed, change, max(total - piece.cents, 0))
+      model.paid_since_recount[id] = tender.payment(total, change, noon)
     }
     :refund(id) => {
       some(:paid(paid)) = shift.sales.get(id)?.status else return
       refund = plan_refund(paid, shift.drawer) else return
       model.exchange(refund.taken, refund.given, -paid.card)
       shift.refund(id, refund)
+      _ = model.paid_since_recount.swap_remove(id)
+    }
+    :undo(id) => {
+      shift.undo_payment(id, noon) catch _ {
+        expect not model.can_undo(id)
+        return
+      }
+
+      paid = model.paid_since_recount.swap_remove(id) else panic("undid a payment that's settled")
+      model.exchange(paid.given, paid.taken, -paid.card)
+      model.undone += 1
+    }
+    :recount(lost, found) => {
+      if model.pieces.find(lost) is some(place) { model.over -= model.pieces.remove(place).cents }
+      if found is some(piece) {
+        model.pieces.push(piece)
+        model.over += piece.cents
+      }
+
+      model.paid_since_recount = Map()
+      counted = pile_of(model.pieces)
+      shift.recount(Recount { at: noon, held: shift.drawer, counted, successor: "" })
     }
     :take_out(piece) => {
       shift.move_cash(Move { at: noon, taken: Cash.empty(), given: pile_of([piece]), note: "" })
@@ -80,5 +120,7 @@ test "at closing, every piece and every line is accounted for" (
   expect day.shift.drawer == day.counted and totals.card == model.card
   expect sold.sum(group => group.quantity) + voided_lines(day.shift).size == model.lines
   expect sold.sum(group => group.cents()) == totals.sold
+  expect day.cents_over() == model.over
+  expect day.shift.sales.sum(sale => sale.undone.size) == model.undone
   expect json.try_decode<Closing>(json.encode(day)) == day
 }

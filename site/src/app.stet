@@ -11,6 +11,7 @@ import ./screens/opening { Opening }
 import ./screens/products { Products }
 import ./screens/reports { Reports }
 import ./screens/selling { Selling }
+import ./screens/undoing { UndoDialog }
 import ./state/menu
 import ./state/screen
 import ./state/till
@@ -38,6 +39,7 @@ view Page() {
     </header>
     <Warnings/>
     <main><tabs.Panel id="screens" class="station"><Station/></tabs.Panel></main>
+    if till.stage is :open(shift) { <UndoDialog shift={shift}/> }
     <dialog.ConfirmDialog/>
     <toasts.ToastList/>
   </div>

@@ -1,6 +1,6 @@
 // Days as they were saved before there were recounts or undone payments.
 import test_tabs { BrowserTab, css, open_tab }
-import ./steps { close_till, figures }
+import ./steps { close_till, figures, readout }
 
 with test_tabs
 
@@ -44,4 +44,10 @@ test "so does one that's filed" {
   tab.reload()
   tab.click("Reports")
   expect_old_figures(tab)
+}
+
+test "an old day's payment can be undone" {
+  tab = open_old_day()
+  for key in ["Undo payment", "Undo it"] { tab.click(key) }
+  expect readout(tab) == "In the drawer $90.00" and tab.is_visible("Pay $3.25")
 }

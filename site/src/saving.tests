@@ -8,6 +8,7 @@ with test_tabs
 const changes: List<List<Text>> = [
   ["Void one Water"],
   ["Pay $1.00", "Card", "Complete sale"],
+  ["Pay $1.00", "Card", "Complete sale", "Undo payment", "Undo it"],
   ["Drawer", "One dime more", "Record it"],
   ["Drawer", "Recount", "Record recount", "Record it"],
   ["Close", "One dime more"],

@@ -3,6 +3,7 @@ import icons { Icon }
 import locale
 import ../rules/cash { Cash }
 import ../rules/closing { Closing, day_difference, mismatches }
+import ../rules/sale { Sale }
 import ../rules/shift { Move, Shift }
 import ../rules/totals { Totals, items_sold, voided_lines }
 import ../rules/turns { turns }
@@ -30,6 +31,7 @@ pub view Report(day: Closing, has_other_closing: Bool) {
     <Stamp cents_over={day.cents_over()}/>
     <Sales shift={day.shift} totals={@totals}/>
     <Voids shift={day.shift}/>
+    <UndonePayments sales={day.shift.sales}/>
     <Moves moves={day.shift.moves}/>
     <h3>"Cash"</h3>
     <Figure label="Opening count" cents={day.shift.opening.cents()}/>
@@ -72,6 +74,18 @@ view Voids(shift: Shift) {
     <p class="aside">"Nothing was voided."</p>
   } else {
     <b><Figure label="Total voided" cents={@lines.sum(line => line.price)}/></b>
+  }
+}
+
+view UndonePayments(sales: [Sale]) {
+  if sales.any(sale => not sale.undone.is_empty()) { <h3>"Undone payments"</h3> }
+  for id, sale in sales key id {
+    for i, undone in sale.undone key i {
+      <div class="undone">
+        <Figure label="Sale {id + 1}" cents={undone.payment.amount()}/>
+        <small class="aside">"Undone at {locale.moment_time(undone.at)}"</small>
+      </div>
+    }
   }
 }
 

@@ -26,6 +26,10 @@ pub fn listed(cash: Cash) -> Text {
   locale.list(cash.pieces().map(piece => counted(piece, cash.count(piece))))
 }
 
+pub fn too_few(lacking: [Piece]) -> Text {
+  "The drawer has too few {locale.list(lacking.map(piece => "{piece.plural}"))}."
+}
+
 pub fn sale_name(id: Size, sale: Sale) -> Text {
   if sale.label.is_empty() { "Sale {id + 1}" } else { "Sale {id + 1} · {sale.label}" }
 }

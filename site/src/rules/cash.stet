@@ -80,6 +80,11 @@ pub fn Cash.holds(self, part: Cash) -> Bool {
   every kind in 0..kinds { part.counts[kind] <= @counts[kind] }
 }
 
+// The kinds that it has fewer of than `part` does.
+pub fn Cash.lacking(self, part: Cash) -> List<Piece> {
+  part.pieces().filter(piece => part.count(piece) > @count(piece))
+}
+
 pub fn Cash.plus(self, other: Cash) -> Cash {
   claim every piece: Piece { result.count(piece) == @count(piece) + other.count(piece) }
   claim result.cents() == @cents() + other.cents()

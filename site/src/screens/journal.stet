@@ -75,7 +75,9 @@ pub view Journal(shift: Shift) {
   if @chosen is some(id) and shift.sales.get(id) is some(sale) {
     <Receipt key={id} id={id} sale={sale} drawer={shift.drawer}/>
   } else {
-    <Paper title="Receipt"><p class="aside">"Tap a sale to see it, or to refund it."</p></Paper>
+    <Paper title="Receipt">
+      <p class="aside">"Tap a sale to see it, refund it or undo its payment."</p>
+    </Paper>
   }
 }
 

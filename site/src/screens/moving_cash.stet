@@ -7,6 +7,7 @@ import ../parts/entries { Counts, objection_to_counts }
 import ../parts/paper { Figure, Paper }
 import ../parts/pieces { Pile }
 import ../parts/report { Moves }
+import ../parts/words { too_few }
 import ../rules/shift { Shift }
 import ../state/till
 import ./recounting { LastRecount }
@@ -39,8 +40,7 @@ task clear_once_closed {
 // `children` is drawn beside the heading.
 pub view MovingCash(shift: Shift, is_taking_out: Bool, children: view()) {
   live filled = shift.drawer.plus(@going_in)
-  live lacking =
-    @coming_out.pieces().filter(piece => @coming_out.count(piece) > @filled.count(piece))
+  live lacking = @filled.lacking(@coming_out)
   live is_blank = @going_in.is_empty() and @coming_out.is_empty()
 
   fn record() {
@@ -72,9 +72,7 @@ pub view MovingCash(shift: Shift, is_taking_out: Bool, children: view()) {
     <Figure label="Coming out" cents={@coming_out.cents()} is_total={true}/>
     <Pile cash={@coming_out}/>
     if not @lacking.is_empty() {
-      <p class="problem" role="alert">
-        "The drawer has too few {locale.list(@lacking.map(piece => "{piece.plural}"))}."
-      </p>
+      <p class="problem" role="alert">{too_few(@lacking)}</p>
     }
     <label>"What's it for? (optional)" <input maxlength="40" value={edit @note}/></label>
     if shift.recounts.last() is some(recount) { <LastRecount recount={recount}/> }

@@ -10,37 +10,44 @@ import ../rules/cash { Cash }
 import ../rules/refund { plan_refund }
 import ../rules/sale { Payment, Sale }
 import ../state/till
+import ./undoing { UndoButton }
 
 pub view Receipt(id: Size, sale: Sale, drawer: Cash) {
-  var is_refunding = false
+  // The sale as it was when "Refund" was tapped.
+  var refunding: Sale? = none
 
   <Paper title={sale_name(id, sale)}>
     <Lines lines={sale.lines}/>
     <Figure label="Total" cents={sale.total()} is_total={true}/>
+    for i, undone in sale.undone key i {
+      <Money title="Paid" payment={undone.payment} undone_at={undone.at}/>
+    }
     if sale.status is :paid(payment) | :refunded(payment, _) {
       <Money title="Paid" payment={payment}/>
     }
     if sale.status is :refunded(_, returned) { <Money title="Refunded" payment={returned}/> }
     view buttons() {
       <button on.click={Window.print()}><Icon name={icons.printer}/>"Print"</button>
+      <UndoButton id={id} sale={sale}/>
       if sale.status is :paid(_) {
-        <button on.click={@is_refunding = true}><Icon name={icons.undo_2}/>"Refund"</button>
+        <button on.click={@refunding = sale}><Icon name={icons.undo_2}/>"Refund"</button>
       }
     }
   </Paper>
-  if @is_refunding and sale.status is :paid(payment) {
+  if @refunding == sale and sale.status is :paid(payment) {
     <RefundDialog
       id={id}
       sale={sale}
       paid={payment}
       drawer={drawer}
-      on.close={@is_refunding = false}
+      on.close={@refunding = none}
     />
   }
 }
 
-view Money(title: Str, payment: Payment) {
+view Money(title: Str, payment: Payment, undone_at: Moment? = none) {
   <h3>"{title} at {locale.moment_time(payment.at)}"</h3>
+  if undone_at is some(at) { <p class="problem">"Undone at {locale.moment_time(at)}"</p> }
   if not payment.taken.is_empty() {
     <Figure label="Taken" cents={payment.taken.cents()}/>
     <Pile cash={payment.taken}/>

@@ -30,6 +30,9 @@
 .key strong { font-size: 1.1rem; }
 .picture { font-size: clamp(1.8rem, 6vh, 3.6rem); }
 
+.undo { display: grid; margin-top: 0.6rem; }
+.undo :global(button) { min-height: 2.75rem; border: 1px solid #0004; background: #fff9; font-family: var(--font-sans); }
+
 @media (width < 56rem) {
   .keys { grid-auto-rows: auto; gap: 0.7rem 0.4rem; }
   .key { padding-inline: 0.1rem; font-size: 0.85rem; }

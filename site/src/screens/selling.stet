@@ -13,6 +13,7 @@ import ../state/menu { Product }
 import ../state/till
 import ./parking { ParkDialog, ParkedSales }
 import ./paying { Paying }
+import ./undoing { UndoButton }
 
 pub view Selling(shift: Shift) {
   if shift.current is some(id) and checkout.is_paying(shift.sales[id]) {
@@ -38,7 +39,10 @@ view RingingUp(shift: Shift) {
   } else {
     <Paper title="Next customer">
       <p class="aside">"Tap a product to start a sale."</p>
-      if shift.latest_payment() is some(payment) { <LastSale payment={payment}/> }
+      if shift.latest_payment() is some(payment) and shift.last_paid is some(id) {
+        <LastSale payment={payment}/>
+        <div class="undo"><UndoButton id={id} sale={shift.sales[id]}/></div>
+      }
     </Paper>
   }
 }

@@ -94,6 +94,10 @@ pub fn pay(id: Size, seen: Sale, payment: Payment) -> Bool {
   change_sale(id, seen, (edit shift, _) => shift.pay(id, payment))
 }
 
+pub fn undo_payment(id: Size, seen: Sale) -> Bool {
+  change_sale(id, seen, (edit shift, now) => shift.undo_payment(id, now))
+}
+
 pub fn move_cash(taken: Cash, given: Cash, note: Str) -> Bool {
   change_shift((edit shift, now) => shift.move_cash(Move { at: now, taken, given, note }))
 }

@@ -10,6 +10,7 @@ const changes: List<List<Text>> = [
   ["Park", "Park it"],
   ["Park", "Park it", "Resume Sale 1"],
   ["Pay $1.00", "$1 bill", "Complete sale"],
+  ["Pay $1.00", "$1 bill", "Complete sale", "Undo payment", "Undo it"],
   ["Pay $1.00", "$1 bill", "Complete sale", "Journal", "Show sale 1", "Refund", "Refund it"],
 ]
 

@@ -36,6 +36,7 @@
 /* Quick taps on one key mustn't zoom the page or select its words. */
 button { touch-action: manipulation; user-select: none; }
 dialog button, dialog input, .paper input { min-height: 2.75rem; }
+dialog p { overflow-wrap: anywhere; }
 input[aria-invalid="true"] { outline: 2px solid var(--destructive); }
 button.primary { border-color: transparent; background: var(--brass); color: #231a05; }
 

@@ -36,4 +36,13 @@ await withPage(process.env.SITE, async (page) => {
   assert.equal(report.split("Cookie$0.85Sale2·Unpaidatclosing").length - 1, unpaidCookies);
   assert.match(report, /Totalvoided\$51\.00.*Expected\$90\.00Counted\$0\.00Difference−\$90\.00/);
   assert.match(report, /pennies:counted0,expected50$/);
+
+  await press("Open", "Try a sample drawer", "Open with $90.00", "Sell");
+  await press("Apple", "Pay $0.70", "$1 bill", "Complete sale", "Undo payment", "Undo it");
+  await press("Drawer", "Recount", "One dime fewer", "Record recount", "Record it");
+  await press("Close", "Close the till", "Close it", "Print the report");
+  const second = await page.send("Page.printToPDF");
+  const putRight = textOfSheets(Buffer.from(second.data, "base64")).join("").replace(stamp, "");
+  assert.match(putRight, /UNDONEPAYMENTSSale1\$0\.70Undoneat\d/);
+  assert.match(putRight, /COUNTSRecountat.*−\$0\.10dimes:counted29against30Closing−\$89\.90/);
 });

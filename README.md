@@ -36,7 +36,7 @@ A recount or an undone payment is never changed or removed.
 ## Where the brief was silent
 
 - The money is US dollars, from the penny to the $100 bill. There's no tax.
-- A count is a whole number from 0 to 9,999, and a blank means none. While a count or the card amount is mistyped, its opening, closing, move or payment can't be recorded, and a message by the main button names the field. That goes for both sides of a move.
+- A count is a whole number from 0 to 9,999, and a blank means none. While a count or the card amount is mistyped, its opening, closing, recount, move or payment can't be recorded, and a message by the main button names the field. That goes for both sides of a move.
 - The figures on the screen leave a mistyped entry out, and another tab shows its field as blank. A reload blanks its field, and so does a visit to another screen, except in a move or a recount.
 - "Clear the count" and a product's "Remove" ask first. Declining changes nothing, and a count isn't cleared if another tab has changed it meanwhile.
 - The customer's money goes into the drawer first, so it can be part of their own change.
@@ -72,17 +72,22 @@ These are proved of the code in site/src/rules, for any call that returns.
 | The change in a suggestion or a refund is in the drawer too. A suggestion is a handful from the till's list that helps, and one is made whenever any would. A refund is offered whenever the drawer can make it, alone or with such a handful. That list is only tested. A donation of odd cents is the smallest that works. | advice.stet, refund.stet |
 | The change that's worked out for a sale with something to pay is accepted, is what's recorded, and is what leaves the drawer. So is a refund. | promises.stet |
 | Advice hands back just the customer's pieces that are in its suggestion's change, and never names as change a kind of piece that they'd be paying with. The change that it names is in the drawer, even without their money. A customer who follows it gets the amount that they were told, in no more pieces. That they're the very same pieces is only tested. | advice.stet, promises.stet |
-| Expected cash is the opening count, plus cash taken, minus cash given back, in total and for each kind of piece. The opening count, moves and earlier payments are never rewritten, even by closing. | shift.stet, closing.stet |
+| Expected cash is the opening count, plus cash taken, minus cash given back. The till holds that plus what recounts found, in total and for each kind of piece. | shift.stet |
+| The opening count, moves, recounts and undone payments are never changed or removed, even by closing. Any other payment still stands, or is kept as it was made when it's refunded or undone. | shift.stet, closing.stet, books.stet |
+| A recount is accepted just when it began from what the till holds now. The till then holds just what was counted, and expected cash, the sales and a half-finished closing count are as they were. | shift.stet, books.stet |
+| A recount never hides a loss: the differences of a day's recounts and its closing add up to the counted cash minus the expected cash. They're listed in the order recorded, each with who was on the till up to it. | turns.stet |
+| A payment can be undone just when it still stands, no recount has been recorded since, and the drawer with the change back in holds the pieces that were taken. Those very pieces move, the sale is unpaid on the counter with the same lines, and no other sale changes. | shift.stet, promises.stet |
+| Undoing a payment straight after it always works, and leaves the drawer, piece for piece, the sale's lines and the day's totals as they were before it. | promises.stet |
 | An unpaid sale's payment is accepted just when it comes to the total, the card isn't charged more than that, and the drawer holds its change. It's then the latest payment, whatever the clock says. | shift.stet, sale.stet |
 | A sale can be voided, parked or resumed just when it's unpaid, and a line can be voided just when it still stands on such a sale. A void takes off those lines and no others. Parking and resuming change no sale's lines or total. | shift.stet |
 | A paid sale's refund is accepted just when it reverses the payment and the drawer holds it. It voids that sale's lines, and changes no other sale. | shift.stet |
 | No line is removed from a day, even by closing it, and a voided line never changes. No change that's made through these rules drops the open day, or swaps it for one that lacks any of its record. | shift.stet, closing.stet, books.stet |
-| An open day closes unless its figures have changed since the volunteer saw them. Closing voids every unpaid sale, and changes no other. The difference is the counted cash minus the expected cash, and the pieces to count again are just those that differ. | books.stet, closing.stet |
+| An open day closes unless its figures have changed since the volunteer saw them. Closing voids every unpaid sale, and changes no other. The difference is the counted cash minus the expected cash, and the pieces to count again are just those that differ from what the till holds. | books.stet, closing.stet |
 | The report lists each voided line once, and no other line as voided. Sales plus voids come to all that was rung up. | totals.stet |
-| Sales, donations, card and the cash totals each match the record. The items sold have their true quantities, and add up to the total of sales. Sales plus donations equal cash plus card. | totals.stet |
+| Sales, donations, card and the cash totals each match the record, and leave out undone payments. The items sold have their true quantities, and add up to the total of sales. Sales plus donations equal cash plus card. | totals.stet |
 | Opening a day never replaces one that's open, or drops one that's closed. The till lets go of a closed day only when it's told that that very day is filed, and a new report never takes the key of one that's been read. Telling it so only once the day is on disk is only tested. | books.stet, filing.stet |
 
-It's also proved, in app.stet, that closing a day, "Clear the count" and removing a product each come after a yes in a dialog.
+It's also proved, in app.stet, that closing a day, recording a recount, "Clear the count" and removing a product each come after a yes in a dialog.
 
 The search for change tries only two counts of each piece: as many as fit, and one fewer. change_proof.stet shows why that's enough. It depends on the values of US money, so another currency needs that proof redone.
 
@@ -93,6 +98,11 @@ These are only tested:
 - What each piece is worth, what the page draws, and that each button passes the right values to the rules. promises.stet makes the same calls as the screens, but no proof says so.
 - Saving, reloading, using two tabs, and filing closed days, including while storage is full. No proof stops state/till.stet from saving a fresh till over the old one.
 - That nothing is recorded while one of its fields is mistyped, and what the message then says.
+- That a recount starts over when the drawer changes, that undoing a payment asks first, and the reason that's shown for a refusal.
+- The names under "On the till", and the undone payments that a receipt and a report list.
+- That days saved before there were recounts keep their figures.
+- That a double tap on "Swap it" or "Add it" doesn't donate the change.
+- That recounting and undoing fit a 390×800 phone.
 - Which reports are marked "Closed more than once".
 - That a 390×800 phone shows the change and the advice without scrolling, and that its money keys stay put. That's tried with up to two kinds of money handed over. More kinds, a warning or a smaller screen can still take a scroll.
 - That a button changes only the sale that it was shown for, and that closing shows that day's report.

@@ -122,7 +122,11 @@ pub view Turns(shift: Shift, counted: Cash, is_uncounted: Bool = false) {
   if shift.recounts.is_empty() { return }
   <h3>"Counts"</h3>
   for i, turn in turns(shift, counted) key i {
-    title = if turn.recounted_at is some(at) { "Recount at {locale.moment_time(at)}" } else { "Closing" }
+    title = if turn.recounted_at is some(at) {
+      "Recount at {locale.moment_time(at)}"
+    } else {
+      "Closing"
+    }
     label = if turn.volunteer.is_empty() { title } else { "{turn.volunteer} · {title}" }
     <div class="turn">
       if is_uncounted and turn.recounted_at is none {

@@ -3,10 +3,10 @@ import ../rules/shift { Shift }
 import ./moving_cash { MovingCash }
 import ./recounting { Recounting }
 
-table Job | label: Str {
-  put_in | "Put in"
+table Job  | label: Str {
+  put_in   | "Put in"
   take_out | "Take out"
-  recount | "Recount"
+  recount  | "Recount"
 }
 
 pub view DrawerJobs(shift: Shift) {

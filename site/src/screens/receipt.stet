@@ -35,13 +35,7 @@ pub view Receipt(id: Size, sale: Sale, drawer: Cash) {
     }
   </Paper>
   if @refunding == sale and sale.status is :paid(payment) {
-    <RefundDialog
-      id={id}
-      sale={sale}
-      paid={payment}
-      drawer={drawer}
-      on.close={@refunding = none}
-    />
+    <RefundDialog id={id} sale={sale} paid={payment} drawer={drawer} on.close={@refunding = none}/>
   }
 }
 

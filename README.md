@@ -33,6 +33,18 @@ Everything is saved in this browser only, so clearing its site data erases the r
 
 A recount or an undone payment is never changed or removed.
 
+## Keeping odd money for the bank
+
+Odd money is $2 bills, dollar coins and half dollars. **Keep odd money for the bank,** on Drawer, starts off. It stays as it's set through a reload, closing and the next day, and is the same in every tab. It takes effect at once, also for a payment that's under way. Setting it moves no money, and changes no sale or report.
+
+While it's on, change and refunds pass over odd money, even the customer's own, and take the fewest pieces of the other kinds. Advice counts pieces in the same way. Customers can still pay with odd money, which is counted, moved and undone like any other.
+
+**Odd money is still given when the other kinds can't make the amount.** The ticket makes no such exception, but SPEC.md says that the till finds exact change whenever the drawer can make it, and that rule is kept.
+
+- The change or the refund is then the same as with the switch off: the fewest pieces, which may not be the fewest odd ones.
+- Nobody is asked for a coin, or for a larger donation, just to keep odd money in the drawer.
+- Advice turns to odd money only if the other kinds can't make the change, and no extra coin helps with them. It first tries handing back the customer's own. It counts on the drawer's only where the till would then really give it.
+
 ## Where the brief was silent
 
 - The money is US dollars, from the penny to the $100 bill. There's no tax.
@@ -58,7 +70,7 @@ A recount or an undone payment is never changed or removed.
 - Selling goes on under that warning, so a crash, or a reload that's confirmed, loses the sales and voids that weren't saved.
 - If a day's report was stored but its closing wasn't, a reload finds the day still open. Closing it again adds a second report, and both are kept, since each may have sales that the other lacks. Each is marked "Closed more than once", in the list, on the report and in print, and their sales shouldn't be added together.
 - Reports are taken to be of one day when they have the same opening time and the same opening count, piece for piece. So two different days that share both, as they could if the clock were stuck, are marked too.
-- Going back to an older release drops any saved field that it doesn't know, which can include undone payments, recounts and a closed day that's waiting to be filed. It can't read a day whose recounts changed the drawer, since that no longer adds up.
+- Going back to an older release drops any saved field that it doesn't know, which can include the switch for odd money, undone payments, recounts and a closed day that's waiting to be filed. It can't read a day whose recounts changed the drawer, since that no longer adds up.
 
 ## The rules, and what's proved
 

@@ -22,6 +22,9 @@ pub const kinds = 13
 
 pub fn Piece.is_coin(self) -> Bool { Int(self) <= Int(Piece.dollar_coin) }
 
+// Odd money is what customers don't want in their change. The other kinds are ordinary.
+pub fn Piece.is_odd(self) -> Bool { self is :half_dollar | :dollar_coin | :two }
+
 // A pile of money. It has a count for each Piece, in the table's order.
 pub data Cash { counts: List<u32> } where counts.size == kinds
 pub Cash is Json
@@ -70,6 +73,23 @@ pub fn Cash.cents(self) -> Int {
 pub fn Cash.size(self) -> Int { @counts.sum(count => Int(count)) }
 
 pub fn Cash.is_empty(self) -> Bool { @counts.all(count => count == 0) }
+
+pub fn Cash.is_ordinary(self) -> Bool {
+  @count(:half_dollar) == 0 and @count(:dollar_coin) == 0 and @count(:two) == 0
+}
+
+// The pile without its odd money.
+pub fn Cash.ordinary(self) -> Cash {
+  claim every piece: Piece {
+    result.count(piece) == if piece.is_odd() { 0 } else { @count(piece) }
+  }
+
+  claim every part: Cash { result.holds(part) == (@holds(part) and part.is_ordinary()) }
+
+  Cash {
+    counts: List.filled_by(kinds, kind => if Piece.all[kind].is_odd() { 0 } else { @counts[kind] }),
+  }
+}
 
 // The kinds that the pile has, largest first, which is how money is counted out.
 pub fn Cash.pieces(self) -> List<Piece> { Piece.all.reversed().filter(piece => @count(piece) > 0) }

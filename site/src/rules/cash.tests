@@ -3,6 +3,8 @@ expect Piece.all.size == kinds
 expect Piece.all.filter(piece => piece.is_coin()).map(piece => piece.cents)
   == [1, 5, 10, 25, 50, 100]
 
+expect Piece.all.filter(piece => piece.is_odd()) == [:half_dollar, :dollar_coin, :two]
+
 test "one of every piece is worth $189.91" {
   cash = Cash.of(Piece.all.map(piece => (piece, u32(1))))
   expect cash.cents() == 18991 and cash.size() == 13

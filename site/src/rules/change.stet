@@ -3,6 +3,34 @@ import ./cash { Cash, Piece, kinds, worth }
 
 part change_proof
 
+// Whether odd money is given out like any other, or kept for the bank.
+pub type OddMoney = given | kept
+
+// The pieces that the till gives for this amount.
+pub fn choose_change(drawer: Cash, amount: Int, odd_money: OddMoney) -> Cash? {
+  claim if result is some(change) { drawer.holds(change) and change.cents() == amount }
+  claim if odd_money is :given { result == make_change(drawer, amount) }
+
+  // Keeping odd money never leaves a customer without change that the drawer could make.
+  claim every other: Cash {
+    if drawer.holds(other) and other.cents() == amount {
+      result is some(change) and is_as_good(change, other, odd_money)
+    }
+  }
+
+  if odd_money is :kept and make_change(drawer.ordinary(), amount) is some(change) { return change }
+  make_change(drawer, amount)
+}
+
+// While odd money is kept, a way without it beats any way with it. Otherwise fewer pieces win.
+pub spec fn is_as_good(change: Cash, other: Cash, odd_money: OddMoney) -> Bool {
+  if odd_money is :kept and change.is_ordinary() != other.is_ordinary() {
+    change.is_ordinary()
+  } else {
+    change.size() <= other.size()
+  }
+}
+
 // Returns the way to pay this amount that takes the fewest pieces, or none if there's no way.
 pub fn make_change(drawer: Cash, amount: Int) -> Cash? {
   // Change is exact, and the drawer holds it.

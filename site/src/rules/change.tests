@@ -23,6 +23,18 @@ test "a huge drawer with no pennies gives up quickly" {
   expect make_change(drawer, 9_999_999) is none
 }
 
+test "odd money that's kept is passed over, though it would take fewer pieces" {
+  drawer = Cash.of([(:half_dollar, 1), (:quarter, 1), (:dime, 6)])
+  expect choose_change(drawer, 60, :given) == Cash.of([(:half_dollar, 1), (:dime, 1)])
+  expect choose_change(drawer, 60, :kept) == Cash.of([(:dime, 6)])
+}
+
+test "it's still given when the other kinds can't make the amount" {
+  drawer = Cash.of([(:half_dollar, 1), (:quarter, 1), (:dime, 5)])
+  expect choose_change(drawer, 60, :kept) == Cash.of([(:half_dollar, 1), (:dime, 1)])
+  expect choose_change(drawer, 61, :kept) is none
+}
+
 // The table below can double in size with each piece.
 type SmallDrawer = List<Piece> where it.size <= 16
 
@@ -47,6 +59,7 @@ test "change agrees with a table of every amount" (
 ) {
   drawer = Cash.of(pieces.map(piece => (piece, u32(1))))
   best = fewest_by_amount(pieces)
+  best_ordinary = fewest_by_amount(pieces.filter(piece => not piece.is_odd()))
   var payable = 0
   for i, piece in pieces {
     if picks.get(i) == true { payable += piece.cents }
@@ -56,5 +69,13 @@ test "change agrees with a table of every amount" (
     found = make_change(drawer, amount)
     expect found?.size() == best.get(amount)
     if found is some(change) { expect drawer.holds(change) and change.cents() == amount }
+    expect choose_change(drawer, amount, :given) == found
+
+    kept = choose_change(drawer, amount, :kept)
+    if best_ordinary.get(amount) is some(size) {
+      expect kept?.size() == size and kept?.is_ordinary() == true
+    } else {
+      expect kept == found
+    }
   }
 }

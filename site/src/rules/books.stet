@@ -1,6 +1,7 @@
 // What the till saves at each tap, and how it goes from one day to the next.
 import json { Json }
 import ./cash { Cash, Piece }
+import ./change { OddMoney }
 import ./closing { Closing }
 import ./shift { Refusal, Shift, keeps_payments, keeps_record }
 
@@ -12,6 +13,7 @@ pub type Books {
   pub readonly count: Cash = Cash.empty(),
   // Closed days from before this one, which stay here until they're known to be filed.
   pub readonly earlier: List<Closing> = [],
+  pub readonly odd_money: OddMoney = :given,
 }
   // Nothing but `release` drops or changes a closed day.
   claim every method except [release] { (old self).closed_days().is_prefix_of(@closed_days()) }
@@ -26,6 +28,9 @@ pub type Books {
       }
     }
   }
+
+  // The switch stays as it's set, even through closing and the next day.
+  claim every method except [set_odd_money] { @odd_money == (old self).odd_money }
 
 pub Books is Json
 
@@ -44,6 +49,13 @@ pub fn Books.closed_days(self) -> List<Closing> {
   claim if @stage is :closed(day) { result == @earlier + [day] } else { result == @earlier }
 
   if @stage is :closed(day) { @earlier + [day] } else { @earlier }
+}
+
+pub fn Books.set_odd_money(edit self, odd_money: OddMoney) {
+  // It moves no money, and changes no sale, count or closed day.
+  claim identical(self, Books { ..old self, odd_money })
+
+  @odd_money = odd_money
 }
 
 pub fn Books.set_count(edit self, piece: Piece, number: u32) { @count.set(piece, number) }

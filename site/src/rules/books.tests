@@ -34,3 +34,13 @@ test "closed days are held through later openings, until those very days are fil
   books.release([days[1]])
   expect books.closed_days() == [days[0], days[2]]
 }
+
+test "odd money is given at first, and once it's kept, it still is the next day" {
+  var books = Books()
+  books.open("Ana", noon)
+  expect books.odd_money is :given
+  books.set_odd_money(:kept)
+  _ = close_day(edit books)
+  books.open("Bo", noon)
+  expect books.odd_money is :kept
+}

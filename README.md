@@ -43,7 +43,7 @@ While it's on, change and refunds pass over odd money, even the customer's own, 
 
 - The change or the refund is then the same as with the switch off: the fewest pieces, which may not be the fewest odd ones.
 - Nobody is asked for a coin, or for a larger donation, just to keep odd money in the drawer.
-- Advice turns to odd money only if the other kinds can't make the change, and no extra coin helps with them. It first tries handing back the customer's own. It counts on the drawer's only where the till would then really give it.
+- Advice turns to odd money only if the other kinds can't make the change, and no extra coin helps with them. It first tries handing back the customer's own. It counts on the drawer's only if, even with theirs and the extra coins, the change can't be made without it.
 
 ## Where the brief was silent
 

@@ -1,6 +1,6 @@
 // What to suggest when change is awkward, or can't be made at all.
 import ./cash { Cash, Piece, kinds }
-import ./change { make_change }
+import ./change { OddMoney, choose_change, make_change }
 
 part advice_proof
 
@@ -27,41 +27,77 @@ fn every_handful() -> List<Cash> {
 // If the customer adds `extra`, they get `change` back.
 pub data Suggestion { extra: Cash, change: Cash }
 
-// It's a fair trade that the drawer can make, and fewer pieces cross the counter than in any way of
-// paying what's owed without it. So if there's no such way, any fair trade helps.
-spec fn helps(drawer: Cash, owed: Int, extra: Cash, change: Cash) -> Bool {
-  drawer.holds(change) and change.cents() == owed + extra.cents() and every plain: Cash {
-    if drawer.holds(plain) and plain.cents() == owed { extra.size() + change.size() < plain.size() }
+// It's a fair trade that `source` can make, and fewer pieces cross the counter than in `plain`, the
+// change without it. So if there's no such change, any fair trade helps.
+spec fn helps(source: Cash, owed: Int, plain: Cash?, extra: Cash, change: Cash) -> Bool {
+  source.holds(change)
+    and change.cents() == owed + extra.cents()
+    and if plain is some(usual) { extra.size() + change.size() < usual.size() } else { true }
+}
+
+pub spec fn nothing_helps(source: Cash, owed: Int, plain: Cash?) -> Bool {
+  every extra in handfuls {
+    every change: Cash { not helps(source, owed, plain, extra, change) }
   }
 }
 
-pub spec fn nothing_helps(drawer: Cash, owed: Int) -> Bool {
-  every extra in handfuls {
-    every change: Cash { not helps(drawer, owed, extra, change) }
+// `drawer` doesn't include what the customer has handed over.
+pub fn suggest(drawer: Cash, handed: Cash, owed: Int, odd_money: OddMoney) -> Suggestion? {
+  spec all = drawer.plus(handed)
+  spec shown = choose_change(all, owed, odd_money)
+  spec is_passed_over = odd_money is :kept and shown?.is_ordinary() == true
+
+  claim if result is some(found) { helps(all, owed, shown, found.extra, found.change) }
+  claim if result is some(found) { handfuls.has(found.extra) }
+  claim if result is none and (odd_money is :given or shown is none) {
+    nothing_helps(all, owed, shown)
   }
+
+  // Nobody is asked for a kind of piece only to be given it back.
+  claim if result is some(found) { share_no_kind(found.extra, found.change) }
+
+  // While odd money is kept, a suggestion does without it whenever one can help that way.
+  claim if odd_money is :kept and result?.change.is_ordinary() != true {
+    nothing_helps(all.ordinary(), owed, shown)
+  }
+
+  // Nor does one bring it into change that had none.
+  claim if is_passed_over and result is some(found) { found.change.is_ordinary() }
+
+  filled = drawer.plus(handed)
+  plain = choose_change(filled, owed, odd_money)
+  if odd_money is :given { return search(filled, owed, plain) }
+  if search(filled.ordinary(), owed, plain) is some(found) { return found }
+  if plain?.is_ordinary() == true { return none }
+
+  // The other kinds won't do. The customer's own odd money goes back before any of the drawer's.
+  with_theirs = drawer.ordinary().plus(handed)
+  if search(with_theirs, owed, plain) is some(found) { return found }
+  search(filled, owed, plain, preferred: with_theirs)
 }
 
 // Asks for as few pieces as will help, and among those, for the ones that leave the least change.
-pub fn suggest(drawer: Cash, owed: Int) -> Suggestion? {
-  claim if result is some(found) { helps(drawer, owed, found.extra, found.change) }
-  claim if result is some(found) { handfuls.has(found.extra) }
-  claim if result is none { nothing_helps(drawer, owed) }
-
-  // Nobody is asked for a kind of piece only to be given it back.
+// It leaves out a handful with which `preferred` could make the change, since the till would then
+// give that instead, perhaps in more pieces than the customer was told.
+fn search(source: Cash, owed: Int, plain: Cash?, preferred: Cash? = none) -> Suggestion? {
   claim if result is some(found) {
-    every piece: Piece {
-      found.extra.count(piece) == 0 or found.change.count(piece) == 0
-    }
+    helps(source, owed, plain, found.extra, found.change)
+      and handfuls.has(found.extra)
+      and share_no_kind(found.extra, found.change)
+      and not can_pay(preferred, found.extra, owed)
   }
 
-  plain = make_change(drawer, owed)
+  claim if result is none {
+    every extra in handfuls { is_of_no_use(source, owed, plain, preferred, extra) }
+  }
+
   var best: Suggestion? = none
   for at, extra in handfuls {
     invariant if best is some(found) {
-      no_fewer_help(drawer, owed, at, found.extra.size())
+      no_fewer_help(source, owed, plain, preferred, at, found.extra.size())
     } else {
       every tried in 0..at {
-        every change: Cash { not helps(drawer, owed, handfuls[tried], change) }
+        is_of_no_use(source, owed, plain, preferred, handfuls[tried])
       }
     }
 
@@ -70,11 +106,12 @@ pub fn suggest(drawer: Cash, owed: Int) -> Suggestion? {
     }
 
     if best is some(found) and extra.size() > found.extra.size() { break }
-    change = make_change(drawer, owed + extra.cents()) else continue
+    change = make_change(source, owed + extra.cents()) else continue
     if plain is some(usual) and extra.size() + change.size() >= usual.size() { continue }
     if best is some(found) and change.size() >= found.change.size() { continue }
+    if can_pay(preferred, extra, owed) { continue }
     prove every piece: Piece { extra.count(piece) == 0 or change.count(piece) == 0 } by {
-      is_not_on_both_sides(drawer, owed, at, change, piece)
+      is_not_on_both_sides(source, owed, plain, preferred, at, change, piece)
     }
 
     best = Suggestion { extra, change }
@@ -83,14 +120,19 @@ pub fn suggest(drawer: Cash, owed: Int) -> Suggestion? {
   best
 }
 
+// Whether `source` can make the change once `extra` has gone into it.
+fn can_pay(source: Cash?, extra: Cash, owed: Int) -> Bool {
+  source is some(cash) and make_change(cash.plus(extra), owed + extra.cents()) is not none
+}
+
 // The customer gives `extra` instead of `handed_back`, which may be nothing. They've then handed
 // over `paying` in all, and get `change`.
 pub data Advice { extra: Cash, handed_back: Cash, paying: Cash, change: Cash }
 
 // A suggestion as it's put to a customer, whose own money is handed back and isn't called change.
 // `drawer` doesn't include what they've handed over.
-pub fn advise(drawer: Cash, handed: Cash, owed: Int) -> Advice? {
-  spec suggested = suggest(drawer.plus(handed), owed)
+pub fn advise(drawer: Cash, handed: Cash, owed: Int, odd_money: OddMoney) -> Advice? {
+  spec suggested = suggest(drawer, handed, owed, odd_money)
 
   claim (result is none) == (suggested is none)
   claim if result is some(told) and suggested is some(found) {
@@ -105,7 +147,7 @@ pub fn advise(drawer: Cash, handed: Cash, owed: Int) -> Advice? {
   // The change is in the drawer even without the customer's money.
   claim if result is some(told) { drawer.holds(told.change) }
 
-  Suggestion { extra, change } = try suggest(drawer.plus(handed), owed)
+  Suggestion { extra, change } = try suggest(drawer, handed, owed, odd_money)
   handed_back = handed.shared_with(change)
   paying = handed.minus(handed_back).plus(extra)
   Advice { extra, handed_back, paying, change: change.minus(handed_back) }

@@ -2,6 +2,10 @@ fn stocked() -> Cash {
   Cash.of([(:penny, 9), (:nickel, 9), (:dime, 9), (:quarter, 9), (:one, 9), (:five, 9)])
 }
 
+fn suggest_from(drawer: Cash, owed: Int, odd_money: OddMoney = :given) -> Suggestion? {
+  suggest(drawer, Cash.empty(), owed, odd_money)
+}
+
 test "the handfuls are every choice of one to four pocket pieces, smallest first" {
   expect [1, 2, 3, 4].map(size => handfuls.count(cash => cash.size() == size)) == [5, 15, 35, 70]
   expect handfuls == handfuls.sorted_by(cash => cash.size()) and handfuls.size == 125
@@ -9,25 +13,25 @@ test "the handfuls are every choice of one to four pocket pieces, smallest first
 }
 
 test "a quarter turns $4.75 into one bill" {
-  expect suggest(stocked(), 475)
+  expect suggest_from(stocked(), 475)
     == Suggestion { extra: Cash.of([(:quarter, 1)]), change: Cash.of([(:five, 1)]) }
 }
 
 test "a nickel makes change possible when there are only dimes" {
-  expect suggest(Cash.of([(:dime, 5)]), 15)
+  expect suggest_from(Cash.of([(:dime, 5)]), 15)
     == Suggestion { extra: Cash.of([(:nickel, 1)]), change: Cash.of([(:dime, 2)]) }
 }
 
 test "several coins are asked for if one won't do" {
-  expect suggest(Cash.of([(:one, 1)]), 65)?.extra == Cash.of([(:quarter, 1), (:dime, 1)])
+  expect suggest_from(Cash.of([(:one, 1)]), 65)?.extra == Cash.of([(:quarter, 1), (:dime, 1)])
 }
 
 test "nothing is asked for when the change is already easy" {
-  expect suggest(stocked(), each(0, 20, 25, 200, 500)) is none
+  expect suggest_from(stocked(), each(0, 20, 25, 200, 500)) is none
 }
 
 test "nothing is asked for when it couldn't help" {
-  expect suggest(Cash.of([(:twenty, 1)]), 1200) is none
+  expect suggest_from(Cash.of([(:twenty, 1)]), 1200) is none
 }
 
 test "the nearest amount below is less than a dollar short" {
@@ -37,11 +41,85 @@ test "the nearest amount below is less than a dollar short" {
 }
 
 test "no more of a kind is handed back than was handed over" {
-  advice = advise(Cash.of([(:five, 3)]), Cash.of([(:twenty, 1), (:five, 1)]), 1400)
+  advice = advise(Cash.of([(:five, 3)]), Cash.of([(:twenty, 1), (:five, 1)]), 1400, :given)
   expect advice == Advice {
     extra: Cash.of([(:one, 1)]),
     handed_back: Cash.of([(:five, 1)]),
     paying: Cash.of([(:twenty, 1), (:one, 1)]),
     change: Cash.of([(:five, 2)]),
+  }
+}
+
+fn pile(pieces: [Piece]) -> Cash { Cash.of(pieces.map(piece => (piece, u32(1)))) }
+
+test "a coin isn't asked for so that odd money can be given, while it's kept" {
+  drawer = Cash.of([(:half_dollar, 1), (:dime, 4)])
+  expect suggest_from(drawer, 40)?.change == pile([:half_dollar])
+  expect suggest_from(drawer, 40, :kept) is none
+}
+
+test "it is if there'd otherwise be no change, unless more coins would do without it" {
+  expect suggest_from(pile([:half_dollar]), 45, :kept)
+    == Suggestion { extra: pile([:nickel]), change: pile([:half_dollar]) }
+  expect suggest_from(pile([:half_dollar, :one]), 45, :kept)
+    == Suggestion { extra: pile([:quarter, :quarter, :nickel]), change: pile([:one]) }
+}
+
+test "change that needs odd money gets advice only if that saves pieces" {
+  expect suggest_from(pile([:half_dollar, :one]), 50, :kept) is none
+  expect suggest_from(Cash.of([(:dollar_coin, 1), (:half_dollar, 1), (:dime, 4)]), 90, :kept)
+    == Suggestion { extra: pile([:dime]), change: pile([:dollar_coin]) }
+}
+
+test "a half dollar isn't promised where the till would then give dimes" {
+  (drawer, handed) = (Cash.of([(:half_dollar, 1), (:dime, 5)]), pile([:two, :two]))
+  expect advise(drawer, handed, 249, :given)?.change == pile([:half_dollar])
+  expect advise(drawer, handed, 249, :kept) == Advice {
+    extra: pile([:penny]),
+    handed_back: pile([:two]),
+    paying: pile([:two, :penny]),
+    change: Cash.of([(:dime, 5)]),
+  }
+}
+
+test "nor where the extra coin would itself let the other kinds make the change" {
+  drawer = Cash.of([(:one, 1), (:half_dollar, 1), (:nickel, 2), (:penny, 5)])
+  handed = pile([:twenty, :dollar_coin, :half_dollar, :dime])
+  told = advise(drawer, handed, 275, :given) else panic("a quarter helps")
+  expect told.change == pile([:one, :half_dollar])
+  expect choose_change(drawer.plus(told.paying), 150, :kept)?.size() == 10
+  expect advise(drawer, handed, 275, :kept) is none
+}
+
+// Mostly coins, so that the change is often awkward.
+type Float = List<u8> where it.size <= 14
+type Pocket = List<u8> where it.size <= 3
+
+fn small_money(numbers: [u8]) -> Cash { pile(numbers.map(n => Piece.all[n % 8])) }
+
+test "while odd money is kept, advice agrees with trying every handful" (
+  float: Float,
+  pocket: Pocket,
+  cents: u8,
+  is_round: Bool,
+) {
+  (drawer, handed) = (small_money(float), small_money(pocket))
+  filled = drawer.plus(handed)
+  owed = if is_round { 5 * (Int(cents) % 60 + 1) } else { Int(cents) + 1 }
+  plain = choose_change(filled, owed, :kept)
+  could_help = handfuls.any(extra => {
+    ways = [filled.ordinary(), drawer.ordinary().plus(handed), filled].filter_map(
+      source => make_change(source.plus(extra), owed + extra.cents())
+    )
+    change = ways.first() else return false
+    usual = plain else return true
+    extra.size() + change.size() < usual.size()
+  })
+
+  if advise(drawer, handed, owed, :kept) is some(told) {
+    expect choose_change(drawer.plus(told.paying), told.change.cents(), :kept) is some(change)
+      and change.size() <= told.change.size()
+  } else {
+    expect not could_help
   }
 }

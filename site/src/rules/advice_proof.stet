@@ -45,27 +45,50 @@ fn one_fewer(cash: Cash, piece: Piece) -> Cash {
   rest
 }
 
-// Of the handfuls before `at`, none with fewer pieces than `size` helps.
-spec fn no_fewer_help(drawer: Cash, owed: Int, at: Int, size: Int) -> Bool {
+spec fn share_no_kind(extra: Cash, change: Cash) -> Bool {
+  every piece: Piece { extra.count(piece) == 0 or change.count(piece) == 0 }
+}
+
+spec fn is_of_no_use(source: Cash, owed: Int, plain: Cash?, preferred: Cash?, extra: Cash) -> Bool {
+  can_pay(preferred, extra, owed)
+    or every change: Cash { not helps(source, owed, plain, extra, change) }
+}
+
+// Of the handfuls before `at`, none with fewer pieces than `size` is of use.
+spec fn no_fewer_help(
+  source: Cash,
+  owed: Int,
+  plain: Cash?,
+  preferred: Cash?,
+  at: Int,
+  size: Int,
+) -> Bool {
   every tried, extra in handfuls {
-    if tried < at and extra.size() < size {
-      every change: Cash { not helps(drawer, owed, extra, change) }
-    }
+    if tried < at and extra.size() < size { is_of_no_use(source, owed, plain, preferred, extra) }
   }
 }
 
-proof fn is_not_on_both_sides(drawer: Cash, owed: Int, at: Size, change: Cash, piece: Piece) {
-  require at < handfuls.size and helps(drawer, owed, handfuls[at], change)
-  require no_fewer_help(drawer, owed, at, handfuls[at].size())
+proof fn is_not_on_both_sides(
+  source: Cash,
+  owed: Int,
+  plain: Cash?,
+  preferred: Cash?,
+  at: Size,
+  change: Cash,
+  piece: Piece,
+) {
+  require at < handfuls.size and helps(source, owed, plain, handfuls[at], change)
+  require not can_pay(preferred, handfuls[at], owed)
+  require no_fewer_help(source, owed, plain, preferred, at, handfuls[at].size())
   claim handfuls[at].count(piece) == 0 or change.count(piece) == 0
 
   if handfuls[at].count(piece) > 0 and change.count(piece) > 0 {
     less = one_fewer(change, piece)
     prove follows_smaller(handfuls, at, piece)
-    prove drawer.holds(less)
+    prove source.holds(less)
     prove every earlier in 0..at {
       if is_one_fewer(handfuls[earlier], handfuls[at], piece) {
-        helps(drawer, owed, handfuls[earlier], less)
+        helps(source, owed, plain, handfuls[earlier], less)
       }
     }
   }

@@ -2,6 +2,7 @@
 // to be proved: the page never runs them.
 import ./advice { advise }
 import ./cash { Cash, Piece }
+import ./change { OddMoney }
 import ./refund { plan_refund }
 import ./sale { Payment }
 import ./shift { Recount, Shift }
@@ -9,12 +10,18 @@ import ./tender { Tender }
 import ./totals { Totals }
 
 // The change that's shown is accepted, is the change on the record, and is what leaves the drawer.
-pub fn shown_change_is_given(before: Shift, id: Size, tender: Tender, at: Moment) -> Bool {
+pub fn shown_change_is_given(
+  before: Shift,
+  id: Size,
+  tender: Tender,
+  odd_money: OddMoney,
+  at: Moment,
+) -> Bool {
   require before.is_unfinished(id) and before.sales[id].total() > 0
   claim succeeds and result
 
   total = before.sales[id].total()
-  :ready(change) = tender.outcome(total, before.drawer) else return true
+  :ready(change) = tender.outcome(total, before.drawer, odd_money) else return true
   var after = copy before
   after.pay(id, tender.payment(total, change, at))
 
@@ -27,11 +34,11 @@ pub fn shown_change_is_given(before: Shift, id: Size, tender: Tender, at: Moment
 }
 
 // The same goes for a refund, whenever it's confirmed.
-pub fn shown_refund_is_given(before: Shift, id: Size, at: Moment) -> Bool {
+pub fn shown_refund_is_given(before: Shift, id: Size, odd_money: OddMoney, at: Moment) -> Bool {
   claim succeeds and result
 
   some(:paid(paid)) = before.sales.get(id)?.status else return true
-  plan = plan_refund(paid, before.drawer) else return true
+  plan = plan_refund(paid, before.drawer, odd_money) else return true
   refund = Payment { ..plan, at }
   var after = copy before
   after.refund(id, refund)
@@ -67,8 +74,8 @@ pub fn recount_covers_every_payment(before: Shift, recount: Recount, id: Size, a
 }
 
 // The amount that the till gives advice on, if it does.
-fn owed_for_advice(tender: Tender, total: Int, drawer: Cash) -> Int? {
-  match tender.outcome(total, drawer) {
+fn owed_for_advice(tender: Tender, total: Int, drawer: Cash, odd_money: OddMoney) -> Int? {
+  match tender.outcome(total, drawer, odd_money) {
     :ready(change) if change.cents() > 0 => change.cents()
     :no_change(cents) => cents
     else => none
@@ -76,14 +83,19 @@ fn owed_for_advice(tender: Tender, total: Int, drawer: Cash) -> Int? {
 }
 
 // A customer who follows the advice gets the change that they were told, in no more pieces.
-pub fn suggested_change_is_made(tender: Tender, total: Int, drawer: Cash) -> Bool {
+pub fn suggested_change_is_made(
+  tender: Tender,
+  total: Int,
+  drawer: Cash,
+  odd_money: OddMoney,
+) -> Bool {
   require tender.gift == 0
   claim result
 
-  owed = owed_for_advice(tender, total, drawer) else return true
-  told = advise(drawer, tender.handed, owed) else return true
+  owed = owed_for_advice(tender, total, drawer, odd_money) else return true
+  told = advise(drawer, tender.handed, owed, odd_money) else return true
   more = Tender { handed: copy told.paying, card: tender.card }
-  outcome = more.outcome(total, drawer)
+  outcome = more.outcome(total, drawer, odd_money)
   prove drawer.plus(more.handed).holds(told.change)
   outcome is :ready(change)
     and change.cents() == told.change.cents()
@@ -91,9 +103,15 @@ pub fn suggested_change_is_made(tender: Tender, total: Int, drawer: Cash) -> Boo
 }
 
 // Advice never names as change a kind of piece that the customer would be paying with.
-pub fn own_money_is_not_change(drawer: Cash, handed: Cash, owed: Int, piece: Piece) -> Bool {
+pub fn own_money_is_not_change(
+  drawer: Cash,
+  handed: Cash,
+  owed: Int,
+  odd_money: OddMoney,
+  piece: Piece,
+) -> Bool {
   claim result
 
-  told = advise(drawer, handed, owed) else return true
+  told = advise(drawer, handed, owed, odd_money) else return true
   told.paying.count(piece) == 0 or told.change.count(piece) == 0
 }

@@ -1,21 +1,22 @@
 // The proofs would hold if no call ever got to the end, so here's one that does for each.
 test "a payment, its suggestion and its refund are all carried out" {
+  odd_money = each(OddMoney.given, OddMoney.kept)
   noon = Moment.epoch() + 12h
   var shift = Shift(noon, "", Cash.of([(:one, 4), (:quarter, 4)]))
   shift.ring_up("Tea", 125, noon)
   tender = Tender { handed: Cash.of([(:five, 1)]) }
   change = Cash.of([(:one, 3), (:quarter, 3)])
 
-  expect tender.outcome(125, shift.drawer) == :ready(change)
-  expect shown_change_is_given(shift, 0, tender, noon)
-  expect advise(shift.drawer, tender.handed, 375)?.extra == Cash.of([(:quarter, 1)])
-  expect suggested_change_is_made(tender, 125, shift.drawer)
+  expect tender.outcome(125, shift.drawer, odd_money) == :ready(change)
+  expect shown_change_is_given(shift, 0, tender, odd_money, noon)
+  expect advise(shift.drawer, tender.handed, 375, odd_money)?.extra == Cash.of([(:quarter, 1)])
+  expect suggested_change_is_made(tender, 125, shift.drawer, odd_money)
 
   paid = tender.payment(125, change, noon)
   expect undoing_puts_all_back(shift, 0, paid, noon)
   shift.pay(0, paid)
-  expect plan_refund(paid, shift.drawer)?.given == Cash.of([(:one, 1), (:quarter, 1)])
-  expect shown_refund_is_given(shift, 0, noon + 1h)
+  expect plan_refund(paid, shift.drawer, odd_money)?.given == Cash.of([(:one, 1), (:quarter, 1)])
+  expect shown_refund_is_given(shift, 0, odd_money, noon + 1h)
 
   recount = Recount { at: noon, held: shift.drawer, counted: shift.drawer, successor: "" }
   expect recount_covers_every_payment(shift, recount, 0, noon)
@@ -29,15 +30,17 @@ test "a customer who follows the advice is shown just the change that it named" 
   pocket: Few,
   price: u16,
   is_part_on_card: Bool,
+  odd_money: OddMoney,
 ) {
   drawer = Cash.of(float.map(piece => (piece, u32(1))))
   handed = Cash.of(pocket.map(piece => (piece, u32(1))))
   if handed.is_empty() { return }
   tender = Tender { handed, card: if is_part_on_card { :fixed(1) } else { :rest } }
   total = Int(price) % handed.cents() + 1
-  owed = owed_for_advice(tender, total, drawer) else return
-  told = advise(drawer, handed, owed) else return
+  owed = owed_for_advice(tender, total, drawer, odd_money) else return
+  told = advise(drawer, handed, owed, odd_money) else return
 
   expect told.paying.plus(told.handed_back) == handed.plus(told.extra)
-  expect Tender { ..tender, handed: told.paying }.outcome(total, drawer) == :ready(told.change)
+  expect Tender { ..tender, handed: told.paying }.outcome(total, drawer, odd_money)
+    == :ready(told.change)
 }

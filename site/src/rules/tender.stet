@@ -1,6 +1,6 @@
 // What a customer has offered so far, and whether that pays for their sale.
 import ./cash { Cash }
-import ./change { make_change }
+import ./change { OddMoney, choose_change, is_as_good }
 import ./sale { Cents, Payment }
 
 // With `rest`, the card covers whatever the cash doesn't.
@@ -29,7 +29,7 @@ pub fn Tender.on_card(self, total: Int) -> Int {
   }
 }
 
-pub fn Tender.outcome(self, total: Int, drawer: Cash) -> Outcome {
+pub fn Tender.outcome(self, total: Int, drawer: Cash, odd_money: OddMoney) -> Outcome {
   spec owed = @handed.cents() + @on_card(total) - total - @gift
 
   claim if result is :ready(change) {
@@ -38,7 +38,7 @@ pub fn Tender.outcome(self, total: Int, drawer: Cash) -> Outcome {
 
   claim every change: Cash {
     if @on_card(total) <= total and drawer.plus(@handed).holds(change) and change.cents() == owed {
-      result is :ready(shown) and shown.size() <= change.size()
+      result is :ready(shown) and is_as_good(shown, change, odd_money)
     }
   }
 
@@ -50,7 +50,7 @@ pub fn Tender.outcome(self, total: Int, drawer: Cash) -> Outcome {
   if @on_card(total) > total { return :card_too_large }
   back = @handed.cents() + @on_card(total) - total - @gift
   if back < 0 { return :still_owes(-back) }
-  :ready(make_change(filled, back) else return :no_change(back))
+  :ready(choose_change(filled, back, odd_money) else return :no_change(back))
 }
 
 pub fn Tender.payment(self, total: Int, change: Cash, at: Moment) -> Payment {

@@ -1,6 +1,7 @@
 // A whole day, played against a model that keeps every bill and coin in one list.
 import json
 import ./cash { Cash, Piece }
+import ./change { OddMoney }
 import ./closing { Closing }
 import ./refund { plan_refund }
 import ./shift { Move, Recount }
@@ -17,8 +18,8 @@ type Step =
   | void_sale(Id)
   | park
   | resume(Id)
-  | pay(Piece)
-  | refund(Id)
+  | pay(Piece, OddMoney)
+  | refund(Id, OddMoney)
   | take_out(Piece)
   | undo(Id)
   | recount(lost: Piece, found: Piece?)
@@ -62,17 +63,17 @@ fn play(edit shift: Shift, edit model: Model, step: Step) {
     :void_sale(id) => shift.void_sale(id, Void { at: noon, reason: :canceled })
     :park => shift.park(shift.current else return, "")
     :resume(id) => shift.resume(id)
-    :pay(piece) => {
+    :pay(piece, odd_money) => {
       id = shift.current else return
       (total, tender) = (shift.sales[id].total(), Tender { handed: pile_of([piece]), card: :rest })
-      :ready(change) = tender.outcome(total, shift.drawer) else return
+      :ready(change) = tender.outcome(total, shift.drawer, odd_money) else return
       shift.pay(id, tender.payment(total, change, noon))
       model.exchange(tender.handed, change, max(total - piece.cents, 0))
       model.paid_since_recount[id] = tender.payment(total, change, noon)
     }
-    :refund(id) => {
+    :refund(id, odd_money) => {
       some(:paid(paid)) = shift.sales.get(id)?.status else return
-      refund = plan_refund(paid, shift.drawer) else return
+      refund = plan_refund(paid, shift.drawer, odd_money) else return
       model.exchange(refund.taken, refund.given, -paid.card)
       shift.refund(id, refund)
       _ = model.paid_since_recount.swap_remove(id)

@@ -7,6 +7,7 @@ import ../rules/advice { advise, nearest_below }
 import ../rules/cash { Cash }
 import ../rules/tender { Outcome }
 import ../state/checkout
+import ../state/till
 
 const double_tap_time = 700ms
 
@@ -71,7 +72,7 @@ view WaysOut(drawer: Cash, owed: Int) {
 }
 
 view Advice(drawer: Cash, owed: Int) {
-  if advise(drawer, checkout.tender.handed, owed) is some(told) {
+  if advise(drawer, checkout.tender.handed, owed, till.odd_money) is some(told) {
     is_swap = not told.handed_back.is_empty()
     instead = if is_swap { " instead of their {listed(told.handed_back)}" } else { "" }
     <div class="advice">

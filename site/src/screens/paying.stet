@@ -8,6 +8,7 @@ import ../parts/words { Dollars, sale_name }
 import ../rules/cash { Cash, Piece }
 import ../rules/sale { Sale }
 import ../state/checkout
+import ../state/till
 import ./change_due { ChangeDue }
 
 type CardAmount = Dollars where 0 <= it.units <= 9_999_999
@@ -31,7 +32,7 @@ pub view Paying(id: Size, sale: Sale, drawer: Cash) {
 
   live total = sale.total()
   live filled = drawer.plus(checkout.tender.handed)
-  live outcome = checkout.tender.outcome(@total, drawer)
+  live outcome = checkout.tender.outcome(@total, drawer, till.odd_money)
   live change: Cash? = if @outcome is :ready(cash) { cash } else { none }
 
   <div class="work">

@@ -55,7 +55,7 @@ view Money(title: Str, payment: Payment, undone_at: Moment? = none) {
 }
 
 view RefundDialog(id: Size, sale: Sale, paid: Payment, drawer: Cash, on.close) {
-  live plan = plan_refund(paid, drawer)
+  live plan = plan_refund(paid, drawer, till.odd_money)
 
   <dialog.Dialog aria-label="Refund this sale" on.close={on.close()}>
     <form on.submit={till.refund(id, sale, @plan else return)}>

@@ -14,6 +14,7 @@ live saved = storage.slot("till", Books(), area: :unsent)
 
 pub live stage = @saved.value.stage
 pub live count = @saved.value.count
+pub live odd_money = @saved.value.odd_money
 pub live closed_days = @saved.value.closed_days()
 pub live earlier_days = @saved.value.earlier
 pub live is_unreadable = @saved.is_unreadable and @stage is :unused

@@ -11,6 +11,7 @@ const changes: List<List<Text>> = [
   ["Pay $1.00", "Card", "Complete sale", "Undo payment", "Undo it"],
   ["Drawer", "One dime more", "Record it"],
   ["Drawer", "Recount", "Record recount", "Record it"],
+  ["Drawer", "Keep odd money for the bank"],
   ["Close", "One dime more"],
   ["Close", "Close the till", "Close it"],
   ["Products", "Edit Soda", "Remove", "Remove it"],

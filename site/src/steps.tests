@@ -54,6 +54,10 @@ pub fn pile(tab: BrowserTab) -> List<Text> {
   tab.texts(css(".pile .counted")).map(text => text.replace(" ", ""))
 }
 
+pub fn flip_odd_money(tab: BrowserTab) {
+  for key in ["Drawer", "Keep odd money for the bank", "Sell"] { tab.click(key) }
+}
+
 pub fn start_recount(tab: BrowserTab, counts: [(Str, Int)]) {
   tab.click("Drawer")
   tab.click("Recount")

@@ -66,6 +66,12 @@ text { fill: var(--ink); font: 700 17px var(--font-money); text-anchor: middle; 
 .large .well { height: clamp(6rem, 60vh - 18.5rem, 17rem); }
 .large .coins .well { height: clamp(5rem, 40vh - 12.3rem, 11rem); }
 
+/* The wells make room for the switch above them, so that the coins' buttons stay in view. */
+@media (width >= 56rem) {
+  :global(.odd-money) ~ .large .well { height: clamp(6rem, 60vh - 20.5rem, 17rem); }
+  :global(.odd-money) ~ .large .coins .well { height: clamp(5rem, 40vh - 13.5rem, 11rem); }
+}
+
 @media (width < 40rem) {
   .large { padding-inline: 0.5rem; }
   .large ul { grid-auto-flow: row; grid-template-columns: repeat(4, minmax(0, 1fr)); }

@@ -10,6 +10,7 @@ import ../parts/report { Moves }
 import ../parts/words { too_few }
 import ../rules/shift { Shift }
 import ../state/till
+import ./odd_money { OddMoneySwitch }
 import ./recounting { LastRecount }
 
 // A move that's half entered outlasts a visit to another screen, but not the day.
@@ -55,6 +56,7 @@ pub view MovingCash(shift: Shift, is_taking_out: Bool, children: view()) {
       </hgroup>
       children()
     </header>
+    <OddMoneySwitch/>
     <Drawer cash={@filled} lit={@coming_out} is_large={true}>
       view under(piece) {
         <small>"Holds " <b class="held">"{shift.drawer.count(piece)}"</b></small>

@@ -12,6 +12,7 @@ import ../rules/cash { Cash, Piece }
 import ../rules/closing { difference }
 import ../rules/shift { Recount, Refusal }
 import ../state/till
+import ./odd_money { OddMoneySwitch }
 
 // A day is known by its opening time.
 data Start { opened_at: Moment, held: Cash }
@@ -88,6 +89,7 @@ pub view Recounting(held: Cash, children: view()) {
       </hgroup>
       children()
     </header>
+    <OddMoneySwitch/>
     if @has_started_over {
       <p class="alert warning" role="alert">{Refusal.drawer_changed.message}</p>
     }

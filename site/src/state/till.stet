@@ -3,6 +3,7 @@ import storage
 import widgets/toasts
 import ../rules/books { Books }
 import ../rules/cash { Cash, Piece }
+import ../rules/change { OddMoney }
 import ../rules/closing { Closing }
 import ../rules/sale { Payment, Price, Sale, Void }
 import ../rules/shift { Move, Recount, Refusal, Shift }
@@ -28,6 +29,8 @@ task save_again {
     @saved.change(_ => {})
   }
 }
+
+pub fn set_odd_money(choice: OddMoney) { @saved.change(it => it.set_odd_money(choice)) }
 
 pub fn set_count(piece: Piece, number: u32) { @saved.change(it => it.set_count(piece, number)) }
 

@@ -64,6 +64,12 @@ pub fn suggest(drawer: Cash, handed: Cash, owed: Int, odd_money: OddMoney) -> Su
   // Nor does one bring it into change that had none.
   claim if is_passed_over and result is some(found) { found.change.is_ordinary() }
 
+  // The drawer's own is the last resort, even once the extra coins have gone in.
+  claim if odd_money is :kept and result is some(found) {
+    has_only_their_odd_money(found.change, handed)
+      or needs_odd_money(drawer, handed, found.extra, owed)
+  }
+
   filled = drawer.plus(handed)
   plain = choose_change(filled, owed, odd_money)
   if odd_money is :given { return search(filled, owed, plain) }
@@ -73,6 +79,14 @@ pub fn suggest(drawer: Cash, handed: Cash, owed: Int, odd_money: OddMoney) -> Su
   // The other kinds won't do. The customer's own odd money goes back before any of the drawer's.
   with_theirs = drawer.ordinary().plus(handed)
   if search(with_theirs, owed, plain) is some(found) { return found }
+  prove every at in 0..handfuls.size {
+    every change: Cash {
+      if plain is none { not is_paid_with(with_theirs, handfuls[at], owed, change) }
+    }
+  } by {
+    if plain is none { none_can_pay(with_theirs, owed, at, change) }
+  }
+
   search(filled, owed, plain, preferred: with_theirs)
 }
 
@@ -80,11 +94,12 @@ pub fn suggest(drawer: Cash, handed: Cash, owed: Int, odd_money: OddMoney) -> Su
 // It leaves out a handful with which `preferred` could make the change, since the till would then
 // give that instead, perhaps in more pieces than the customer was told.
 fn search(source: Cash, owed: Int, plain: Cash?, preferred: Cash? = none) -> Suggestion? {
+  proved require is_unbeaten(plain, source, owed)
   claim if result is some(found) {
     helps(source, owed, plain, found.extra, found.change)
       and handfuls.has(found.extra)
       and share_no_kind(found.extra, found.change)
-      and not can_pay(preferred, found.extra, owed)
+      and falls_short(preferred, found.extra, owed)
   }
 
   claim if result is none {
@@ -109,7 +124,10 @@ fn search(source: Cash, owed: Int, plain: Cash?, preferred: Cash? = none) -> Sug
     change = make_change(source, owed + extra.cents()) else continue
     if plain is some(usual) and extra.size() + change.size() >= usual.size() { continue }
     if best is some(found) and change.size() >= found.change.size() { continue }
-    if can_pay(preferred, extra, owed) { continue }
+    if preferred is some(cash) and make_change(cash.plus(extra), change.cents()) is not none {
+      continue
+    }
+
     prove every piece: Piece { extra.count(piece) == 0 or change.count(piece) == 0 } by {
       is_not_on_both_sides(source, owed, plain, preferred, at, change, piece)
     }
@@ -118,11 +136,6 @@ fn search(source: Cash, owed: Int, plain: Cash?, preferred: Cash? = none) -> Sug
   }
 
   best
-}
-
-// Whether `source` can make the change once `extra` has gone into it.
-fn can_pay(source: Cash?, extra: Cash, owed: Int) -> Bool {
-  source is some(cash) and make_change(cash.plus(extra), owed + extra.cents()) is not none
 }
 
 // The customer gives `extra` instead of `handed_back`, which may be nothing. They've then handed
@@ -147,10 +160,35 @@ pub fn advise(drawer: Cash, handed: Cash, owed: Int, odd_money: OddMoney) -> Adv
   // The change is in the drawer even without the customer's money.
   claim if result is some(told) { drawer.holds(told.change) }
 
+  // If it has odd money that's being kept, there'll be no way to give it without.
+  claim every other: Cash {
+    if odd_money is :kept and result is some(told) and not told.change.is_ordinary() {
+      not could_replace(other, drawer, told)
+    }
+  }
+
   Suggestion { extra, change } = try suggest(drawer, handed, owed, odd_money)
   handed_back = handed.shared_with(change)
   paying = handed.minus(handed_back).plus(extra)
-  Advice { extra, handed_back, paying, change: change.minus(handed_back) }
+  advice = Advice { extra, handed_back, paying, change: change.minus(handed_back) }
+  prove every other: Cash {
+    odd_money is :given or advice.change.is_ordinary() or not could_replace(other, drawer, advice)
+  } by {
+    if odd_money is :kept
+        and not advice.change.is_ordinary()
+        and could_replace(other, drawer, advice) {
+      prove not has_only_their_odd_money(change, handed)
+      prove needs_odd_money(drawer, handed, advice.extra, owed)
+      prove every piece: Piece {
+        other.count(piece) + advice.handed_back.count(piece)
+          <= to_hand(drawer, handed, advice.extra, piece)
+      }
+
+      prove does_without(drawer, handed, advice.extra, owed, joined(other, advice.handed_back))
+    }
+  }
+
+  advice
 }
 
 // The most that a customer is ever asked to go without.

@@ -84,6 +84,7 @@ pub fn Cash.ordinary(self) -> Cash {
     result.count(piece) == if piece.is_odd() { 0 } else { @count(piece) }
   }
 
+  claim result.is_ordinary()
   claim every part: Cash { result.holds(part) == (@holds(part) and part.is_ordinary()) }
 
   Cash {

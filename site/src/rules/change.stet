@@ -10,6 +10,7 @@ pub type OddMoney = given | kept
 pub fn choose_change(drawer: Cash, amount: Int, odd_money: OddMoney) -> Cash? {
   claim if result is some(change) { drawer.holds(change) and change.cents() == amount }
   claim if odd_money is :given { result == make_change(drawer, amount) }
+  claim if amount == 0 { result is not none } by { prove drawer.holds(Cash.empty()) }
 
   // Keeping odd money never leaves a customer without change that the drawer could make.
   claim every other: Cash {

@@ -1,8 +1,8 @@
 // What the till shows is what it then does. These make the same calls as the screens, and are here
 // to be proved: the page never runs them.
-import ./advice { advise }
+import ./advice { advise, could_replace }
 import ./cash { Cash, Piece }
-import ./change { OddMoney }
+import ./change { OddMoney, is_as_good }
 import ./refund { plan_refund }
 import ./sale { Payment }
 import ./shift { Recount, Shift }
@@ -97,9 +97,11 @@ pub fn suggested_change_is_made(
   more = Tender { handed: copy told.paying, card: tender.card }
   outcome = more.outcome(total, drawer, odd_money)
   prove drawer.plus(more.handed).holds(told.change)
-  outcome is :ready(change)
-    and change.cents() == told.change.cents()
-    and change.size() <= told.change.size()
+  :ready(change) = outcome else return false
+  prove change.cents() == told.change.cents()
+  prove is_as_good(change, told.change, odd_money)
+  prove if change.is_ordinary() { could_replace(change, drawer, told) }
+  change.cents() == told.change.cents() and change.size() <= told.change.size()
 }
 
 // Advice never names as change a kind of piece that the customer would be paying with.

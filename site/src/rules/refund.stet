@@ -9,7 +9,9 @@ pub fn plan_refund(paid: Payment, drawer: Cash, odd_money: OddMoney) -> Payment?
   claim if result is some(refund) { refund.reverses(paid) and drawer.holds(refund.given) }
   claim every cash: Cash {
     if drawer.holds(cash) and cash.cents() == paid.taken.cents() - paid.given.cents() {
-      result is some(refund) and refund.taken.cents() == 0 and is_as_good(refund.given, cash, odd_money)
+      result is some(refund)
+        and refund.taken.cents() == 0
+        and is_as_good(refund.given, cash, odd_money)
     }
   }
 

@@ -160,7 +160,7 @@ pub fn advise(drawer: Cash, handed: Cash, owed: Int, odd_money: OddMoney) -> Adv
   // The change is in the drawer even without the customer's money.
   claim if result is some(told) { drawer.holds(told.change) }
 
-  // If it has odd money that's being kept, there'll be no way to give it without.
+  // While odd money is kept, it's only named as change that can't be given without it.
   claim every other: Cash {
     if odd_money is :kept and result is some(told) and not told.change.is_ordinary() {
       not could_replace(other, drawer, told)
@@ -171,21 +171,17 @@ pub fn advise(drawer: Cash, handed: Cash, owed: Int, odd_money: OddMoney) -> Adv
   handed_back = handed.shared_with(change)
   paying = handed.minus(handed_back).plus(extra)
   advice = Advice { extra, handed_back, paying, change: change.minus(handed_back) }
-  prove every other: Cash {
-    odd_money is :given or advice.change.is_ordinary() or not could_replace(other, drawer, advice)
-  } by {
-    if odd_money is :kept
-        and not advice.change.is_ordinary()
-        and could_replace(other, drawer, advice) {
-      prove not has_only_their_odd_money(change, handed)
-      prove needs_odd_money(drawer, handed, advice.extra, owed)
-      prove every piece: Piece {
-        other.count(piece) + advice.handed_back.count(piece)
-          <= to_hand(drawer, handed, advice.extra, piece)
-      }
 
-      prove does_without(drawer, handed, advice.extra, owed, joined(other, advice.handed_back))
+  // Any other way, together with what's handed back, would have spared the drawer's odd money.
+  prove every other: Cash {
+    if odd_money is :kept and could_replace(other, drawer, advice) { advice.change.is_ordinary() }
+  } by {
+    prove every piece: Piece {
+      other.count(piece) + advice.handed_back.count(piece)
+        <= to_hand(drawer, handed, advice.extra, piece)
     }
+
+    prove does_without(drawer, handed, advice.extra, owed, joined(other, advice.handed_back))
   }
 
   advice

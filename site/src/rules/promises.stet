@@ -99,7 +99,6 @@ pub fn suggested_change_is_made(
   prove drawer.plus(more.handed).holds(told.change)
   :ready(change) = outcome else return false
   prove change.cents() == told.change.cents()
-  prove is_as_good(change, told.change, odd_money)
   prove if change.is_ordinary() { could_replace(change, drawer, told) }
   change.cents() == told.change.cents() and change.size() <= told.change.size()
 }

@@ -2,7 +2,7 @@
 // No claim covers what the screens draw, or what their buttons pass to the rules.
 import test_tabs { BrowserTab, css }
 import ./rules/cash { Piece }
-import ./steps { close_till, figures, offer, open_till }
+import ./steps { close_till, figures, flip_odd_money, offer, open_till }
 
 with test_tabs
 
@@ -32,11 +32,13 @@ fn count_out(tab: BrowserTab, within: Str, edit real: List<Int>) {
 test "a volunteer who does as they're told ends the day balanced, piece for piece" (
   float: List<Piece>,
   customers: Customers,
+  keeps_odd_money: Bool,
 ) {
   set_time_limit(120s)
   var real = Piece.all.map(piece => float.count(other => other == piece))
   var sold = 0
   tab = open_till(entries(real))
+  if keeps_odd_money { flip_odd_money(tab) }
   for customer in customers {
     offer(tab, [customer.item.label], ["Card"])
     for piece in customer.handed {

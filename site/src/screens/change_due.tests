@@ -2,7 +2,7 @@
 import random
 import test_tabs { BrowserTab, css, wait }
 import ../rules/cash { Piece }
-import ../steps { figures, offer, open_sample_till }
+import ../steps { figures, flip_odd_money, offer, open_sample_till }
 
 with test_tabs
 
@@ -48,6 +48,14 @@ test "so it does for any product, paid for with any bill and another piece" {
     tap_money(tab, [bill.singular, Piece.all[rng.below(Piece.all.size)].singular])
     for key in ["Cancel payment", "Void sale", "Void it"] { tab.click(key) }
   }
+}
+
+test "and while odd money is kept" {
+  set_time_limit(120s)
+  tab = open_on_phone()
+  flip_odd_money(tab)
+  offer(tab, ["Lollipop"], [])
+  tap_money(tab, ["half dollar", "half dollar", "$2 bill"])
 }
 
 // The second tap lands on whatever has come to be where the button was.

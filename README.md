@@ -79,11 +79,13 @@ These are proved of the code in site/src/rules, for any call that returns.
 | Rule | Where |
 |-|-|
 | Change is exact, and the drawer holds it. | change.stet, tender.stet |
-| If the drawer can make the change at all, the till finds it, in the fewest pieces. | change.stet, tender.stet |
+| If the drawer can make the change or a refund at all, the till finds it, whether or not odd money is kept. While it's kept, and the other kinds can make the amount, it takes the fewest of just those. Otherwise it takes the fewest pieces of any kind. | change.stet, tender.stet, refund.stet |
+| Setting the switch for odd money changes nothing else in the till, and no other step changes the switch, even closing or opening. | books.stet |
 | The amounts for "Still to pay", "Rest on card" and change that the drawer can't make are exact. | tender.stet |
-| The change in a suggestion or a refund is in the drawer too. A suggestion is a handful from the till's list that helps, and one is made whenever any would. A refund is offered whenever the drawer can make it, alone or with such a handful. That list is only tested. A donation of odd cents is the smallest that works. | advice.stet, refund.stet |
-| The change that's worked out for a sale with something to pay is accepted, is what's recorded, and is what leaves the drawer. So is a refund. | promises.stet |
-| Advice hands back just the customer's pieces that are in its suggestion's change, and never names as change a kind of piece that they'd be paying with. The change that it names is in the drawer, even without their money. A customer who follows it gets the amount that they were told, in no more pieces. That they're the very same pieces is only tested. | advice.stet, promises.stet |
+| The change in a suggestion or a refund is in the drawer too. A suggestion is a handful from the till's list that helps, and one is made whenever any would, unless odd money is kept. A refund is offered whenever the drawer can make it, alone or with such a handful. That list is only tested. A donation of odd cents is the smallest that works. | advice.stet, refund.stet |
+| While odd money is kept, a suggestion does without it whenever one can help that way, and never brings it into change that had none. One is still made whenever a handful would make change possible. Advice only names odd money as change that can't be given without it. | advice.stet |
+| With the switch on or off, the change that's worked out for a sale with something to pay is accepted, is what's recorded, and is what leaves the drawer. So is a refund. | promises.stet |
+| Advice hands back just the customer's pieces that are in its suggestion's change, and never names as change a kind of piece that they'd be paying with. The change that it names is in the drawer, even without their money. A customer who follows it gets the amount that they were told, in no more pieces, with the switch on or off. That they're the very same pieces is only tested. | advice.stet, promises.stet |
 | Expected cash is the opening count, plus cash taken, minus cash given back. The till holds that plus what recounts found, in total and for each kind of piece. | shift.stet |
 | The opening count, moves, recounts and undone payments are never changed or removed, even by closing. Any other payment still stands, or is kept as it was made when it's refunded or undone. | shift.stet, closing.stet, books.stet |
 | A recount is accepted just when it began from what the till holds now. The till then holds just what was counted, and expected cash, the sales and a half-finished closing count are as they were. | shift.stet, books.stet |
@@ -103,7 +105,7 @@ It's also proved, in app.stet, that closing a day, recording a recount, "Clear t
 
 The search for change tries only two counts of each piece: as many as fit, and one fewer. change_proof.stet shows why that's enough. It depends on the values of US money, so another currency needs that proof redone.
 
-A saved day is checked at run time, as it's read. If the day in the till doesn't add up, it's set aside and the page says so. A filed report that doesn't is left out of Reports, which says how many are. If the products can't be read, the samples take their place, under a warning.
+A saved day is checked at run time, as it's read. If the day in the till doesn't add up, it's set aside, with the switch for odd money, and the page says so. A filed report that doesn't is left out of Reports, which says how many are. If the products can't be read, the samples take their place, under a warning.
 
 These are only tested:
 
@@ -114,7 +116,9 @@ These are only tested:
 - The names under "On the till", and the undone payments that a receipt and a report list.
 - That days saved before there were recounts keep their figures.
 - That a double tap on "Swap it" or "Add it" doesn't donate the change.
-- That recounting and undoing fit a 390×800 phone.
+- That the switch for odd money starts off, outlasts a reload, and reaches other tabs and a payment that's under way.
+- That advice which saves pieces by using odd money is found, when it's kept but the change needs it anyway.
+- That recounting, undoing and the switch fit a 390×800 phone.
 - Which reports are marked "Closed more than once".
 - That a 390×800 phone shows the change and the advice without scrolling, and that its money keys stay put. That's tried with up to two kinds of money handed over. More kinds, a warning or a smaller screen can still take a scroll.
 - That a button changes only the sale that it was shown for, and that closing shows that day's report.

@@ -74,32 +74,57 @@ While it's on, change and refunds pass over odd money, even the customer's own, 
 
 ## The rules, and what's proved
 
-These are proved of the code in site/src/rules, for any call that returns.
+The rules in these tables are proved of the code in site/src/rules, for any call that returns. The proofs don't cover the screens or saving, which are only tested.
+
+### Change and advice
+
+Here the drawer includes the money that the customer has handed over. A *handful* is the few extra pieces that the till may ask for.
 
 | Rule | Where |
 |-|-|
-| Change is exact, and the drawer holds it. | change.stet, tender.stet |
-| If the drawer can make the change or a refund at all, the till finds it, whether or not odd money is kept. While it's kept, and the other kinds can make the amount, it takes the fewest of just those. Otherwise it takes the fewest pieces of any kind. | change.stet, tender.stet, refund.stet |
-| Setting the switch for odd money changes nothing else in the till, and no other step changes the switch, even closing or opening. | books.stet |
+| Change is exact, and the drawer holds it. The same goes for a refund. | change.stet, tender.stet, refund.stet |
+| If the drawer can make the change or a refund at all, the till finds it, in the fewest pieces. While odd money is kept, it uses the fewest of the other kinds, if they can make the amount. | change.stet, tender.stet, refund.stet |
+| The change or the refund that's worked out is accepted, is what's recorded, and is what leaves the drawer. | promises.stet |
 | The amounts for "Still to pay", "Rest on card" and change that the drawer can't make are exact. | tender.stet |
-| The change in a suggestion or a refund is in the drawer too. A suggestion is a handful from the till's list that helps, and one is made whenever any would, unless odd money is kept. A refund is offered whenever the drawer can make it, alone or with such a handful. That list is only tested. A donation of odd cents is the smallest that works. | advice.stet, refund.stet |
-| While odd money is kept, a suggestion does without it whenever one can help that way, and never brings it into change that had none. One is still made whenever a handful would make change possible. Advice only names odd money as change that can't be given without it. | advice.stet |
-| With the switch on or off, the change that's worked out for a sale with something to pay is accepted, is what's recorded, and is what leaves the drawer. So is a refund. | promises.stet |
-| Advice hands back just the customer's pieces that are in its suggestion's change, and never names as change a kind of piece that they'd be paying with. The change that it names is in the drawer, even without their money. A customer who follows it gets the amount that they were told, in no more pieces, with the switch on or off. That they're the very same pieces is only tested. | advice.stet, promises.stet |
-| Expected cash is the opening count, plus cash taken, minus cash given back. The till holds that plus what recounts found, in total and for each kind of piece. | shift.stet |
-| The opening count, moves, recounts and undone payments are never changed or removed, even by closing. Any other payment still stands, or is kept as it was made when it's refunded or undone. | shift.stet, closing.stet, books.stet |
-| A recount is accepted just when it began from what the till holds now. The till then holds just what was counted, and expected cash, the sales and a half-finished closing count are as they were. | shift.stet, books.stet |
-| A recount never hides a loss: the differences of a day's recounts and its closing add up to the counted cash minus the expected cash. They're listed in the order recorded, each with who was on the till up to it. | turns.stet |
-| A payment can be undone just when it still stands, no recount has been recorded since, and the drawer with the change back in holds the pieces that were taken. Those very pieces move, the sale is unpaid on the counter with the same lines, and no other sale changes. | shift.stet, promises.stet |
-| Undoing a payment straight after it always works, and leaves the drawer, piece for piece, the sale's lines and the day's totals as they were before it. | promises.stet |
+| A donation of odd cents is the smallest that works. | advice.stet |
+| Advice only asks for a handful that makes change possible or saves pieces. It's given whenever a handful would make change possible, and a refund is offered then too. | advice.stet, refund.stet |
+| Advice is also given whenever a handful would save pieces. While odd money is kept, that's proved only where the new change would have no odd money. | advice.stet |
+| While odd money is kept, advice does without it whenever a handful helps that way, even a larger handful. It never brings odd money into change that had none, and names it only if the new change can't be made without it. | advice.stet |
+| Advice hands back the customer's own pieces that would have been in their change. The change that it names is in the drawer without their money, and has no kind of piece that they'd be paying with. | advice.stet, promises.stet |
+| A customer who follows advice gets the amount that they were told, in no more pieces. **A double tap on "Add it" or "Swap it" can break this,** by following the next advice too (see REVIEWS.md). | promises.stet |
+| Setting the switch for odd money changes nothing else in the till. No other step changes the switch, even closing or opening. | books.stet |
+
+### Sales
+
+| Rule | Where |
+|-|-|
 | An unpaid sale's payment is accepted just when it comes to the total, the card isn't charged more than that, and the drawer holds its change. It's then the latest payment, whatever the clock says. | shift.stet, sale.stet |
-| A sale can be voided, parked or resumed just when it's unpaid, and a line can be voided just when it still stands on such a sale. A void takes off those lines and no others. Parking and resuming change no sale's lines or total. | shift.stet |
+| A sale can be voided, parked or resumed just when it's unpaid, and only such a sale's lines can be voided one by one. A void takes off those lines and no others. Parking and resuming change no sale's lines or total. | shift.stet |
 | A paid sale's refund is accepted just when it reverses the payment and the drawer holds it. It voids that sale's lines, and changes no other sale. | shift.stet |
-| No line is removed from a day, even by closing it, and a voided line never changes. No change that's made through these rules drops the open day, or swaps it for one that lacks any of its record. | shift.stet, closing.stet, books.stet |
+| A payment can be undone just when it still stands, no recount has been recorded since, and the drawer with the change back in holds the pieces that were taken. Those very pieces move, the sale is unpaid on the counter with the same lines, and no other sale changes. | shift.stet, promises.stet |
+| Undoing a payment straight after it always works. The drawer, the sale's lines and the day's totals are then just as they were before it. | promises.stet |
+
+### Counting and closing
+
+| Rule | Where |
+|-|-|
+| Expected cash is the opening count, plus cash taken, minus cash given back. The till holds that plus what recounts found, in total and for each kind of piece. | shift.stet |
+| A recount is accepted just when it began from what the till holds now. The till then holds just what was counted. Expected cash, the sales and a half-finished closing count don't change. | shift.stet, books.stet |
+| A recount never hides a loss: the differences of a day's recounts and its closing add up to the counted cash minus the expected cash. They're listed in the order recorded, each with who was on the till up to it. | turns.stet |
 | An open day closes unless its figures have changed since the volunteer saw them. Closing voids every unpaid sale, and changes no other. The difference is the counted cash minus the expected cash, and the pieces to count again are just those that differ from what the till holds. | books.stet, closing.stet |
 | The report lists each voided line once, and no other line as voided. Sales plus voids come to all that was rung up. | totals.stet |
 | Sales, donations, card and the cash totals each match the record, and leave out undone payments. The items sold have their true quantities, and add up to the total of sales. Sales plus donations equal cash plus card. | totals.stet |
-| Opening a day never replaces one that's open, or drops one that's closed. The till lets go of a closed day only when it's told that that very day is filed, and a new report never takes the key of one that's been read. Telling it so only once the day is on disk is only tested. | books.stet, filing.stet |
+
+### Keeping the record
+
+| Rule | Where |
+|-|-|
+| No line is removed from a day, and a voided line never changes, even at closing. | shift.stet, closing.stet, books.stet |
+| The opening count, moves, recounts and undone payments are never changed or removed. Any other payment still stands, or is kept as it was made when it's refunded or undone. | shift.stet, closing.stet, books.stet |
+| No step drops the open day or any of its record, and opening a day never replaces one that's open. | books.stet |
+| The till holds a closed day until it's told that the day's report is stored. A new report never replaces one that the till has read. | books.stet, filing.stet |
+
+### Other checks
 
 It's also proved, in app.stet, that closing a day, recording a recount, "Clear the count" and removing a product each come after a yes in a dialog.
 
@@ -107,22 +132,23 @@ The search for change tries only two counts of each piece: as many as fit, and o
 
 A saved day is checked at run time, as it's read. If the day in the till doesn't add up, it's set aside, with the switch for odd money, and the page says so. A filed report that doesn't is left out of Reports, which says how many are. If the products can't be read, the samples take their place, under a warning.
 
-These are only tested:
+### Only tested
 
-- What each piece is worth, what the page draws, and that each button passes the right values to the rules. promises.stet makes the same calls as the screens, but no proof says so.
-- Saving, reloading, using two tabs, and filing closed days, including while storage is full. No proof stops state/till.stet from saving a fresh till over the old one.
+- What each piece is worth, which kinds are odd money, and which handfuls the till may ask for.
+- What the page draws, and that each button passes the right values to the rules. promises.stet makes the same calls as the screens, but no proof says so.
+- Saving, reloading, using two tabs, and filing closed days, even while storage is full, and that a report is on disk before the till lets go of its day. No proof stops state/till.stet from saving a fresh till over the old one.
 - That nothing is recorded while one of its fields is mistyped, and what the message then says.
 - That a recount starts over when the drawer changes, that undoing a payment asks first, and the reason that's shown for a refusal.
 - The names under "On the till", and the undone payments that a receipt and a report list.
 - That days saved before there were recounts keep their figures.
 - That a double tap on "Swap it" or "Add it" doesn't donate the change.
 - That the switch for odd money starts off, outlasts a reload, and reaches other tabs and a payment that's under way.
-- That advice which saves pieces by using odd money is found, when it's kept but the change needs it anyway.
+- That following advice gives the very pieces that it counted on, and that advice which saves pieces by using odd money is found while it's kept.
 - That recounting, undoing and the switch fit a 390×800 phone.
 - Which reports are marked "Closed more than once".
 - That a 390×800 phone shows the change and the advice without scrolling, and that its money keys stay put. That's tried with up to two kinds of money handed over. More kinds, a warning or a smaller screen can still take a scroll.
 - That a button changes only the sale that it was shown for, and that closing shows that day's report.
-- The order of a ticket's lines, and which suggestion is chosen when several would help.
+- The order of a ticket's lines, and which handful is asked for when several would help.
 - Printing. Both Print buttons are pressed in the built site, and a report of several sheets is read back from Chromium's PDF. No other browser has been tried, and no real printer.
 
 ## The code

@@ -1,8 +1,9 @@
 // What a volunteer can see on a phone without scrolling.
 import random
 import test_tabs { BrowserTab, css, wait }
+import ../fingers { open_sized, tap_repeatedly }
 import ../rules/cash { Piece }
-import ../steps { figures, flip_odd_money, offer, open_sample_till }
+import ../steps { figures, flip_odd_money, holdings, offer, open_sample_till, pile, readout }
 
 with test_tabs
 
@@ -91,4 +92,36 @@ test "the change can be donated a moment after the advice is followed" {
   expect tab.is_enabled("“Keep the change”")
   tab.click("“Keep the change”")
   expect figures(tab).last() == "Donated $0.30"
+}
+
+test "a double tap on “Add it” doesn't follow the next advice too" {
+  set_time_limit(120s)
+  tab = open_sized(each((1180, 820), (390, 800)))
+  if each(true, false) { flip_odd_money(tab) }
+  offer(tab, ["Donut"], ["$5 bill"])
+  tap_repeatedly(tab, "Add it", 2, each(100ms, 250ms))
+  expect figures(tab) == ["Total $1.35", "Cash $5.35", "Change $4.00"] and pile(tab) == ["$1×4"]
+  tab.click("Complete sale")
+  tab.click("Drawer")
+  expect readout(tab) == "In the drawer $91.35"
+  expect holdings(tab) == "0 0 0 2 7 0 21 0 0 41 31 30 50"
+}
+
+test "nor does one on “Swap it”" {
+  set_time_limit(120s)
+  tab = open_sized(each((1180, 820), (390, 800)))
+  offer(tab, ["Lollipop"], ["$5 bill"])
+  tap_repeatedly(tab, "Swap it", 2, each(100ms, 250ms))
+  expect figures(tab) == ["Total $0.29", "Cash $1.00", "Change $0.71"]
+  expect tab.texts(css(".handed .counted")) == ["$1 ×1"]
+  expect pile(tab) == ["25¢×2", "10¢×2", "1¢×1"]
+}
+
+test "a tap a second later does follow the next advice" {
+  set_time_limit(120s)
+  tab = open_sized(each((1180, 820), (390, 800)))
+  if each(true, false) { flip_odd_money(tab) }
+  offer(tab, ["Donut"], ["$5 bill"])
+  for label in ["Add it", "Swap it"] { tap_repeatedly(tab, label, 1, 1s) }
+  expect figures(tab) == ["Total $1.35", "Cash $1.35", "Change $0.00"]
 }

@@ -29,3 +29,6 @@ pub fn tap_repeatedly(tab: BrowserTab, target: Str, times: Int, gap: Duration) {
     wait(gap)
   }
 }
+
+// A swipe that's longer than any page goes to its end.
+pub fn swipe_to_bottom(tab: BrowserTab) { tab.scroll_by(css("html"), 0.0, 100_000.0) }

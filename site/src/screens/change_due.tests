@@ -1,7 +1,7 @@
 // What a volunteer can see on a phone without scrolling.
 import random
-import test_tabs { BrowserTab, css, wait }
-import ../fingers { open_sized, tap_repeatedly }
+import test_tabs { BoundingBox, BrowserTab, css, wait }
+import ../fingers { Spot, middle, open_sized, swipe_to_bottom, tap_repeatedly, tap_spot }
 import ../rules/cash { Piece }
 import ../steps { figures, flip_odd_money, holdings, offer, open_sample_till, pile, readout }
 
@@ -124,4 +124,43 @@ test "a tap a second later does follow the next advice" {
   offer(tab, ["Donut"], ["$5 bill"])
   for label in ["Add it", "Swap it"] { tap_repeatedly(tab, label, 1, 1s) }
   expect figures(tab) == ["Total $1.35", "Cash $1.35", "Change $0.00"]
+}
+
+// The middle of a button, and just inside each of its corners.
+fn spots_on(box: BoundingBox) -> List<Spot> {
+  corners = [box.x + 4.0, box.x + box.width - 4.0].flat_map(x => {
+    [Spot { x, y: box.y + 4.0 }, Spot { x, y: box.y + box.height - 4.0 }]
+  })
+
+  [middle(box)] + corners
+}
+
+// What comes under the finger depends on the sale and the window, since the page gets shorter.
+test "for 0.7 seconds after any advice is followed, a tap where its button was changes nothing" {
+  set_time_limit(120s)
+  size = each((1180, 820), (390, 800), (360, 640), (844, 390))
+  var rng = random.new(u64(size.1)), followed = 0
+  tab = open_sized(size)
+  names = tab.texts(css(".key strong"))
+  while followed < 5 {
+    keys = List.filled_by(1 + rng.below(3), _ => Piece.all[rng.below(Piece.all.size)].singular)
+    offer(tab, [names[rng.below(names.size)]], keys)
+    swipe_to_bottom(tab)
+    if tab.is_visible(css(".advice button")) {
+      followed += 1
+      (button, before) = (tab.bounding_box(css(".advice button")), tab.screen())
+      tap_spot(tab, middle(button))
+      after_one_tap = tab.screen()
+      expect after_one_tap != before
+      for spot in spots_on(button) {
+        wait(130ms)
+        tap_spot(tab, spot)
+        expect tab.screen() == after_one_tap and tab.count(css("input:focus")) == 0
+      }
+
+      wait(100ms)
+    }
+
+    for key in ["Cancel payment", "Void sale", "Void it"] { tab.click(key) }
+  }
 }

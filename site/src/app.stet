@@ -4,6 +4,7 @@ import widgets/tabs
 import widgets/toasts
 import ./parts/warnings { Warnings }
 import ./parts/words { dollars }
+import ./screens/change_due { DoubleTapShield }
 import ./screens/closing_up { ClosingUp }
 import ./screens/drawer_jobs { DrawerJobs }
 import ./screens/journal { Journal }
@@ -40,6 +41,7 @@ view Page() {
     <Warnings/>
     <main><tabs.Panel id="screens" class="station"><Station/></tabs.Panel></main>
     if till.stage is :open(shift) { <UndoDialog shift={shift}/> }
+    <DoubleTapShield/>
     <dialog.ConfirmDialog/>
     <toasts.ToastList/>
   </div>

@@ -1,5 +1,6 @@
 // The change to give, with advice on making it easier.
 import icons { Icon }
+import page { Rect }
 import ../parts/paper { Figure }
 import ../parts/pieces { Pile }
 import ../parts/words { dollars, listed }
@@ -11,11 +12,31 @@ import ../state/till
 
 const double_tap_time = 700ms
 
-// Once advice is followed, "Keep the change" moves up into its button's place.
-action wait_out_double_tap() {
-  restart if running
+// Where in the window the button was, for a moment after its advice is followed.
+var followed_at: Rect? = none
 
+action follow(take told: advice.Advice, tap: PointerEvent) {
+  skip if running
+
+  checkout.follow(told)
+  (x, y) = (tap.client_x - tap.x, tap.client_y - tap.y)
+  @followed_at = Rect { x, y, width: tap.width, height: tap.height }
   await sleep(double_tap_time)
+  @followed_at = none
+}
+
+// Following advice can bring anything under the finger, so this takes the rest of a double tap.
+// It has to be drawn outside the paper, whose mask would cut it off.
+pub view DoubleTapShield() {
+  if @followed_at is some(button) {
+    <div
+      class="shield"
+      style.left="{button.x}px"
+      style.top="{button.y}px"
+      style.width="{button.width}px"
+      style.height="{button.height}px"
+    ></div>
+  }
 }
 
 // `drawer` doesn't include the money that's been handed over.
@@ -42,7 +63,7 @@ view Change(drawer: Cash, change: Cash) {
 }
 
 view KeepTheChange(owed: Int) {
-  <button disabled={wait_out_double_tap.running} on.click={checkout.set_gift(owed)}>
+  <button disabled={follow.running} on.click={checkout.set_gift(owed)}>
     <Icon name={icons.heart}/>"“Keep the change”"
   </button>
 }
@@ -84,12 +105,7 @@ view Advice(drawer: Cash, owed: Int) {
           "Their change would be {dollars(told.change.cents())}, in {told.change.size().with_noun("piece", "pieces")}."
         }
       </p>
-      <button
-        on.click={
-          checkout.follow(told)
-          wait_out_double_tap()
-        }
-      >
+      <button on.click={follow(told, event)}>
         if is_swap { "Swap it" } else { "Add it" }
       </button>
     </div>

@@ -1,0 +1,34 @@
+// Repeated taps on one spot of a key all go to that key, however the page is scrolled.
+import test_tabs { css }
+import ./fingers { open_sized, swipe_to_bottom, tap_repeatedly }
+import ./steps { figures, lines, offer, ring_up, sell }
+
+with test_tabs
+
+test "two taps on Water, below the last sale's change, ring up two Waters" {
+  set_time_limit(120s)
+  tab = open_sized(each((390, 800), (390, 664), (360, 640)))
+  if each(true, false) {
+    ring_up(tab, ["Apple"])
+    for key in ["Park", "Park it"] { tab.click(key) }
+  }
+
+  sell(tab, ["Lollipop"], ["$20 bill"])
+  swipe_to_bottom(tab)
+  tap_repeatedly(tab, css(".key strong", text: "Water"), 2, each(200ms, 700ms))
+  expect lines(tab) == ["2 × Water $2.00"]
+}
+
+test "each tap on the quarter takes a quarter, at the bottom of the page" {
+  set_time_limit(120s)
+  (height, item, bill, taps, cash, change) = each(
+    (800, "Lollipop", "$20 bill", 3, "$20.75", "$20.46"),
+    (664, "Hot dog", "$10 bill", 2, "$10.50", "$7.25"),
+  )
+
+  tab = open_sized((390, height))
+  offer(tab, [item], [bill])
+  swipe_to_bottom(tab)
+  tap_repeatedly(tab, "quarter", taps, each(200ms, 700ms))
+  expect figures(tab)[1..] == ["Cash {cash}", "Change {change}"]
+}

@@ -101,6 +101,10 @@ small.aside { display: block; font-size: 0.75rem; }
   /* A field that gets the focus is scrolled out from behind the buttons at the bottom. */
   html:has(input:focus) { scroll-padding-bottom: 6rem; }
 
+  /* A tap on a key mustn't move it, by shortening the page or by bringing in a scroll bar. */
+  .till { min-height: calc(100dvh + var(--held-scroll)); }
+  html:not(:has(:modal)) { overflow-y: scroll; }
+
   .bar { column-gap: 0.5rem; }
   .bar [role="tablist"] { order: 1; flex-basis: 100%; gap: 0; }
   .bar [role="tab"] { flex: 1 1 auto; justify-content: center; padding: 0 0.3rem; font-size: 0.85rem; }

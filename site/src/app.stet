@@ -2,6 +2,7 @@ import icons { Icon }
 import widgets/dialog
 import widgets/tabs
 import widgets/toasts
+import ./parts/steady
 import ./parts/warnings { Warnings }
 import ./parts/words { dollars }
 import ./screens/change_due { DoubleTapShield }
@@ -24,7 +25,7 @@ claim before till.recount(_, _, _, _) { dialog.confirm returned true }
 claim before menu.remove(_) { dialog.confirm returned true }
 
 view Page() {
-  <div class="till dark">
+  <div class="till dark" style.--held-scroll="{steady.held_scroll}px">
     <header class="bar">
       <strong class="name"><Icon name={icons.coins}/>"Snack Till"</strong>
       <tabs.Tabs

@@ -32,3 +32,16 @@ test "each tap on the quarter takes a quarter, at the bottom of the page" {
   tap_repeatedly(tab, "quarter", taps, each(200ms, 700ms))
   expect figures(tab)[1..] == ["Cash {cash}", "Change {change}"]
 }
+
+test "the page stays put while a line is voided too, and has its own length again for paying" {
+  set_time_limit(120s)
+  tab = open_sized((390, 664))
+  sell(tab, ["Lollipop"], ["$20 bill"])
+  swipe_to_bottom(tab)
+  tap_repeatedly(tab, css(".key strong", text: "Water"), 3, 200ms)
+  tap_repeatedly(tab, "Void one Water", 2, 200ms)
+  expect lines(tab) == ["1 × Water $1.00", "VOID 2 × Water $2.00"]
+  expect tab.bounding_box(css("html")).y < 0.0
+  tab.tap("Pay $1.00")
+  expect tab.bounding_box(css("html")).y == 0.0
+}

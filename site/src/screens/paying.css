@@ -14,8 +14,11 @@
   background: linear-gradient(130deg, #3f5fd0, #1d2a66);
   box-shadow: 0 0.15rem 0.3rem #0006;
   color: #fff;
-  font-size: max(0.8rem, 2.4cqi);
   font-weight: 700;
+
+  /* "Rest on card" takes one line as "Card" does, or the first bill would move the keys. */
+  font-size: clamp(2.4cqi, 0.8rem, 3.5cqi);
+  white-space: nowrap;
 }
 
 .pad .bank-card[aria-pressed="true"] { box-shadow: 0 0 0 3px var(--brass), 0 0 1.1rem var(--brass); }
@@ -29,7 +32,7 @@
   .coins { font-size: 5.6cqi; }
   .coins label { display: flex; width: 100%; white-space: nowrap; align-items: center; gap: 1rem; }
 
-  /* This leaves room for the change and the advice, since scrolling to them would move the keys. */
+  /* This leaves room for the change and the advice, so that they need no scrolling. */
   :global(.station:has(.pad)), :global(.work:has(.pad)), .pad { gap: 0.5rem; }
   :global(.station:has(.pad)) { padding-top: 0.5rem; }
   :global(.station .paper:has(.due)) { gap: 0.25rem; padding: 0.5rem 0.8rem 1rem; }

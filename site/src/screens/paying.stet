@@ -71,7 +71,7 @@ view MoneyPad(edit typed: Draft<CardAmount>) {
     )
   }
 
-  <div class="pad">
+  <div class="pad" data-steady>
     <div class="bills">
       for piece in Piece.all if not piece.is_coin() { <MoneyKey piece={piece}/> }
       <button class="plain bank-card" aria-pressed={@is_card_for_rest} on.click={toggle_card()}>

@@ -29,7 +29,7 @@ view RingingUp(shift: Shift) {
     if menu.products.is_empty() {
       <p class="empty">"Add something to sell on the Products screen."</p>
     }
-    <section class="keys" aria-label="Product keys">
+    <section class="keys" aria-label="Product keys" data-steady>
       for product in menu.products { <Key product={product}/> }
     </section>
     <div class="wide-only"><Holdings cash={shift.drawer}/></div>

@@ -45,3 +45,16 @@ test "the page stays put while a line is voided too, and has its own length agai
   tab.tap("Pay $1.00")
   expect tab.bounding_box(css("html")).y == 0.0
 }
+
+test "four taps on “+” count four bills on Close, and four on “−” count none" {
+  set_time_limit(120s)
+  gap = each(200ms, 700ms)
+  tab = open_sized((390, 800))
+  tab.click("Close")
+  places = tab.bounding_boxes(css(".stepper"))
+  for (button, counted) in [("One $1 bill more", "4"), ("One $1 bill fewer", "")] {
+    tap_repeatedly(tab, button, 4, gap)
+    expect tab.value("Number of $1 bills") == counted
+    expect tab.bounding_boxes(css(".stepper")) == places
+  }
+}

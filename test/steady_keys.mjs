@@ -65,7 +65,17 @@ await withPage(process.env.SITE, async (page) => {
       if (fault) faults.push(`${fault}, at ${width}×${height}, scrolled ${scrolled.toFixed(2)}.`);
     };
 
-    await press("Open", "Try a sample drawer", "Open with $90.00", "Sell");
+    // The count goes from nothing to something and back, which is when most else changes.
+    const countAndUncount = async () => {
+      for (const scrolled of [0, 1]) {
+        await tap(".stepper button:last-child", { scrolled });
+        await tap(".stepper button:first-child", { scrolled });
+      }
+    };
+
+    await press("Open");
+    await countAndUncount();
+    await press("Try a sample drawer", "Open with $90.00", "Sell");
 
     // The lowest key in view is the one that the bar of buttons could cover.
     for (const aim of [{ scrolled: 0, chosen: 1 }, { scrolled: 1 }, {}]) {
@@ -76,6 +86,13 @@ await withPage(process.env.SITE, async (page) => {
       await press("Cancel payment", "Pay $0.29", pick(["$2 bill", "$5 bill"]), "Complete sale");
     }
 
+    for (const screen of [["Drawer", "Put in"], ["Take out"], ["Close"]]) {
+      await press(...screen);
+      await countAndUncount();
+    }
+
+    await press("Drawer", "Recount");
+    for (let round = 0; round < 4; round++) await tap(".stepper button");
     await press("Close", "Close the till", "Close it");
   }
 

@@ -1,7 +1,7 @@
 // Repeated taps on one spot of a key all go to that key, however the page is scrolled.
-import test_tabs { css }
+import test_tabs { BrowserTab, css }
 import ./fingers { open_sized, swipe_to_bottom, tap_repeatedly }
-import ./steps { figures, lines, offer, ring_up, sell }
+import ./steps { close_till, figures, lines, offer, open_sample_till, ring_up, sell }
 
 with test_tabs
 
@@ -57,4 +57,26 @@ test "four taps on “+” count four bills on Close, and four on “−” coun
     expect tab.value("Number of $1 bills") == counted
     expect tab.bounding_boxes(css(".stepper")) == places
   }
+}
+
+// The heading's button changes with the first piece, and where it wraps depends on the width.
+test "at any width, the drawer is in the same place whether or not anything is counted" {
+  set_time_limit(120s)
+  tab = open_sample_till()
+  (screen, last_count) = each(("Close", 0), ("Open", 0), ("Open", 1))
+  if screen == "Open" { close_till(tab, [("dimes", last_count)]) }
+  tab.click(screen)
+  uncounted = drawer_tops(tab)
+  tab.click("One $100 bill more")
+  expect drawer_tops(tab) == uncounted
+}
+
+fn drawer_tops(tab: BrowserTab) -> List<F64> {
+  var tops = List<F64>()
+  for width in 320..1000 by 25 {
+    tab.resize(width, 800)
+    tops.push(tab.bounding_box(css(".drawer")).y)
+  }
+
+  tops
 }

@@ -38,7 +38,7 @@ pub view ClearCount(edit typed: Counts) {
     }
   }
 
-  <button on.click={clear(till.count)}>"Clear the count"</button>
+  <button disabled={till.count.is_empty()} on.click={clear(till.count)}>"Clear the count"</button>
 }
 
 pub view CountField(piece: Piece, edit typed: Counts, on.count: u32) {

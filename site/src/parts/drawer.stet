@@ -12,6 +12,7 @@ pub view Drawer(cash: Cash, under: view(Piece), lit: Cash = Cash.empty(), is_lar
     class.large={is_large}
     class.paying-out={not lit.is_empty()}
     aria-label="Cash drawer"
+    data-steady
   >
     for has_coins in [false, true] {
       <ul class.coins={has_coins}>

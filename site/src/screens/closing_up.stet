@@ -37,9 +37,7 @@ pub view ClosingUp(shift: Shift) {
         <h1>"Count the drawer to close"</h1>
         <p>"Enter what's really there. Any difference goes on the report."</p>
       </hgroup>
-      if not till.count.is_empty() {
-        <ClearCount typed={edit @typed}/>
-      }
+      <ClearCount typed={edit @typed}/>
     </header>
     <Counter typed={edit @typed}/>
   </div>

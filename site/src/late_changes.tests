@@ -1,0 +1,99 @@
+// Whatever changes the drawer while it's being counted, Close and its question warn just when the
+// count is out of date. The model keeps only $1 bills and dollar coins, so totals often agree while
+// the pieces don't.
+import random
+import test_tabs { BrowserTab, css, open_tab }
+import ./steps { count, open_till, recount, sell }
+
+with test_tabs
+
+const warning = "The drawer has changed since this count was begun. Count it again."
+
+type Step =
+  | count_bills
+  | count_coins
+  | count_right
+  | clear
+  | sell_for_bill
+  | sell_by_card
+  | sell_and_undo
+  | take_out_bill
+  | swap_bill_for_coin
+  | recount
+  | reload
+
+data Dollars { bills: Int = 0, coins: Int = 0 }
+
+fn enter(tab: BrowserTab, plural: Str, number: Int) {
+  tab.click("Close")
+  count(tab, [(plural, number)])
+}
+
+fn move(tab: BrowserTab, coins_in: Int) {
+  for key in ["Drawer", "Put in"] { tab.click(key) }
+  count(tab, [("dollar coins", coins_in)])
+  for key in ["Take out", "One $1 bill more", "Record it"] { tab.click(key) }
+}
+
+test "the warning shows just while a count that doesn't match is older than what the till holds" {
+  set_time_limit(120s)
+  var rng = random.new(each(1, 2, 3, 4))
+  tabs = [open_till([("$1 bills", 6)]), open_tab("/")]
+  var held = Dollars { bills: 6 }, counted = Dollars {}, held_at_first_entry = held
+  var steps = Step.all[..] + Step.all + [Step.count_bills, :count_bills, :sell_for_bill]
+  rng.shuffle(edit steps)
+  for step in steps {
+    (tab, watcher) = (tabs[rng.below(2)], tabs[rng.below(2)])
+    if counted == Dollars {} { held_at_first_entry = held }
+    tab.click("Sell")
+    match step {
+      :count_bills => {
+        counted.bills = rng.below(8)
+        enter(tab, "$1 bills", counted.bills)
+      }
+      :count_coins => {
+        counted.coins = rng.below(2)
+        enter(tab, "dollar coins", counted.coins)
+      }
+      :count_right => {
+        counted = copy held
+        enter(tab, "$1 bills", counted.bills)
+        enter(tab, "dollar coins", counted.coins)
+      }
+      :clear if counted == Dollars {} => {}
+      :clear => {
+        counted = Dollars {}
+        for key in ["Close", "Clear the count", "Clear it"] { tab.click(key) }
+      }
+      :sell_for_bill => {
+        held.bills += 1
+        sell(tab, ["Water"], ["$1 bill"])
+      }
+      :sell_by_card => sell(tab, ["Water"], ["Card"])
+      :sell_and_undo => {
+        sell(tab, ["Water"], ["$1 bill"])
+        for key in ["Undo payment", "Undo it", "Void sale", "Void it"] { tab.click(key) }
+      }
+      :take_out_bill => {
+        held.bills -= 1
+        move(tab, 0)
+      }
+      :swap_bill_for_coin => {
+        held = Dollars { bills: held.bills - 1, coins: held.coins + 1 }
+        move(tab, 1)
+      }
+      :recount => {
+        held.bills += 1
+        recount(tab, [("$1 bills", held.bills)])
+      }
+      :reload => tab.reload()
+    }
+
+    is_due = counted != Dollars {} and held != held_at_first_entry and counted != held
+    watcher.click("Close")
+    expect watcher.is_visible(warning) == is_due
+    watcher.click("Close the till")
+    expect watcher.has_text(css("dialog"), warning) == is_due
+    watcher.click("Not yet")
+  }
+}

@@ -1,6 +1,6 @@
-// Days as they were saved before there were recounts or undone payments.
+// Days as they were saved before there were recounts, undone payments or warnings of a stale count.
 import test_tabs { BrowserTab, css, open_tab }
-import ./steps { close_till, figures, readout }
+import ./steps { close_till, figures, readout, sell }
 
 with test_tabs
 
@@ -50,4 +50,20 @@ test "an old day's payment can be undone" {
   tab = open_old_day()
   for key in ["Undo payment", "Undo it"] { tab.click(key) }
   expect readout(tab) == "In the drawer $90.00" and tab.is_visible("Pay $3.25")
+}
+
+test "a closing count that was saved without its beginning gets no warning, until it's begun anew" {
+  tab = open_tab("/")
+  count = `"count":{"counts":[0,0,0,0,0,0,25,0,0,0,0,0,0]}`
+  tab.store(:unsent, "till", `{"stage":{"open":` + old_shift + `},` + count + `}`)
+  tab.reload()
+  for (number, warnings) in [("26", 0), ("", 1)] {
+    tab.click("Close")
+    tab.type("Number of $1 bills", number)
+    tab.click("One $1 bill more")
+    tab.click("Sell")
+    sell(tab, ["Water"], ["$1 bill"])
+    tab.click("Close")
+    expect tab.count(css(".paper .problem")) == warnings
+  }
 }

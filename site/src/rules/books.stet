@@ -11,6 +11,9 @@ pub type Books {
   pub readonly stage: Stage = :unused,
   // An opening or closing count that's under way, so that a reload doesn't lose it.
   pub readonly count: Cash = Cash.empty(),
+  // What the till held at that count's first entry. It's none for an opening count, and for one
+  // that was saved before this was kept. It means nothing while the count is empty.
+  pub readonly held_at_first_entry: Cash? = none,
   // Closed days from before this one, which stay here until they're known to be filed.
   pub readonly earlier: List<Closing> = [],
   pub readonly odd_money: OddMoney = :given,
@@ -31,6 +34,14 @@ pub type Books {
 
   // The switch stays as it's set, even through closing and the next day.
   claim every method except [set_odd_money] { @odd_money == (old self).odd_money }
+
+  // A count begins with its first entry since it was empty, and no later step makes it look newer.
+  claim every method {
+    was = old self
+    @count.is_empty()
+      or @held_at_first_entry
+        == if was.count.is_empty() { was.held() } else { was.held_at_first_entry }
+  }
 
 pub Books is Json
 
@@ -58,9 +69,35 @@ pub fn Books.set_odd_money(edit self, odd_money: OddMoney) {
   @odd_money = odd_money
 }
 
-pub fn Books.set_count(edit self, piece: Piece, number: u32) { @count.set(piece, number) }
+fn Books.held(self) -> Cash? {
+  claim if @stage is :open(shift) { result == shift.drawer } else { result is none }
 
-pub fn Books.replace_count(edit self, cash: Cash) { @count = cash }
+  if @stage is :open(shift) { shift.drawer } else { none }
+}
+
+pub fn Books.set_count(edit self, piece: Piece, number: u32) {
+  var count = copy @count
+  count.set(piece, number)
+  @replace_count(count)
+}
+
+pub fn Books.replace_count(edit self, cash: Cash) {
+  if @count.is_empty() { @held_at_first_entry = @held() }
+  @count = cash
+}
+
+// Whether the closing count's difference may only be money that has moved since it was begun.
+pub fn Books.is_count_stale(self) -> Bool {
+  claim result
+    == (@stage is :open(shift)
+      and @held_at_first_entry is some(then)
+      and not @count.is_empty()
+      and (any piece: Piece { shift.drawer.count(piece) != then.count(piece) })
+      and (any piece: Piece { shift.drawer.count(piece) != @count.count(piece) }))
+
+  (some(then), some(now)) = (@held_at_first_entry, @held()) else return false
+  not @count.is_empty() and now != then and now != @count
+}
 
 // `seen` is the count that the volunteer agreed to lose. Another tab may have changed it since.
 pub fn Books.clear_count(edit self, seen: Cash) {

@@ -1,8 +1,10 @@
 // What the till shows is what it then does. These make the same calls as the screens, and are here
 // to be proved: the page never runs them.
 import ./advice { advise, could_replace }
+import ./books { Books }
 import ./cash { Cash, Piece }
 import ./change { OddMoney, is_as_good }
+import ./closing { difference }
 import ./refund { plan_refund }
 import ./sale { Payment }
 import ./shift { Recount, Shift }
@@ -115,4 +117,21 @@ pub fn own_money_is_not_change(
 
   told = advise(drawer, handed, owed, odd_money) else return true
   told.paying.count(piece) == 0 or told.change.count(piece) == 0
+}
+
+// A volunteer who counted the drawer right is never told that it's out, after a late customer,
+// without being warned. Nor are they warned before that customer.
+pub fn late_customer_is_noticed(before: Books, id: Size, payment: Payment) -> Bool {
+  require before.count.is_empty()
+  claim result
+
+  :open(counted) = before.stage else return true
+  if counted.drawer.is_empty() { return true }
+  var books = copy before
+  books.replace_count(counted.drawer)
+  if books.is_count_stale() { return false }
+
+  books.change_shift((edit shift) => shift.pay(id, payment)) catch _ { return true }
+  :open(later) = books.stage else return false
+  books.is_count_stale() or difference(later.drawer, books.count) == 0
 }

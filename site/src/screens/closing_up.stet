@@ -11,10 +11,14 @@ import ../rules/shift { Shift }
 import ../state/screen
 import ../state/till
 
+const stale_warning = "The drawer has changed since this count was begun. Count it again."
+
 action close(take shift: Shift, take counted: Cash) {
   skip if running
 
-  detail = "{verdict(day_difference(shift, counted))}. A day that's closed can't be changed."
+  warning = if till.is_count_stale { "{stale_warning} " } else { "" }
+  detail =
+    "{verdict(day_difference(shift, counted))}. {warning}A day that's closed can't be changed."
   if await dialog.confirm(
     "Close the till?",
     detail: detail,
@@ -45,6 +49,7 @@ pub view ClosingUp(shift: Shift) {
     if @unpaid > 0 {
       <p class="problem">"Closing will void {@unpaid.with_noun("unpaid sale", "unpaid sales")}."</p>
     }
+    if till.is_count_stale { <p class="problem" role="alert">{stale_warning}</p> }
     if till.count.is_empty() {
       <b><Figure label="Expected" cents={shift.expected_cents()}/></b>
       <p class="aside">"Nothing is counted yet."</p>

@@ -15,6 +15,7 @@ live saved = storage.slot("till", Books(), area: :unsent)
 
 pub live stage = @saved.value.stage
 pub live count = @saved.value.count
+pub live is_count_stale = @saved.value.is_count_stale()
 pub live odd_money = @saved.value.odd_money
 pub live closed_days = @saved.value.closed_days()
 pub live earlier_days = @saved.value.earlier

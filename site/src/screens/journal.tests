@@ -1,4 +1,5 @@
-import test_tabs { BrowserTab, css }
+import clock { FakeClock }
+import test_tabs { BrowserTab, css, wait }
 import ../steps { close_till, count, figures, lines, open_till, pile, readout, ring_up, sell }
 
 with test_tabs
@@ -73,4 +74,36 @@ test "a receipt and a refund show the very pieces" {
   expect pile(tab) == ["$5×1", "$1×3", "25¢×1"]
   tab.click("Refund")
   expect tab.texts(css("dialog .counted")) == ["$1 ×1", "25¢ ×3"]
+}
+
+// 9:15 AM on January 8, 2027.
+const first_sale_ms = 1_799_399_700_000
+
+fn sell_through_the_day(tab: BrowserTab) {
+  for (pause, name) in [(0m, "Water"), (33m, "Apple"), (52m, "Cookie"), (145m, "Soda")] {
+    wait(pause)
+    sell(tab, [name], ["Card"])
+  }
+
+  tab.click("Journal")
+}
+
+// The numbers of the sales that a search finds.
+fn found_by(tab: BrowserTab, search: Str) -> List<Text> {
+  tab.type("Search", search)
+  wait(1s)
+  tab.texts(css(".row-link"))
+}
+
+test "search finds a time that's shown, and not a date that isn't"
+    with Clock = FakeClock { ms: first_sale_ms } {
+  tab = open_till([])
+  sell_through_the_day(tab)
+  for search in ["9:48", "9:48 AM", "2", "apple"] { expect found_by(tab, search) == ["2"] }
+  for search in ["2027", "Jan"] { expect found_by(tab, search) == [] }
+
+  // As text, 10:40 and 1:05 would come first.
+  expect found_by(tab, "") == ["4", "3", "2", "1"]
+  tab.click("Time")
+  expect column(tab, 1) == ["1", "2", "3", "4"]
 }

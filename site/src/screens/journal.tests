@@ -1,6 +1,8 @@
 import clock { FakeClock }
-import test_tabs { BrowserTab, css, wait }
-import ../steps { close_till, count, figures, lines, open_till, pile, readout, ring_up, sell }
+import test_tabs { BrowserTab, css, open_blank_tab, wait }
+import ../steps {
+  close_till, count, figures, lines, open_till, pile, press_main, readout, ring_up, sell,
+}
 
 with test_tabs
 
@@ -107,3 +109,35 @@ test "search finds a time that's shown, and not a date that isn't"
   tab.click("Time")
   expect column(tab, 1) == ["1", "2", "3", "4"]
 }
+
+const date_words: List<Text> = ["2027", "27", "jan", "january", "fri", "1/8", "01-08", "8.1", "utc"]
+
+test "a search finds just the rows whose number, time, items or status show its words"
+    with Clock = FakeClock { ms: first_sale_ms } {
+  set_time_limit(120s)
+  (language, zone) = each(("en-US", "UTC"), ("de", "Asia/Kolkata"))
+  tab = open_blank_tab()
+  tab.set_language(language)
+  tab.set_time_zone(zone)
+  tab.visit("/")
+  press_main(tab)
+  sell(tab, ["Water"], ["$1 bill"])
+  ring_up(tab, ["Soda", "Soda", "Donut"])
+  for key in ["Void sale", "Void it"] { tab.click(key) }
+  sell_through_the_day(tab)
+
+  // It tries each cell, the totals too, and then each word.
+  columns = List.filled_by(5, at => column(tab, at + 1))
+  cells = columns.flat_map(texts => texts)
+  for search in Set.of(cells + cells.flat_map(words_of) + date_words) {
+    var showing = List<Text>()
+    for row, number in columns[0] {
+      shown = columns[..4].map(texts => texts[row].lower_ascii()).join(" ")
+      if words_of(search).all(word => shown.contains(word)) { showing.push(number) }
+    }
+
+    expect found_by(tab, search) == showing
+  }
+}
+
+fn words_of(text: Str) -> List<Text> { text.lower_ascii().split(' ').list().map(word => "{word}") }

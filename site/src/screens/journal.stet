@@ -9,13 +9,15 @@ import ../rules/shift { Shift }
 import ../rules/totals { Totals, voided_lines }
 import ./receipt { Receipt }
 
-pub data Row { number: Int, started_at: Moment, items: Text, status: Text, cents: Int }
+// Rows are sorted by `started_at`, but show and are searched by `time`, which has no date.
+pub data Row { number: Int, started_at: Moment, time: Text, items: Text, status: Text, cents: Int }
 pub Row is fields.Fields
 
 fn row_for(id: Size, sale: Sale) -> Row {
   Row {
     number: id + 1,
     started_at: sale.started_at,
+    time: locale.moment_time(sale.started_at),
     items: summary(sale.lines),
     status: status_of(sale),
     cents: sale.total(),
@@ -39,7 +41,7 @@ pub view Journal(shift: Shift) {
   live rows = List.filled_by(shift.sales.size, id => row_for(id, shift.sales[id]))
   live columns = [
     data_table.column("number", "Sale"),
-    data_table.column("started_at", "Time"),
+    data_table.column("started_at", "Time", searchable: false, also_shows: ["time"]),
     data_table.column("items", "Items", sortable: false, cell_class: "wrap"),
     data_table.column("status", "Status", filter: true),
     data_table.column("cents", "Total", searchable: false),
@@ -64,7 +66,7 @@ pub view Journal(shift: Shift) {
             >
               "{row.number}"
             </button>
-            "started_at" => "{locale.moment_time(row.started_at)}"
+            "started_at" => "{row.time}"
             "cents" => "{dollars(row.cents)}"
             else => "{@table.cell_text(row, field)}"
           }

@@ -15,7 +15,25 @@ A touch till for a small counter. It knows every bill and coin in its drawer, ma
 
 **Drawer** moves money without a sale or recounts it, **Journal** lists the day's sales, refunds them and undoes their payments, **Products** sets up the keys, and **Reports** keeps every closed day.
 
-Everything is saved in this browser only, so clearing its site data erases the record. The till notes card amounts, but doesn't talk to a card reader.
+Everything is saved in this browser only, so clearing its site data erases the record. There's no backup but printing, and no way to restore a day that's been set aside as damaged. The till notes card amounts, but doesn't talk to a card reader.
+
+Journal's search goes by a row's number, time, items and status, as they're shown. A row has to have every word that's typed, so "2" also finds a sale at 9:24.
+
+## Tapping
+
+- For 0.7 seconds after "Add it" or "Swap it", a tap where that button was does nothing, whatever is there by then. Nor do the next advice and "Keep the change" work, wherever they are. Other buttons do.
+- However the page is scrolled, a tap on a product key, a money key, "+" or "−" leaves those keys where they are. On a phone, that can leave some empty space below the till roll.
+- So a warning about saving comes or goes only once two seconds have passed without such a tap, or when a button elsewhere is pressed, other than one on the till roll. The notice that a save failed shows at once, and can cover a key at the bottom of the window.
+- A small or sideways phone can take a scroll to see the change, and "Complete sale" works meanwhile.
+
+## When the drawer changes during the closing count
+
+A closing count begins with its first entry since it was last empty. While the till holds other pieces than it did then, and the count doesn't match what it holds now, Close says "The drawer has changed since this count was begun. Count it again." So does the question before closing. The warning outlasts a reload, in every tab. It blocks nothing, changes no figure, and isn't on the report.
+
+- **The till can't tell whether you've really counted again.** Clearing the count and typing the same numbers ends the warning. Counting again without clearing doesn't end it, unless the count then matches.
+- Both comparisons go piece by piece, so a count can be "Balanced" and still have the warning.
+- A count is empty whenever Close says "Nothing is counted yet." So a zero or a mistyped entry doesn't begin one, and blanking or mistyping its only number ends one.
+- A count that was saved by a release without this warning gets none.
 
 ## Putting the till right
 
@@ -39,11 +57,13 @@ Odd money is $2 bills, dollar coins and half dollars. **Keep odd money for the b
 
 While it's on, change and refunds pass over odd money, even the customer's own, and take the fewest pieces of the other kinds. Advice counts pieces in the same way. Customers can still pay with odd money, which is counted, moved and undone like any other.
 
-**Odd money is still given when the other kinds can't make the amount.** The ticket makes no such exception, but SPEC.md says that the till finds exact change whenever the drawer can make it, and that rule is kept.
+**Odd money is still given when the other kinds can't make the amount.** SPEC.md says that the till finds exact change whenever the drawer can make it, and the owner has confirmed this last resort and these three decisions about it.
 
 - The change or the refund is then the same as with the switch off: the fewest pieces, which may not be the fewest odd ones.
-- Nobody is asked for a coin, or for a larger donation, just to keep odd money in the drawer.
+- If the drawer can make the amount with odd money, nobody is asked for a coin just to keep that money. Nor is anyone asked for a larger donation to keep it.
 - Advice turns to odd money only if the other kinds can't make the change, and no extra coin helps with them. It first tries handing back the customer's own. It counts on the drawer's only if, even with theirs and the extra coins, the change can't be made without it.
+
+So when the drawer can't make the change or a refund at all, advice may ask for more coins so as to keep odd money. With only a half dollar and a $1 bill in the drawer, a $2 bill for a Coffee brings a request for 3 quarters, and not for 1.
 
 ## Where the brief was silent
 
@@ -54,7 +74,6 @@ While it's on, change and refunds pass over odd money, even the customer's own, 
 - The customer's money goes into the drawer first, so it can be part of their own change.
 - An extra coin *helps* if it makes change possible, or if fewer pieces then cross the counter. The till asks for at most four pennies, nickels, dimes, quarters or $1 bills.
 - Advice never calls a customer's own money change. Where it would, the till asks for the extra pieces instead of theirs, and "Swap it" does both in one tap. Money that's handed back is neither cash taken nor cash given back.
-- "Keep the change" takes no tap for 0.7 seconds after "Swap it" or "Add it", so a double tap doesn't donate it.
 - Change is never rounded. A customer can donate all of it, or the odd cents that the drawer can't make, and the report shows that apart from sales.
 - Money that's moved without a sale counts as cash taken or given back, and has its own lines on the report.
 - A refund is of a whole sale, on the same day, and goes back as it was paid. Its lines become voided, and so do those of a sale that's unpaid at closing.
@@ -70,7 +89,7 @@ While it's on, change and refunds pass over odd money, even the customer's own, 
 - Selling goes on under that warning, so a crash, or a reload that's confirmed, loses the sales and voids that weren't saved.
 - If a day's report was stored but its closing wasn't, a reload finds the day still open. Closing it again adds a second report, and both are kept, since each may have sales that the other lacks. Each is marked "Closed more than once", in the list, on the report and in print, and their sales shouldn't be added together.
 - Reports are taken to be of one day when they have the same opening time and the same opening count, piece for piece. So two different days that share both, as they could if the clock were stuck, are marked too.
-- Going back to an older release drops any saved field that it doesn't know, which can include the switch for odd money, undone payments, recounts and a closed day that's waiting to be filed. It can't read a day whose recounts changed the drawer, since that no longer adds up.
+- Going back to an older release drops any saved field that it doesn't know, which can include what the till held when a closing count began, the switch for odd money, undone payments, recounts and a closed day that's waiting to be filed. It can't read a day whose recounts changed the drawer, since that no longer adds up.
 
 ## The rules, and what's proved
 
@@ -91,7 +110,7 @@ Here the drawer includes the money that the customer has handed over. A *handful
 | Advice is also given whenever a handful would save pieces. While odd money is kept, that's proved only where the new change would have no odd money. | advice.stet |
 | While odd money is kept, advice does without it whenever a handful helps that way, even a larger handful. It never brings odd money into change that had none, and names it only if the new change can't be made without it. | advice.stet |
 | Advice hands back the customer's own pieces that would have been in their change. The change that it names is in the drawer without their money, and has no kind of piece that they'd be paying with. | advice.stet, promises.stet |
-| A customer who follows advice gets the amount that they were told, in no more pieces. **A double tap on "Add it" or "Swap it" can break this,** by following the next advice too (see REVIEWS.md). | promises.stet |
+| A customer who follows advice gets the amount that they were told, in no more pieces. | promises.stet |
 | Setting the switch for odd money changes nothing else in the till. No other step changes the switch, even closing or opening. | books.stet |
 
 ### Sales
@@ -112,6 +131,8 @@ Here the drawer includes the money that the customer has handed over. A *handful
 | A recount is accepted just when it began from what the till holds now. The till then holds just what was counted. Expected cash, the sales and a half-finished closing count don't change. | shift.stet, books.stet |
 | A recount never hides a loss: the differences of a day's recounts and its closing add up to the counted cash minus the expected cash. They're listed in the order recorded, each with who was on the till up to it. | turns.stet |
 | An open day closes unless its figures have changed since the volunteer saw them. Closing voids every unpaid sale, and changes no other. The difference is the counted cash minus the expected cash, and the pieces to count again are just those that differ from what the till holds. | books.stet, closing.stet |
+| A closing count keeps what the till held at its first entry, until it's empty again. It's found out of date just when the till now holds other pieces than those, and other pieces than were counted. | books.stet |
+| If the drawer was counted right and a sale is then paid for, the count is found out of date, or else still comes to what the till holds. It isn't found so before that payment. | promises.stet |
 | The report lists each voided line once, and no other line as voided. Sales plus voids come to all that was rung up. | totals.stet |
 | Sales, donations, card and the cash totals each match the record, and leave out undone payments. The items sold have their true quantities, and add up to the total of sales. Sales plus donations equal cash plus card. | totals.stet |
 
@@ -141,18 +162,21 @@ A saved day is checked at run time, as it's read. If the day in the till doesn't
 - That a recount starts over when the drawer changes, that undoing a payment asks first, and the reason that's shown for a refusal.
 - The names under "On the till", and the undone payments that a receipt and a report list.
 - That days saved before there were recounts keep their figures.
-- That a double tap on "Swap it" or "Add it" doesn't donate the change.
+- That a double tap on "Swap it" or "Add it" does just what one tap does.
+- That product keys, money keys, "+" and "−" stay put while they're tapped. That's tried in Chromium, in windows from 320×568 to 1180×820, and on no real phone.
+- That Close and its question show the warning for a count that's out of date, also after a reload and in another tab, and that the report doesn't.
+- What Journal's search finds, and how it sorts by time.
 - That the switch for odd money starts off, outlasts a reload, and reaches other tabs and a payment that's under way.
 - That following advice gives the very pieces that it counted on, and that advice which saves pieces by using odd money is found while it's kept.
 - That recounting, undoing and the switch fit a 390×800 phone.
 - Which reports are marked "Closed more than once".
-- That a 390×800 phone shows the change and the advice without scrolling, and that its money keys stay put. That's tried with up to two kinds of money handed over. More kinds, a warning or a smaller screen can still take a scroll.
+- That a 390×800 phone shows the change and the advice without scrolling. That's tried with up to two kinds of money handed over. More kinds, a warning or a smaller screen can still take a scroll.
 - That a button changes only the sale that it was shown for, and that closing shows that day's report.
 - The order of a ticket's lines, and which handful is asked for when several would help.
 - Printing. Both Print buttons are pressed in the built site, and a report of several sheets is read back from Chromium's PDF. No other browser has been tried, and no real printer.
 
 ## The code
 
-In site/src, rules/ has plain types and functions, state/ has what's saved and what's under way, screens/ has the screens, and parts/ has the views that they share. test/ has the script that prints from the built site.
+In site/src, rules/ has plain types and functions, state/ has what's saved and what's under way, screens/ has the screens, and parts/ has the views that they share. test/ has the scripts that print from the built site and tap its keys.
 
 The page uses Stet's look, icons, tabs, dialog, toasts, data_table and sortable. It leaves out shortcuts, since a till is worked by touch. Tickets and reports don't use data_table, since they're receipts in a fixed order, with nothing to sort or filter.

@@ -1,5 +1,6 @@
 import test_tabs { css, open_tab, role, wait }
-import ./steps { figures, lines, offer, open_till, ring_up, sell }
+import ./support/readings { figures, lines }
+import ./support/steps { offer, open_till, ring_up, sell }
 
 with test_tabs
 

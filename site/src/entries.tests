@@ -2,7 +2,8 @@
 import random
 import test_tabs { BrowserTab, css, open_blank_tab, open_tab, role }
 import ./rules/cash { Piece }
-import ./steps { figures, objection, offer, press_main, start_recount }
+import ./support/readings { figures, objection }
+import ./support/steps { offer, press_main, start_recount }
 
 with test_tabs
 

@@ -1,7 +1,8 @@
 // Repeated taps on one spot of a key all go to that key, however the page is scrolled.
 import test_tabs { BrowserTab, css, wait }
-import ./fingers { open_sized, swipe_to_bottom, tap_repeatedly }
-import ./steps { close_till, figures, lines, offer, open_sample_till, ring_up, sell }
+import ./support/fingers { open_sized, swipe_to_bottom, tap_repeatedly }
+import ./support/readings { figures, lines }
+import ./support/steps { close_till, offer, open_sample_till, ring_up, sell }
 
 with test_tabs
 

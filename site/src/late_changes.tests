@@ -3,7 +3,7 @@
 // the pieces don't.
 import random
 import test_tabs { BrowserTab, css, open_tab }
-import ./steps { count, open_till, recount, sell }
+import ./support/steps { count, open_till, recount, sell }
 
 with test_tabs
 

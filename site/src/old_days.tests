@@ -1,6 +1,7 @@
 // Days as they were saved before there were recounts, undone payments or warnings of a stale count.
 import test_tabs { BrowserTab, css, open_tab }
-import ./steps { close_till, figures, readout, sell }
+import ./support/readings { figures, readout }
+import ./support/steps { close_till, sell }
 
 with test_tabs
 

@@ -1,7 +1,7 @@
 // A day with an undone payment and recounts, on a phone and then on paper.
 import test_tabs { BrowserTab, css }
 import ./rules/cash { Piece }
-import ./steps { close_till, open_sample_till, recount, sell, start_recount }
+import ./support/steps { close_till, open_sample_till, recount, sell, start_recount }
 
 with test_tabs
 

@@ -1,6 +1,6 @@
 // Whatever a volunteer changes is either saved, or they're warned for as long as it isn't.
 import test_tabs { BrowserTab, role, wait }
-import ./steps { open_till, ring_up }
+import ./support/steps { open_till, ring_up }
 
 with test_tabs
 

@@ -2,7 +2,8 @@
 // No claim covers what the screens draw, or what their buttons pass to the rules.
 import test_tabs { BrowserTab, css }
 import ./rules/cash { Piece }
-import ./steps { close_till, figures, flip_odd_money, offer, open_till }
+import ./support/readings { figures }
+import ./support/steps { close_till, flip_odd_money, offer, open_till }
 
 with test_tabs
 

@@ -1,7 +1,8 @@
 // These use the print styles on one long page. test/printing.mjs presses the buttons, and checks
 // the sheets.
 import test_tabs { BrowserTab, css }
-import ../steps { close_till, figures, lines, open_till, ring_up, sell }
+import ../support/readings { figures, lines }
+import ../support/steps { close_till, open_till, ring_up, sell }
 
 with test_tabs
 

@@ -1,3 +1,5 @@
+import ../support/samples { pile_of }
+
 fn stocked() -> Cash {
   Cash.of([(:penny, 9), (:nickel, 9), (:dime, 9), (:quarter, 9), (:one, 9), (:five, 9)])
 }
@@ -50,43 +52,41 @@ test "no more of a kind is handed back than was handed over" {
   }
 }
 
-fn pile(pieces: [Piece]) -> Cash { Cash.of(pieces.map(piece => (piece, u32(1)))) }
-
 test "a coin isn't asked for so that odd money can be given, while it's kept" {
   drawer = Cash.of([(:half_dollar, 1), (:dime, 4)])
-  expect suggest_from(drawer, 40)?.change == pile([:half_dollar])
+  expect suggest_from(drawer, 40)?.change == pile_of([:half_dollar])
   expect suggest_from(drawer, 40, :kept) is none
 }
 
 test "it is if there'd otherwise be no change, unless more coins would do without it" {
-  expect suggest_from(pile([:half_dollar]), 45, :kept)
-    == Suggestion { extra: pile([:nickel]), change: pile([:half_dollar]) }
-  expect suggest_from(pile([:half_dollar, :one]), 45, :kept)
-    == Suggestion { extra: pile([:quarter, :quarter, :nickel]), change: pile([:one]) }
+  expect suggest_from(pile_of([:half_dollar]), 45, :kept)
+    == Suggestion { extra: pile_of([:nickel]), change: pile_of([:half_dollar]) }
+  expect suggest_from(pile_of([:half_dollar, :one]), 45, :kept)
+    == Suggestion { extra: pile_of([:quarter, :quarter, :nickel]), change: pile_of([:one]) }
 }
 
 test "change that needs odd money gets advice only if that saves pieces" {
-  expect suggest_from(pile([:half_dollar, :one]), 50, :kept) is none
+  expect suggest_from(pile_of([:half_dollar, :one]), 50, :kept) is none
   expect suggest_from(Cash.of([(:dollar_coin, 1), (:half_dollar, 1), (:dime, 4)]), 90, :kept)
-    == Suggestion { extra: pile([:dime]), change: pile([:dollar_coin]) }
+    == Suggestion { extra: pile_of([:dime]), change: pile_of([:dollar_coin]) }
 }
 
 test "a half dollar isn't promised where the till would then give dimes" {
-  (drawer, handed) = (Cash.of([(:half_dollar, 1), (:dime, 5)]), pile([:two, :two]))
-  expect advise(drawer, handed, 249, :given)?.change == pile([:half_dollar])
+  (drawer, handed) = (Cash.of([(:half_dollar, 1), (:dime, 5)]), pile_of([:two, :two]))
+  expect advise(drawer, handed, 249, :given)?.change == pile_of([:half_dollar])
   expect advise(drawer, handed, 249, :kept) == Advice {
-    extra: pile([:penny]),
-    handed_back: pile([:two]),
-    paying: pile([:two, :penny]),
+    extra: pile_of([:penny]),
+    handed_back: pile_of([:two]),
+    paying: pile_of([:two, :penny]),
     change: Cash.of([(:dime, 5)]),
   }
 }
 
 test "nor where the extra coin would itself let the other kinds make the change" {
   drawer = Cash.of([(:one, 1), (:half_dollar, 1), (:nickel, 2), (:penny, 5)])
-  handed = pile([:twenty, :dollar_coin, :half_dollar, :dime])
+  handed = pile_of([:twenty, :dollar_coin, :half_dollar, :dime])
   told = advise(drawer, handed, 275, :given) else panic("a quarter helps")
-  expect told.change == pile([:one, :half_dollar])
+  expect told.change == pile_of([:one, :half_dollar])
   expect choose_change(drawer.plus(told.paying), 150, :kept)?.size() == 10
   expect advise(drawer, handed, 275, :kept) is none
 }
@@ -95,7 +95,7 @@ test "nor where the extra coin would itself let the other kinds make the change"
 type Float = List<u8> where it.size <= 14
 type Pocket = List<u8> where it.size <= 3
 
-fn small_money(numbers: [u8]) -> Cash { pile(numbers.map(n => Piece.all[n % 8])) }
+fn small_money(numbers: [u8]) -> Cash { pile_of(numbers.map(n => Piece.all[n % 8])) }
 
 test "while odd money is kept, advice agrees with trying every handful" (
   float: Float,

@@ -1,4 +1,4 @@
-const noon = Moment.epoch() + 12h
+import ../support/samples { noon }
 
 fn close_day(edit books: Books) -> Closing {
   :open(shift) = copy books.stage else panic("no day is open")

@@ -1,3 +1,5 @@
+import ../support/samples { pile_of }
+
 expect Piece.all.size == kinds
 
 expect Piece.all.filter(piece => piece.is_coin()).map(piece => piece.cents)
@@ -6,7 +8,7 @@ expect Piece.all.filter(piece => piece.is_coin()).map(piece => piece.cents)
 expect Piece.all.filter(piece => piece.is_odd()) == [:half_dollar, :dollar_coin, :two]
 
 test "one of every piece is worth $189.91" {
-  cash = Cash.of(Piece.all.map(piece => (piece, u32(1))))
+  cash = pile_of(Piece.all)
   expect cash.cents() == 18991 and cash.size() == 13
 }
 

@@ -1,3 +1,5 @@
+import ../support/samples { pile_of }
+
 test "30¢ is three dimes when a quarter would be a dead end" {
   expect make_change(Cash.of([(:quarter, 4), (:dime, 3)]), 30) == Cash.of([(:dime, 3)])
 }
@@ -57,7 +59,7 @@ test "change agrees with a table of every amount" (
   picks: List<Bool>,
   off: u8,
 ) {
-  drawer = Cash.of(pieces.map(piece => (piece, u32(1))))
+  drawer = pile_of(pieces)
   best = fewest_by_amount(pieces)
   best_ordinary = fewest_by_amount(pieces.filter(piece => not piece.is_odd()))
   var payable = 0

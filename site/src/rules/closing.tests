@@ -1,8 +1,7 @@
+import ../support/samples { noon }
 import ./sale { Payment }
 import ./shift { Move, Recount }
 import ./totals { Totals, items_sold, voided_lines }
-
-const noon = Moment.epoch() + 12h
 
 // Tea by cash and card with a bun voided, soup that's refunded, a parked pie, and a top-up.
 fn busy_shift() -> Shift {

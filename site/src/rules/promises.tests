@@ -1,7 +1,8 @@
+import ../support/samples { noon, pile_of }
+
 // The proofs would hold if no call ever got to the end, so here's one that does for each.
 test "a payment, its suggestion and its refund are all carried out" {
   odd_money = each(OddMoney.given, OddMoney.kept)
-  noon = Moment.epoch() + 12h
   var shift = Shift(noon, "", Cash.of([(:one, 4), (:quarter, 4)]))
   shift.ring_up("Tea", 125, noon)
   tender = Tender { handed: Cash.of([(:five, 1)]) }
@@ -32,8 +33,8 @@ test "a customer who follows the advice is shown just the change that it named" 
   is_part_on_card: Bool,
   odd_money: OddMoney,
 ) {
-  drawer = Cash.of(float.map(piece => (piece, u32(1))))
-  handed = Cash.of(pocket.map(piece => (piece, u32(1))))
+  drawer = pile_of(float)
+  handed = pile_of(pocket)
   if handed.is_empty() { return }
   tender = Tender { handed, card: if is_part_on_card { :fixed(1) } else { :rest } }
   total = Int(price) % handed.cents() + 1

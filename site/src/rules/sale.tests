@@ -1,4 +1,4 @@
-const noon = Moment.epoch() + 12h
+import ../support/samples { noon }
 
 fn tea_and_two_buns() -> Sale {
   var sale = Sale(noon)

@@ -1,6 +1,5 @@
 import json
-
-const noon = Moment.epoch() + 12h
+import ../support/samples { noon }
 
 fn shift_with_tea() -> Shift {
   var shift = Shift(noon, "Ana", Cash.of([(:one, 3), (:quarter, 3)]))

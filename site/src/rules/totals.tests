@@ -1,13 +1,13 @@
 // A whole day, played against a model that keeps every bill and coin in one list.
 import json
+import ../support/samples { noon, pile_of }
+import ../support/steps { recount, ring_up }
 import ./cash { Cash, Piece }
 import ./change { OddMoney }
 import ./closing { Closing }
 import ./refund { plan_refund }
 import ./shift { Move, Recount }
 import ./tender { Tender }
-
-const noon = Moment.epoch() + 12h
 
 // With so few ids, steps often meet the same sale.
 type Id = Size where it < 4
@@ -33,8 +33,6 @@ data Model {
   undone: Int = 0,
   paid_since_recount: Map<Size, Payment> = Map(),
 }
-
-fn pile_of(pieces: [Piece]) -> Cash { Cash.of(pieces.map(piece => (piece, u32(1)))) }
 
 fn Model.exchange(edit self, taken: Cash, given: Cash, card: Int) {
   @card += card

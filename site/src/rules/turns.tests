@@ -1,4 +1,4 @@
-const noon = Moment.epoch() + 12h
+import ../support/samples { noon }
 
 // The clock goes back an hour before each recount.
 fn handed_over(opener: Str, successors: [Str]) -> Shift {

@@ -1,9 +1,10 @@
 // What a volunteer can see on a phone without scrolling.
 import random
 import test_tabs { BoundingBox, BrowserTab, css, wait }
-import ../fingers { Spot, middle, open_sized, swipe_to_bottom, tap_repeatedly, tap_spot }
 import ../rules/cash { Piece }
-import ../steps { figures, flip_odd_money, holdings, offer, open_sample_till, pile, readout }
+import ../support/fingers { Spot, middle, open_sized, swipe_to_bottom, tap_repeatedly, tap_spot }
+import ../support/readings { figures, holdings, pile, readout }
+import ../support/steps { flip_odd_money, offer, open_sample_till }
 
 with test_tabs
 

@@ -1,7 +1,6 @@
 import test_tabs { BrowserTab, css, open_tab }
-import ../steps {
-  close_till, count, figures, objection, open_sample_till, open_till, readout, ring_up, sell,
-}
+import ../support/readings { figures, objection, readout }
+import ../support/steps { close_till, count, open_sample_till, open_till, ring_up, sell }
 
 with test_tabs
 

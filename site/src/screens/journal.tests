@@ -1,8 +1,7 @@
 import clock { FakeClock }
 import test_tabs { BrowserTab, css, open_blank_tab, wait }
-import ../steps {
-  close_till, count, figures, lines, open_till, pile, press_main, readout, ring_up, sell,
-}
+import ../support/readings { figures, lines, pile, readout }
+import ../support/steps { close_till, count, open_till, press_main, ring_up, sell }
 
 with test_tabs
 

@@ -1,7 +1,7 @@
 import test_tabs
-import ../steps {
-  close_till, count, figures, holdings, objection, offer, open_next_day, open_sample_till,
-  open_till, pile, readout, sell,
+import ../support/readings { figures, holdings, objection, pile, readout }
+import ../support/steps {
+  close_till, count, offer, open_next_day, open_sample_till, open_till, sell,
 }
 
 with test_tabs

@@ -1,8 +1,9 @@
 import test_tabs { BrowserTab, css, open_tab }
 import ../rules/cash { Piece }
-import ../steps {
-  close_till, count, figures, flip_odd_money, holdings, offer, open_next_day, open_sample_till,
-  open_till, press_main, readout, sell,
+import ../support/readings { figures, holdings, readout }
+import ../support/steps {
+  close_till, count, flip_odd_money, offer, open_next_day, open_sample_till, open_till, press_main,
+  sell,
 }
 
 with test_tabs

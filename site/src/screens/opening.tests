@@ -1,5 +1,6 @@
 import test_tabs { css, open_tab, role }
-import ../steps { close_till, count, figures, objection, open_till, readout }
+import ../support/readings { figures, objection, readout }
+import ../support/steps { close_till, count, open_till }
 
 with test_tabs
 

@@ -1,5 +1,6 @@
 import test_tabs { css }
-import ../steps { lines, open_till, ring_up }
+import ../support/readings { lines }
+import ../support/steps { open_till, ring_up }
 
 with test_tabs
 

@@ -1,8 +1,6 @@
 import test_tabs { css, open_tab, wait }
-import ../steps {
-  close_till, count, figures, holdings, lines, objection, offer, open_sample_till, open_till, pile,
-  readout, ring_up, saved_till, sell,
-}
+import ../support/readings { figures, holdings, lines, objection, pile, readout, saved_till }
+import ../support/steps { close_till, count, offer, open_sample_till, open_till, ring_up, sell }
 
 with test_tabs
 

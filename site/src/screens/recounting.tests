@@ -1,7 +1,8 @@
 import test_tabs { BrowserTab, css, open_tab, wait }
-import ../steps {
-  close_till, count, figures, objection, offer, open_next_day, open_sample_till, open_till, pile,
-  readout, record_recount, recount, saved_till, sell, start_recount,
+import ../support/readings { figures, objection, pile, readout, saved_till }
+import ../support/steps {
+  close_till, count, offer, open_next_day, open_sample_till, open_till, record_recount, recount,
+  sell, start_recount,
 }
 
 with test_tabs

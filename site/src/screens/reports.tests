@@ -1,7 +1,6 @@
 import test_tabs { BrowserTab, becomes_true, css, open_tab, wait }
-import ../steps {
-  close_till, count, figures, open_next_day, open_till, press_main, ring_up, saved_till, sell,
-}
+import ../support/readings { figures, saved_till }
+import ../support/steps { close_till, count, open_next_day, open_till, press_main, ring_up, sell }
 
 with test_tabs
 

@@ -1,5 +1,6 @@
 import test_tabs { open_tab }
-import ../steps { close_till, figures, holdings, lines, open_next_day, open_till, ring_up }
+import ../support/readings { figures, holdings, lines }
+import ../support/steps { close_till, open_next_day, open_till, ring_up }
 
 with test_tabs
 

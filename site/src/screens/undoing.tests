@@ -1,7 +1,7 @@
 import test_tabs { BrowserTab, css, open_tab, wait }
-import ../steps {
-  close_till, figures, holdings, lines, offer, open_next_day, open_sample_till, open_till, pile,
-  recount, ring_up, saved_till, sell,
+import ../support/readings { figures, holdings, lines, pile, saved_till }
+import ../support/steps {
+  close_till, offer, open_next_day, open_sample_till, open_till, recount, ring_up, sell,
 }
 
 with test_tabs

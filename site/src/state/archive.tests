@@ -1,5 +1,6 @@
 import test_tabs { BrowserTab, css, open_tab, wait }
-import ../steps { close_till, figures, open_next_day, open_till, readout, ring_up, sell }
+import ../support/readings { figures, readout }
+import ../support/steps { close_till, open_next_day, open_till, ring_up, sell }
 
 with test_tabs
 

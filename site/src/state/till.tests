@@ -1,5 +1,6 @@
 import test_tabs
-import ../steps { open_till, saved_till }
+import ../support/readings { saved_till }
+import ../support/steps { open_till }
 
 with test_tabs
 

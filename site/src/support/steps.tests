@@ -1,4 +1,4 @@
-// Steps that the page tests share.
+// What the page tests do at the till. readings.tests has what they then read from it.
 import test_tabs { BrowserTab, css, open_tab }
 
 pub fn count(tab: BrowserTab, counts: [(Str, Int)]) {
@@ -22,21 +22,9 @@ pub fn open_sample_till() -> BrowserTab {
   tab
 }
 
-// What the message by the main button says, or "" if there's none.
-pub fn objection(tab: BrowserTab) -> Text { tab.texts(css("aside footer [role=alert]")).join("") }
-
-pub fn figures(tab: BrowserTab) -> List<Text> { tab.texts(css(".figure")) }
-
-pub fn readout(tab: BrowserTab) -> Text { tab.texts(css(".readout")).join("") }
-
 pub fn ring_up(tab: BrowserTab, names: [Str]) {
   for name in names { tab.click(css(".key strong", text: name)) }
 }
-
-pub fn lines(tab: BrowserTab) -> List<Text> { tab.texts(css(".line")) }
-
-// The counts under the drawer, from the $100 bills down to the pennies.
-pub fn holdings(tab: BrowserTab) -> Text { tab.texts(css(".held")).join(" ") }
 
 // Rings up a sale and starts to pay for it. `keys` are those of the money pad.
 pub fn offer(tab: BrowserTab, names: [Str], keys: [Str]) {
@@ -48,10 +36,6 @@ pub fn offer(tab: BrowserTab, names: [Str], keys: [Str]) {
 pub fn sell(tab: BrowserTab, names: [Str], keys: [Str]) {
   offer(tab, names, keys)
   tab.click("Complete sale")
-}
-
-pub fn pile(tab: BrowserTab) -> List<Text> {
-  tab.texts(css(".pile .counted")).map(text => text.replace(" ", ""))
 }
 
 pub fn flip_odd_money(tab: BrowserTab) {
@@ -85,8 +69,4 @@ pub fn close_till(tab: BrowserTab, counts: [(Str, Int)]) {
 pub fn open_next_day(tab: BrowserTab) {
   tab.click("Open")
   press_main(tab)
-}
-
-pub fn saved_till(tab: BrowserTab) -> Text {
-  tab.stored(:unsent, "till") else panic("nothing was saved")
 }

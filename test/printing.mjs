@@ -8,19 +8,15 @@ import { textOfSheets } from "./support/pdf.mjs";
 const unpaidCookies = 60;
 
 await withPage(process.env.SITE, async (page) => {
-  const press = async (...labels) => {
-    for (const label of labels) await page.click(label);
-  };
-
-  await press("Try a sample drawer", "Open with $90.00");
+  await page.press("Try a sample drawer", "Open with $90.00");
   await page.run(() => {
     window.printed = [];
     window.print = () => window.printed.push(document.querySelector(".paper h2").textContent);
   });
 
-  await press("Apple", "Pay $0.70", "Card", "Complete sale", ...Array(unpaidCookies).fill("Cookie"));
-  await press("Journal", "Show sale 1", "Print");
-  await press("Close", "Close the till", "Close it", "Print the report");
+  await page.press("Apple", "Pay $0.70", "Card", "Complete sale", ...Array(unpaidCookies).fill("Cookie"));
+  await page.press("Journal", "Show sale 1", "Print");
+  await page.press("Close", "Close the till", "Close it", "Print the report");
   assert.deepEqual(await page.run(() => window.printed), ["Sale 1", "Closing report"]);
 
   const { data } = await page.send("Page.printToPDF");
@@ -37,10 +33,10 @@ await withPage(process.env.SITE, async (page) => {
   assert.match(report, /Totalvoided\$51\.00.*Expected\$90\.00Counted\$0\.00Difference−\$90\.00/);
   assert.match(report, /pennies:counted0,expected50$/);
 
-  await press("Open", "Try a sample drawer", "Open with $90.00", "Sell");
-  await press("Apple", "Pay $0.70", "$1 bill", "Complete sale", "Undo payment", "Undo it");
-  await press("Drawer", "Recount", "One dime fewer", "Record recount", "Record it");
-  await press("Close", "Close the till", "Close it", "Print the report");
+  await page.press("Open", "Try a sample drawer", "Open with $90.00", "Sell");
+  await page.press("Apple", "Pay $0.70", "$1 bill", "Complete sale", "Undo payment", "Undo it");
+  await page.press("Drawer", "Recount", "One dime fewer", "Record recount", "Record it");
+  await page.press("Close", "Close the till", "Close it", "Print the report");
   const second = await page.send("Page.printToPDF");
   const putRight = textOfSheets(Buffer.from(second.data, "base64")).join("").replace(stamp, "");
   assert.match(putRight, /UNDONEPAYMENTSSale1\$0\.70Undoneat\d/);

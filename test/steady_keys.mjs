@@ -54,9 +54,6 @@ async function tapOneSpot({ selector, scrolled, chosen, taps }) {
 
 await withPage(process.env.SITE, async (page) => {
   const faults = [];
-  const press = async (...labels) => {
-    for (const label of labels) await page.click(label);
-  };
 
   for (const [width, height] of windows) {
     await page.send("Emulation.setDeviceMetricsOverride", { width, height, deviceScaleFactor: 1, mobile: false });
@@ -73,27 +70,27 @@ await withPage(process.env.SITE, async (page) => {
       }
     };
 
-    await press("Open");
+    await page.press("Open");
     await countAndUncount();
-    await press("Try a sample drawer", "Open with $90.00", "Sell");
+    await page.press("Try a sample drawer", "Open with $90.00", "Sell");
 
     // The lowest key in view is the one that the bar of buttons could cover.
     for (const aim of [{ scrolled: 0, chosen: 1 }, { scrolled: 1 }, {}]) {
       await tap(".key", aim);
       await tap(".key");
-      await press("Park", "Park it", "Lollipop", "Pay $0.29");
+      await page.press("Park", "Park it", "Lollipop", "Pay $0.29");
       for (let round = 0; round < 4; round++) await tap(".pad button");
-      await press("Cancel payment", "Pay $0.29", pick(["$2 bill", "$5 bill"]), "Complete sale");
+      await page.press("Cancel payment", "Pay $0.29", pick(["$2 bill", "$5 bill"]), "Complete sale");
     }
 
     for (const screen of [["Drawer", "Put in"], ["Take out"], ["Close"]]) {
-      await press(...screen);
+      await page.press(...screen);
       await countAndUncount();
     }
 
-    await press("Drawer", "Recount");
+    await page.press("Drawer", "Recount");
     for (let round = 0; round < 4; round++) await tap(".stepper button");
-    await press("Close", "Close the till", "Close it");
+    await page.press("Close", "Close the till", "Close it");
   }
 
   assert.deepEqual(faults, []);

@@ -2,7 +2,7 @@
 import test_tabs { BrowserTab, css, wait }
 import ./support/fingers { open_sized, swipe_to_bottom, tap_repeatedly }
 import ./support/readings { figures, lines }
-import ./support/steps { close_till, offer, open_sample_till, ring_up, sell }
+import ./support/steps { click_each, close_till, offer, open_sample_till, ring_up, sell }
 
 with test_tabs
 
@@ -11,7 +11,7 @@ test "two taps on Water, below the last sale's change, ring up two Waters" {
   tab = open_sized(each((390, 800), (390, 664), (360, 640)))
   if each(true, false) {
     ring_up(tab, ["Apple"])
-    for key in ["Park", "Park it"] { tab.click(key) }
+    click_each(tab, ["Park", "Park it"])
   }
 
   sell(tab, ["Lollipop"], ["$20 bill"])

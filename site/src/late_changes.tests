@@ -3,7 +3,7 @@
 // the pieces don't.
 import random
 import test_tabs { BrowserTab, css, open_tab }
-import ./support/steps { count, open_till, recount, sell }
+import ./support/steps { click_each, count, open_till, recount, sell }
 
 with test_tabs
 
@@ -30,9 +30,9 @@ fn enter(tab: BrowserTab, plural: Str, number: Int) {
 }
 
 fn move(tab: BrowserTab, coins_in: Int) {
-  for key in ["Drawer", "Put in"] { tab.click(key) }
+  click_each(tab, ["Drawer", "Put in"])
   count(tab, [("dollar coins", coins_in)])
-  for key in ["Take out", "One $1 bill more", "Record it"] { tab.click(key) }
+  click_each(tab, ["Take out", "One $1 bill more", "Record it"])
 }
 
 test "the warning shows just while a count that doesn't match is older than what the till holds" {
@@ -63,7 +63,7 @@ test "the warning shows just while a count that doesn't match is older than what
       :clear if counted == Dollars {} => {}
       :clear => {
         counted = Dollars {}
-        for key in ["Close", "Clear the count", "Clear it"] { tab.click(key) }
+        click_each(tab, ["Close", "Clear the count", "Clear it"])
       }
       :sell_for_bill => {
         held.bills += 1
@@ -72,7 +72,7 @@ test "the warning shows just while a count that doesn't match is older than what
       :sell_by_card => sell(tab, ["Water"], ["Card"])
       :sell_and_undo => {
         sell(tab, ["Water"], ["$1 bill"])
-        for key in ["Undo payment", "Undo it", "Void sale", "Void it"] { tab.click(key) }
+        click_each(tab, ["Undo payment", "Undo it", "Void sale", "Void it"])
       }
       :take_out_bill => {
         held.bills -= 1

@@ -1,7 +1,7 @@
 // Days as they were saved before there were recounts, undone payments or warnings of a stale count.
 import test_tabs { BrowserTab, css, open_tab }
 import ./support/readings { figures, readout }
-import ./support/steps { close_till, sell }
+import ./support/steps { click_each, close_till, sell }
 
 with test_tabs
 
@@ -49,7 +49,7 @@ test "so does one that's filed" {
 
 test "an old day's payment can be undone" {
   tab = open_old_day()
-  for key in ["Undo payment", "Undo it"] { tab.click(key) }
+  click_each(tab, ["Undo payment", "Undo it"])
   expect readout(tab) == "In the drawer $90.00" and tab.is_visible("Pay $3.25")
 }
 

@@ -1,7 +1,7 @@
 // A day with an undone payment and recounts, on a phone and then on paper.
 import test_tabs { BrowserTab, css }
 import ./rules/cash { Piece }
-import ./support/steps { close_till, open_sample_till, recount, sell, start_recount }
+import ./support/steps { click_each, close_till, open_sample_till, recount, sell, start_recount }
 
 with test_tabs
 
@@ -22,7 +22,7 @@ test "undoing and recounting fit a phone, and are printed with the report" {
   expect_in_view(tab, "dialog :is(p, .counted, button)")
   tab.click("Undo it")
   sell(tab, [], ["$1 bill"])
-  for key in ["Journal", "Show sale 1"] { tab.click(key) }
+  click_each(tab, ["Journal", "Show sale 1"])
   expect_in_view(tab, "aside footer button")
   expect not tab.overflows_horizontally(css("aside footer button"))
 

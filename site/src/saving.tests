@@ -1,6 +1,6 @@
 // Whatever a volunteer changes is either saved, or they're warned for as long as it isn't.
 import test_tabs { BrowserTab, role, wait }
-import ./support/steps { open_till, ring_up }
+import ./support/steps { click_each, open_till, ring_up }
 
 with test_tabs
 
@@ -29,7 +29,7 @@ fn with_unsaved_change() -> BrowserTab {
   tab = open_till([])
   ring_up(tab, ["Water"])
   tab.set_storage_full(true)
-  for key in changes[each(0..changes.size)] { tab.click(key) }
+  click_each(tab, changes[each(0..changes.size)])
   tab
 }
 
@@ -57,7 +57,7 @@ test "until then there's a warning that stays, and a reload asks first" {
 test "whichever saved thing is damaged, the page says so" {
   set_time_limit(120s)
   tab = open_till([])
-  for key in ["Products", "Edit Soda", "Remove", "Remove it", "Reports"] { tab.click(key) }
+  click_each(tab, ["Products", "Edit Soda", "Remove", "Remove it", "Reports"])
   expect tab.count(role(:alert)) == 0
 
   for key in tab.stored_keys(:unsent) {

@@ -81,8 +81,11 @@ export async function withPage(site, use) {
       if (exceptionDetails) throw new Error(exceptionDetails.exception.description);
       return result.value;
     };
+    const press = async (...labels) => {
+      for (const label of labels) await run(click, label);
+    };
     await send("Page.navigate", { url: `http://127.0.0.1:${server.address().port}/` });
-    await use({ send, run, click: (label) => run(click, label) });
+    await use({ send, run, press });
   } finally {
     browser.kill();
     await ended;

@@ -1,7 +1,6 @@
 // A whole day, played against a model that keeps every bill and coin in one list.
 import json
 import ../support/samples { noon, pile_of }
-import ../support/steps { recount, ring_up }
 import ./cash { Cash, Piece }
 import ./change { OddMoney }
 import ./closing { Closing }

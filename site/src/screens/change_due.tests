@@ -4,7 +4,7 @@ import test_tabs { BoundingBox, BrowserTab, css, wait }
 import ../rules/cash { Piece }
 import ../support/fingers { Spot, middle, open_sized, swipe_to_bottom, tap_repeatedly, tap_spot }
 import ../support/readings { figures, holdings, pile, readout }
-import ../support/steps { flip_odd_money, offer, open_sample_till }
+import ../support/steps { click_each, flip_odd_money, offer, open_sample_till }
 
 with test_tabs
 
@@ -48,7 +48,7 @@ test "so it does for any product, paid for with any bill and another piece" {
   for _ in 0..4 {
     offer(tab, [names[rng.below(names.size)]], [])
     tap_money(tab, [bill.singular, Piece.all[rng.below(Piece.all.size)].singular])
-    for key in ["Cancel payment", "Void sale", "Void it"] { tab.click(key) }
+    click_each(tab, ["Cancel payment", "Void sale", "Void it"])
   }
 }
 
@@ -162,6 +162,6 @@ test "for 0.7 seconds after any advice is followed, a tap where its button was c
       wait(100ms)
     }
 
-    for key in ["Cancel payment", "Void sale", "Void it"] { tab.click(key) }
+    click_each(tab, ["Cancel payment", "Void sale", "Void it"])
   }
 }

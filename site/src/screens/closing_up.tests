@@ -1,6 +1,8 @@
 import test_tabs { BrowserTab, css, open_tab }
 import ../support/readings { figures, objection, readout }
-import ../support/steps { close_till, count, open_sample_till, open_till, ring_up, sell }
+import ../support/steps {
+  click_each, close_till, count, open_sample_till, open_till, ring_up, sell,
+}
 
 with test_tabs
 
@@ -153,13 +155,13 @@ test "counting on doesn't end the warning, and clearing the count does" {
 
   // Either way the day closes with the same report.
   if each(true, false) {
-    for key in ["Clear the count", "Clear it"] { tab.click(key) }
+    click_each(tab, ["Clear the count", "Clear it"])
     count(tab, [("$1 bills", 25)])
     count_sample_but_ones(tab)
     expect outcome(tab) == ("Short by $1.00", false)
   }
 
-  for key in ["Close the till", "Close it"] { tab.click(key) }
+  click_each(tab, ["Close the till", "Close it"])
   expect outcome(tab) == ("Short by $1.00", false)
   expect figures(tab).has("Expected $91.00") and figures(tab).has("Counted $90.00")
 }

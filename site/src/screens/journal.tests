@@ -1,7 +1,7 @@
 import clock { FakeClock }
 import test_tabs { BrowserTab, css, open_blank_tab, wait }
 import ../support/readings { figures, lines, pile, readout }
-import ../support/steps { close_till, count, open_till, press_main, ring_up, sell }
+import ../support/steps { click_each, close_till, count, open_till, press_main, ring_up, sell }
 
 with test_tabs
 
@@ -122,7 +122,7 @@ test "a search finds just the rows whose number, time, items or status show its 
   press_main(tab)
   sell(tab, ["Water"], ["$1 bill"])
   ring_up(tab, ["Soda", "Soda", "Donut"])
-  for key in ["Void sale", "Void it"] { tab.click(key) }
+  click_each(tab, ["Void sale", "Void it"])
   sell_through_the_day(tab)
 
   // It tries each cell, the totals too, and then each word.

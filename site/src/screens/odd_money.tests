@@ -2,8 +2,8 @@ import test_tabs { BrowserTab, css, open_tab }
 import ../rules/cash { Piece }
 import ../support/readings { figures, holdings, readout }
 import ../support/steps {
-  close_till, count, flip_odd_money, offer, open_next_day, open_sample_till, open_till, press_main,
-  sell,
+  click_each, close_till, count, flip_odd_money, offer, open_next_day, open_sample_till, open_till,
+  press_main, sell,
 }
 
 with test_tabs
@@ -57,7 +57,7 @@ test "a $2 bill isn't handed on to the next customer, even after a reload" {
   expect pieces(tab) == "one×2 quarter×1"
   tab.click("Complete sale")
   expect pieces(tab) == "one×2 quarter×1"
-  for key in ["Journal", "Show sale 2"] { tab.click(key) }
+  click_each(tab, ["Journal", "Show sale 2"])
   expect figures(tab)[1..] == ["Taken $5.00", "Given back $2.25"]
   expect pieces(tab) == "five×1 one×2 quarter×1"
 }
@@ -96,12 +96,12 @@ test "undoing a payment gives back the very $2 bill, and a refund keeps it" {
   tab = open_sample_till()
   flip_odd_money(tab)
   sell(tab, ["Water", "Water"], ["$2 bill"])
-  for key in ["Undo payment", "Undo it"] { tab.click(key) }
+  click_each(tab, ["Undo payment", "Undo it"])
   expect holdings(tab) == "0 0 0 2 6 0 25 0 0 40 30 30 50"
   sell(tab, [], ["$2 bill"])
-  for key in ["Journal", "Show sale 1", "Refund"] { tab.click(key) }
+  click_each(tab, ["Journal", "Show sale 1", "Refund"])
   expect pieces(tab, within: "dialog") == "one×2"
-  for key in ["Refund it", "Sell"] { tab.click(key) }
+  click_each(tab, ["Refund it", "Sell"])
   expect readout(tab) == "In the drawer $90.00"
   expect holdings(tab) == "0 0 0 2 6 1 23 0 0 40 30 30 50"
 }
@@ -109,7 +109,7 @@ test "undoing a payment gives back the very $2 bill, and a refund keeps it" {
 test "odd money can be moved out, counts at closing, and is still kept the next day" {
   tab = open_mixed_till()
   flip_odd_money(tab)
-  for key in ["Drawer", "Take out", "One $2 bill more", "Record it"] { tab.click(key) }
+  click_each(tab, ["Drawer", "Take out", "One $2 bill more", "Record it"])
   close_till(tab, [
     ("$10 bills", 2), ("$5 bills", 6), ("$1 bills", 25), ("dollar coins", 1), ("half dollars", 1),
     ("quarters", 40), ("dimes", 30), ("nickels", 30), ("pennies", 50),
@@ -125,9 +125,9 @@ test "odd money is still given, as change or a refund, when nothing else makes t
   sell(tab, ["Popcorn"], ["$2 bill"])
   expect pieces(tab) == "half_dollar×1"
   sell(tab, ["Water"], ["dollar coin"])
-  for key in ["Journal", "Show sale 2", "Refund"] { tab.click(key) }
+  click_each(tab, ["Journal", "Show sale 2", "Refund"])
   expect pieces(tab, within: "dialog") == "dollar_coin×1"
-  for key in ["Refund it", "Show sale 1", "Refund"] { tab.click(key) }
+  click_each(tab, ["Refund it", "Show sale 1", "Refund"])
   expect tab.is_visible("First ask for 2 quarters.") and pieces(tab, within: "dialog") == "two×1"
   tab.click("Refund it")
   expect readout(tab) == "In the drawer $0.50"
@@ -155,7 +155,7 @@ test "it starts off, and is the same in every tab, even one with a payment under
 
 test "it doesn't disturb a move or a recount" {
   tab = open_mixed_till()
-  for key in ["Drawer", each("Take out", "Recount")] { tab.click(key) }
+  click_each(tab, ["Drawer", each("Take out", "Recount")])
   count(tab, [("dimes", 7)])
   before = figures(tab)
   tab.click("Keep odd money for the bank")
@@ -166,7 +166,7 @@ test "a phone shows the switch and its three kinds without scrolling" {
   set_time_limit(120s)
   tab = open_sample_till()
   tab.resize(390, 800)
-  for key in ["Drawer", each("Put in", "Recount")] { tab.click(key) }
+  click_each(tab, ["Drawer", each("Put in", "Recount")])
   expect tab.has_text(css(".odd-money"), "$2 bills, dollar coins and half dollars")
   box = tab.bounding_box(css(".odd-money"))
   expect box.y >= 0.0 and box.y + box.height <= tab.bounding_box(css("aside footer")).y

@@ -1,6 +1,6 @@
 import test_tabs { css, open_tab, role }
-import ../support/readings { figures, objection, readout }
-import ../support/steps { close_till, count, open_till }
+import ../support/readings { figures, objection, readout, saved_till }
+import ../support/steps { click_each, close_till, count, open_till }
 
 with test_tabs
 
@@ -33,15 +33,15 @@ test "the sample drawer can be filled in, and is only cleared once that's confir
   tab = open_tab("/")
   tab.click("Try a sample drawer")
   expect tab.is_visible("Open with $90.00")
-  for key in ["Clear the count", "Keep it"] { tab.click(key) }
+  click_each(tab, ["Clear the count", "Keep it"])
   expect figures(tab).last() == "Total $90.00"
-  for key in ["Clear the count", "Clear it"] { tab.click(key) }
+  click_each(tab, ["Clear the count", "Clear it"])
   expect figures(tab) == ["Total $0.00"]
 }
 
 test "a saved day that's been tampered with is set aside" {
   tab = open_till([("pennies", 7)])
-  saved = tab.stored(:unsent, "till") else panic("nothing was saved")
+  saved = saved_till(tab)
   tab.store(:unsent, "till", saved.replace(`"drawer":{"counts":[7`, `"drawer":{"counts":[6`))
   tab.reload()
   expect tab.has_text(role(:alert), "doesn't add up") and readout(tab) == "Closed"
@@ -50,7 +50,7 @@ test "a saved day that's been tampered with is set aside" {
 test "a volunteer's name outlasts a look at the products, and is for that day alone" {
   tab = open_tab("/")
   tab.type("Who's on the till? (optional)", "Ana")
-  for key in ["Products", "Open", "Open with $0.00"] { tab.click(key) }
+  click_each(tab, ["Products", "Open", "Open with $0.00"])
   close_till(tab, [])
   expect tab.is_visible("On the till: Ana")
   tab.click("Open")
@@ -99,9 +99,9 @@ test "a mistyped count stays while another tab counts, until it counts that piec
 
 test "a question about the opening count can't clear another tab's closing count" {
   first = open_tab("/")
-  for key in ["Try a sample drawer", "Clear the count"] { first.click(key) }
+  click_each(first, ["Try a sample drawer", "Clear the count"])
   second = open_tab("/")
-  for key in ["Open with $90.00", "Close", "One dime more"] { second.click(key) }
+  click_each(second, ["Open with $90.00", "Close", "One dime more"])
   first.click("Clear it")
   expect first.is_visible("The day's figures have changed. Please check the count again.")
   expect second.value("Number of dimes") == "1"

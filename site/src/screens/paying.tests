@@ -1,6 +1,8 @@
 import test_tabs { css, open_tab, wait }
 import ../support/readings { figures, holdings, lines, objection, pile, readout, saved_till }
-import ../support/steps { close_till, count, offer, open_sample_till, open_till, ring_up, sell }
+import ../support/steps {
+  click_each, close_till, count, offer, open_sample_till, open_till, ring_up, sell,
+}
 
 with test_tabs
 
@@ -115,7 +117,7 @@ test "a card and a donation can each be undone" {
   tab = open_till([("quarters", 1)])
   offer(tab, ["Coffee"], ["Card", "Card"])
   expect figures(tab) == ["Total $1.75", "Still to pay $1.75"]
-  for key in ["$2 bill", "“Keep the change”", "Undo the donation"] { tab.click(key) }
+  click_each(tab, ["$2 bill", "“Keep the change”", "Undo the donation"])
   expect figures(tab) == ["Total $1.75", "Cash $2.00", "Change $0.25"]
 }
 
@@ -135,7 +137,7 @@ test "a donation stays in view, and can be undone, if the drawer then can't make
   tab = open_till([("dimes", 1), ("quarters", 1)])
   offer(tab, ["Cookie"], ["$1 bill", "They'll donate $0.05", "Drawer", "Take out"])
   count(tab, [("dimes", 1)])
-  for key in ["Record it", "Sell"] { tab.click(key) }
+  click_each(tab, ["Record it", "Sell"])
   expect tab.is_visible("The drawer can't make $0.10 in change.")
   expect tab.texts(css(".due button")) == ["Undo the donation"]
   expect figures(tab).last() == "Donated $0.05"
@@ -157,7 +159,7 @@ test "refunding the last sale doesn't bring back an earlier customer's change" {
   tab = open_till([("quarters", 1)])
   sell(tab, ["Coffee"], ["$2 bill"])
   sell(tab, ["Water"], ["Card"])
-  for key in ["Journal", "Show sale 2", "Refund", "Refund it", "Sell"] { tab.click(key) }
+  click_each(tab, ["Journal", "Show sale 2", "Refund", "Refund it", "Sell"])
   expect figures(tab) == []
 }
 
@@ -165,7 +167,7 @@ test "money that was tapped before a sale was parked isn't there when it's resum
   first = open_till([])
   offer(first, ["Water"], ["$1 bill"])
   second = open_tab("/")
-  for key in ["Park", "Park it"] { second.click(key) }
+  click_each(second, ["Park", "Park it"])
   wait(10m)
   first.click("Resume Sale 1")
   expect figures(first) == ["Total $1.00"]
@@ -181,11 +183,11 @@ const interruptions: List<List<Text>> = [
 test "a payment starts over, however another tab interrupts it" {
   first = open_till([])
   ring_up(first, ["Soda"])
-  for key in ["Park", "Park it"] { first.click(key) }
+  click_each(first, ["Park", "Park it"])
   offer(first, ["Water", "Water"], ["$1 bill", "Rest on card"])
   second = open_tab("/")
   expect first.is_enabled("Complete sale")
-  for key in interruptions[each(0..interruptions.size)] { second.click(key) }
+  click_each(second, interruptions[each(0..interruptions.size)])
   expect figures(first) == figures(second) and not first.is_visible("Complete sale")
 }
 
@@ -200,7 +202,7 @@ test "all of the change can be donated, whatever the drawer holds" {
   (bill, change) = each(("$5 bill", "$1.75"), ("$20 bill", "$16.75"))
   offer(tab, ["Hot dog"], [bill, "“Keep the change”"])
   expect figures(tab)[2..] == ["Change $0.00", "Donated {change}"]
-  for key in ["Complete sale", "Journal"] { tab.click(key) }
+  click_each(tab, ["Complete sale", "Journal"])
   expect tab.texts(css(".stats dd")) == ["$3.25", "$0.00", change, "0"]
 }
 

@@ -1,6 +1,6 @@
 import test_tabs { BrowserTab, css, wait }
 import ../support/readings { lines }
-import ../support/steps { open_till, ring_up }
+import ../support/steps { click_each, open_till, ring_up }
 
 with test_tabs
 
@@ -81,10 +81,10 @@ test "a product is only removed once that's confirmed" {
   tab = open_products()
   tab.click("Edit Apple")
   tab.type("Name", "Pear")
-  for key in ["Remove", "Keep it"] { tab.click(key) }
+  click_each(tab, ["Remove", "Keep it"])
   expect tab.value("Name") == "Pear"
-  for key in ["Cancel", "Sell"] { tab.click(key) }
+  click_each(tab, ["Cancel", "Sell"])
   expect tab.texts(css(".key strong")).has("Apple")
-  for key in ["Products", "Edit Apple", "Remove", "Remove it", "Sell"] { tab.click(key) }
+  click_each(tab, ["Products", "Edit Apple", "Remove", "Remove it", "Sell"])
   expect not tab.texts(css(".key strong")).has("Apple")
 }

@@ -1,8 +1,8 @@
 import test_tabs { BrowserTab, css, open_tab, wait }
 import ../support/readings { figures, objection, pile, readout, saved_till }
 import ../support/steps {
-  close_till, count, offer, open_next_day, open_sample_till, open_till, record_recount, recount,
-  sell, start_recount,
+  click_each, close_till, count, offer, open_next_day, open_sample_till, open_till, record_recount,
+  recount, sell, start_recount,
 }
 
 with test_tabs
@@ -92,7 +92,7 @@ test "Close and the report list each count, with who was on the till up to it" {
   expect tab.texts(css(".mismatch")) == ["dimes: counted 31, expected 30"]
   expect tab.texts(css(".verdict")) == ["Short by $0.90"]
 
-  for key in ["Close the till", "Close it"] { tab.click(key) }
+  click_each(tab, ["Close the till", "Close it"])
   open_next_day(tab)
   tab.reload()
   tab.click("Reports")
@@ -108,7 +108,7 @@ test "expected cash can fall below zero" {
   start_recount(tab, [("$20 bills", 1)])
   expect tab.texts(css(".verdict")) == ["Over by $20.00"]
   record_recount(tab)
-  for key in ["Take out", "One $20 bill more", "Record it", "Close"] { tab.click(key) }
+  click_each(tab, ["Take out", "One $20 bill more", "Record it", "Close"])
   expect figures(tab)[0] == "Expected −$20.00" and counts_listed(tab).last() == "Closing $0.00"
   tab.click("Close the till")
   expect tab.has_text(css("dialog"), "Over by $20.00.")
@@ -147,10 +147,10 @@ test "a sale by card leaves a recount alone, and a move starts it over but for t
   tab.type(name_field, "Lunch")
   tab.click("Sell")
   sell(tab, ["Water"], ["Card"])
-  for key in ["Drawer", "Put in", "One quarter more", "Recount"] { tab.click(key) }
+  click_each(tab, ["Drawer", "Put in", "One quarter more", "Recount"])
   expect tab.value("Number of quarters") == "39" and not says_started_over(tab)
   expect tab.is_focused("Recount")
-  for key in ["Put in", "Record it", "Recount"] { tab.click(key) }
+  click_each(tab, ["Put in", "Record it", "Recount"])
   expect tab.value("Number of quarters") == "41" and says_started_over(tab)
   expect tab.value(name_field) == "Lunch"
 }

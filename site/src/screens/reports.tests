@@ -1,6 +1,8 @@
 import test_tabs { BrowserTab, becomes_true, css, open_tab, wait }
 import ../support/readings { figures, saved_till }
-import ../support/steps { close_till, count, open_next_day, open_till, press_main, ring_up, sell }
+import ../support/steps {
+  close_and_lose_it, close_till, count, open_next_day, open_till, press_main, ring_up, sell,
+}
 
 with test_tabs
 
@@ -81,14 +83,6 @@ test "Reports says how many days it can't read" {
   tab.reload()
   tab.click("Reports")
   expect tab.has_text(css(".alert"), "2 reports")
-}
-
-// Closes the day, and reloads as if its report had been filed but its closing hadn't been saved.
-fn close_and_lose_it(tab: BrowserTab) {
-  still_open = saved_till(tab)
-  close_till(tab, [])
-  tab.store(:unsent, "till", still_open)
-  tab.reload()
 }
 
 const mark = "Closed more than once"

@@ -1,7 +1,7 @@
 import test_tabs { BrowserTab, css, open_tab, wait }
 import ../support/readings { figures, holdings, lines, pile, saved_till }
 import ../support/steps {
-  close_till, offer, open_next_day, open_sample_till, open_till, recount, ring_up, sell,
+  click_each, close_till, offer, open_next_day, open_sample_till, open_till, recount, ring_up, sell,
 }
 
 with test_tabs
@@ -36,7 +36,7 @@ test "the last sale's payment is undone piece for piece, and counts in no total"
   expect saved_till(tab) == paid
 
   wait(5m)
-  for key in ["Undo payment", "Undo it"] { tab.click(key) }
+  click_each(tab, ["Undo payment", "Undo it"])
   expect holdings(tab) == sample
     and tab.is_visible("Sale 1")
     and lines(tab) == ["1 × Hot dog $3.25"]
@@ -94,12 +94,12 @@ test "a payment from before a recount can only be refunded, even if the clock wa
   expect ask_to_undo(tab, 1)
     == ["The drawer has been recounted since this payment, and that already covers the mistake."]
   expect tab.is_disabled("Undo it")
-  for key in ["Cancel", "Refund", "Refund it"] { tab.click(key) }
+  click_each(tab, ["Cancel", "Refund", "Refund it"])
   expect lines(tab) == ["VOID 1 × Water $1.00"] and not tab.is_visible("Undo payment")
 
   tab.click("Sell")
   sell(tab, ["Water"], ["$1 bill"])
-  for key in ["Undo payment", "Undo it"] { tab.click(key) }
+  click_each(tab, ["Undo payment", "Undo it"])
   expect tab.is_visible("Sale 2") and tab.is_visible("Pay $1.00")
 }
 

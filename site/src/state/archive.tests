@@ -1,6 +1,6 @@
 import test_tabs { BrowserTab, css, open_tab, wait }
-import ../support/readings { figures, readout }
-import ../support/steps { close_till, open_next_day, open_till, ring_up, sell }
+import ../support/readings { figures, readout, saved_till }
+import ../support/steps { close_and_lose_it, close_till, open_next_day, open_till, ring_up, sell }
 
 with test_tabs
 
@@ -18,9 +18,7 @@ fn listed_sales(tab: BrowserTab) -> List<Text> {
   tab.texts(css("tbody tr > :nth-child(3)"))
 }
 
-fn is_in_till(tab: BrowserTab, name: Str) -> Bool {
-  (tab.stored(:unsent, "till") else panic("nothing was saved")).contains(name)
-}
+fn is_in_till(tab: BrowserTab, name: Str) -> Bool { saved_till(tab).contains(name) }
 
 test "a day that's closed while storage is full outlasts the next opening" {
   tab = apple_with_cookie_voided()
@@ -87,10 +85,7 @@ test "two tabs that both file a day list it once" {
 // The till and the reports are stored apart, so a closing can be filed and yet lost by the till.
 test "a day that's closed a second time keeps both of its reports" {
   tab = apple_with_cookie_voided()
-  still_open = tab.stored(:unsent, "till") else panic("nothing was saved")
-  close_till(tab, [])
-  tab.store(:unsent, "till", still_open)
-  tab.reload()
+  close_and_lose_it(tab)
   wait(1m)
   sell(tab, ["Water"], ["Card"])
   ring_up(tab, ["Donut"])
@@ -104,8 +99,7 @@ test "a day that's closed a second time keeps both of its reports" {
 test "days are kept apart even if the clock gives them the same times" {
   tab = apple_with_cookie_voided()
   close_till(tab, [])
-  closed = tab.stored(:unsent, "till") else panic("nothing was saved")
-  tab.store(:unsent, "till", closed.replace("Cookie", "Brownie"))
+  tab.store(:unsent, "till", saved_till(tab).replace("Cookie", "Brownie"))
   open_next_day(tab)
   tab.reload()
   expect listed_sales(tab) == ["$0.70", "$0.70"]

@@ -1,6 +1,6 @@
 import test_tabs
 import ../support/readings { saved_till }
-import ../support/steps { open_till }
+import ../support/steps { click_each, open_till }
 
 with test_tabs
 
@@ -19,7 +19,7 @@ test "a tab that's out of date can't change another day's sale that has the same
   keys = changes[each(0..changes.size)]
   tab = open_till([])
   steps.ring_up(tab, ["Water"])
-  for key in keys[..keys.size - 1] { tab.click(key) }
+  click_each(tab, keys[..keys.size - 1])
 
   next_day = saved_till(tab).replace("-03-01T", "-03-02T")
   tab.store(:unsent, "till", next_day, is_heard: false)

@@ -1,5 +1,10 @@
 // What the page tests do at the till. readings.tests has what they then read from it.
 import test_tabs { BrowserTab, css, open_tab }
+import ./readings { saved_till }
+
+pub fn click_each(tab: BrowserTab, labels: [Str]) {
+  for label in labels { tab.click(label) }
+}
 
 pub fn count(tab: BrowserTab, counts: [(Str, Int)]) {
   for (plural, number) in counts { tab.type("Number of {plural}", "{number}") }
@@ -30,7 +35,7 @@ pub fn ring_up(tab: BrowserTab, names: [Str]) {
 pub fn offer(tab: BrowserTab, names: [Str], keys: [Str]) {
   ring_up(tab, names)
   press_main(tab)
-  for key in keys { tab.click(key) }
+  click_each(tab, keys)
 }
 
 pub fn sell(tab: BrowserTab, names: [Str], keys: [Str]) {
@@ -39,7 +44,7 @@ pub fn sell(tab: BrowserTab, names: [Str], keys: [Str]) {
 }
 
 pub fn flip_odd_money(tab: BrowserTab) {
-  for key in ["Drawer", "Keep odd money for the bank", "Sell"] { tab.click(key) }
+  click_each(tab, ["Drawer", "Keep odd money for the bank", "Sell"])
 }
 
 pub fn start_recount(tab: BrowserTab, counts: [(Str, Int)]) {
@@ -64,6 +69,14 @@ pub fn close_till(tab: BrowserTab, counts: [(Str, Int)]) {
   count(tab, counts)
   tab.click("Close the till")
   tab.click("Close it")
+}
+
+// Closes the day, and reloads as if its report had been filed but its closing hadn't been saved.
+pub fn close_and_lose_it(tab: BrowserTab) {
+  still_open = saved_till(tab)
+  close_till(tab, [])
+  tab.store(:unsent, "till", still_open)
+  tab.reload()
 }
 
 pub fn open_next_day(tab: BrowserTab) {

@@ -2,7 +2,7 @@
 // No claim covers what the screens draw, or what their buttons pass to the rules.
 import test_tabs { BrowserTab, css }
 import ./rules/cash { Piece }
-import ./support/readings { figures }
+import ./support/readings { figures, pile }
 import ./support/steps { close_till, flip_odd_money, offer, open_till }
 
 with test_tabs
@@ -22,11 +22,9 @@ fn entries(real: [Int]) -> List<(Str, Int)> {
 }
 
 fn count_out(tab: BrowserTab, within: Str, edit real: List<Int>) {
-  for piece in Piece.all {
-    for text in tab.texts(css("{within} .pile .money-{piece.name} + b")) {
-      real[Int(piece)] -= text.replace("×", "").to_int() else panic("a stack shows its count")
-      expect real[Int(piece)] >= 0
-    }
+  for (piece, count) in pile(tab, within: within) {
+    real[Int(piece)] -= count
+    expect real[Int(piece)] >= 0
   }
 }
 

@@ -7,6 +7,9 @@ expect Piece.all.filter(piece => piece.is_coin()).map(piece => piece.cents)
 
 expect Piece.all.filter(piece => piece.is_odd()) == [:half_dollar, :dollar_coin, :two]
 
+expect Piece.all.map(piece => piece.face).join(" ")
+  == "1¢ 5¢ 10¢ 25¢ 50¢ $1 $1 $2 $5 $10 $20 $50 $100"
+
 test "one of every piece is worth $189.91" {
   cash = pile_of(Piece.all)
   expect cash.cents() == 18991 and cash.size() == 13

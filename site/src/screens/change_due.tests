@@ -101,11 +101,12 @@ test "a double tap on “Add it” doesn't follow the next advice too" {
   if each(true, false) { flip_odd_money(tab) }
   offer(tab, ["Donut"], ["$5 bill"])
   tap_repeatedly(tab, "Add it", 2, each(100ms, 250ms))
-  expect figures(tab) == ["Total $1.35", "Cash $5.35", "Change $4.00"] and pile(tab) == ["$1×4"]
+  expect figures(tab) == ["Total $1.35", "Cash $5.35", "Change $4.00"] and pile(tab) == [(:one, 4)]
   tab.click("Complete sale")
   tab.click("Drawer")
   expect readout(tab) == "In the drawer $91.35"
-  expect holdings(tab) == "0 0 0 2 7 0 21 0 0 41 31 30 50"
+  expect holdings(tab)
+    == [(:ten, 2), (:five, 7), (:one, 21), (:quarter, 41), (:dime, 31), (:nickel, 30), (:penny, 50)]
 }
 
 test "nor does one on “Swap it”" {
@@ -114,8 +115,8 @@ test "nor does one on “Swap it”" {
   offer(tab, ["Lollipop"], ["$5 bill"])
   tap_repeatedly(tab, "Swap it", 2, each(100ms, 250ms))
   expect figures(tab) == ["Total $0.29", "Cash $1.00", "Change $0.71"]
-  expect tab.texts(css(".handed .counted")) == ["$1 ×1"]
-  expect pile(tab) == ["25¢×2", "10¢×2", "1¢×1"]
+  expect pile(tab, within: ".handed") == [(:one, 1)]
+  expect pile(tab) == [(:quarter, 2), (:dime, 2), (:penny, 1)]
 }
 
 test "a tap a second later does follow the next advice" {

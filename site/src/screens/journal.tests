@@ -72,9 +72,9 @@ test "a receipt and a refund show the very pieces" {
   sell(tab, ["Coffee"], ["$5 bill"])
   tab.click("Journal")
   tab.click("Show sale 1")
-  expect pile(tab) == ["$5×1", "$1×3", "25¢×1"]
+  expect pile(tab) == [(:five, 1), (:one, 3), (:quarter, 1)]
   tab.click("Refund")
-  expect tab.texts(css("dialog .counted")) == ["$1 ×1", "25¢ ×3"]
+  expect pile(tab, within: "dialog") == [(:one, 1), (:quarter, 3)]
 }
 
 // 9:15 AM on January 8, 2027.

@@ -15,9 +15,9 @@ test "coins can be fetched in the middle of a payment" {
   expect tab.value("Number of quarters") == ""
   tab.click("One $10 bill more")
   tab.click("Record it")
-  expect holdings(tab) == "0 0 0 0 0 0 0 0 0 40 0 0 0" and tab.is_disabled("Record it")
+  expect holdings(tab) == [(:quarter, 40)] and tab.is_disabled("Record it")
   tab.click("Sell")
-  expect pile(tab) == ["25¢×1"]
+  expect pile(tab) == [(:quarter, 1)]
 }
 
 test "money that isn't there can't be taken out" {
@@ -74,5 +74,7 @@ test "a move can't be recorded while a count on its other side is mistyped" {
   count(tab, [("$20 bills", 1)])
   tab.click("Record it")
   expect readout(tab) == "In the drawer $90.00"
-  expect holdings(tab) == "0 0 1 0 6 0 25 0 0 40 30 30 50"
+  expect holdings(tab) == [
+    (:twenty, 1), (:five, 6), (:one, 25), (:quarter, 40), (:dime, 30), (:nickel, 30), (:penny, 50),
+  ]
 }

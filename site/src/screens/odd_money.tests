@@ -1,6 +1,6 @@
 import test_tabs { BrowserTab, css, open_tab }
 import ../rules/cash { Piece }
-import ../support/readings { figures, holdings, readout }
+import ../support/readings { advice, figures, holdings, pile, readout }
 import ../support/steps {
   click_each, close_till, count, flip_odd_money, offer, open_next_day, open_sample_till, open_till,
   press_main, sell,
@@ -16,20 +16,6 @@ fn open_mixed_till() -> BrowserTab {
   tab
 }
 
-// The pieces go by name, since a dollar coin and a $1 bill have the same face.
-fn pieces(tab: BrowserTab, within: Str = "aside") -> Text {
-  var stacks = List<Text>()
-  for piece in Piece.all.reversed() {
-    for times in tab.texts(css("{within} .pile .money-{piece.name} + b")) {
-      stacks.push("{piece.name}{times}")
-    }
-  }
-
-  stacks.join(" ")
-}
-
-fn advice(tab: BrowserTab) -> Text { tab.texts(css(".advice p")).join("") }
-
 fn is_on(tab: BrowserTab) -> Bool {
   tab.click("Drawer")
   tab.is_checked("Keep odd money for the bank")
@@ -38,38 +24,42 @@ fn is_on(tab: BrowserTab) -> Bool {
 test "the switch takes effect on a payment that's under way" {
   tab = open_mixed_till()
   offer(tab, ["Pretzel"], ["$5 bill"])
-  expect pieces(tab) == "two×1 half_dollar×1 quarter×1 dime×1 nickel×1"
+  expect pile(tab) == [(:two, 1), (:half_dollar, 1), (:quarter, 1), (:dime, 1), (:nickel, 1)]
   flip_odd_money(tab)
   expect figures(tab) == ["Total $2.10", "Cash $5.00", "Change $2.90"]
-  expect pieces(tab) == "one×2 quarter×3 dime×1 nickel×1" and readout(tab) == "In the drawer $93.50"
+  expect pile(tab) == [(:one, 2), (:quarter, 3), (:dime, 1), (:nickel, 1)]
+    and readout(tab) == "In the drawer $93.50"
   tab.click("Complete sale")
   expect readout(tab) == "In the drawer $95.60"
-  expect holdings(tab) == "0 0 0 2 7 1 23 1 1 37 29 29 50"
+  expect holdings(tab) == [
+    (:ten, 2), (:five, 7), (:two, 1), (:one, 23), (:dollar_coin, 1), (:half_dollar, 1),
+    (:quarter, 37), (:dime, 29), (:nickel, 29), (:penny, 50),
+  ]
 }
 
 test "a $2 bill isn't handed on to the next customer, even after a reload" {
   tab = open_sample_till()
   flip_odd_money(tab)
   sell(tab, ["Popcorn"], ["$2 bill"])
-  expect pieces(tab) == "quarter×2"
+  expect pile(tab) == [(:quarter, 2)]
   tab.reload()
   offer(tab, ["Pizza slice"], ["$5 bill"])
-  expect pieces(tab) == "one×2 quarter×1"
+  expect pile(tab) == [(:one, 2), (:quarter, 1)]
   tab.click("Complete sale")
-  expect pieces(tab) == "one×2 quarter×1"
+  expect pile(tab) == [(:one, 2), (:quarter, 1)]
   click_each(tab, ["Journal", "Show sale 2"])
   expect figures(tab)[1..] == ["Taken $5.00", "Given back $2.25"]
-  expect pieces(tab) == "five×1 one×2 quarter×1"
+  expect pile(tab) == [(:five, 1), (:one, 2), (:quarter, 1)]
 }
 
 test "six dimes are given in place of a half dollar, until it's turned off again" {
   tab = open_till([("half dollars", 1), ("quarters", 1), ("dimes", 6)])
   offer(tab, ["Soda"], ["$1 bill", "$1 bill"])
-  expect pieces(tab) == "half_dollar×1 dime×1"
+  expect pile(tab) == [(:half_dollar, 1), (:dime, 1)]
   flip_odd_money(tab)
-  expect pieces(tab) == "dime×6"
+  expect pile(tab) == [(:dime, 6)]
   flip_odd_money(tab)
-  expect pieces(tab) == "half_dollar×1 dime×1"
+  expect pile(tab) == [(:half_dollar, 1), (:dime, 1)]
 }
 
 test "advice tells the customer how many pieces they'll really get" {
@@ -77,18 +67,18 @@ test "advice tells the customer how many pieces they'll really get" {
   offer(tab, ["Hot dog"], ["$10 bill"])
   expect advice(tab) == "Ask for 1 quarter. Their change would be $7.00, in 2 pieces."
   flip_odd_money(tab)
-  expect pieces(tab) == "five×1 one×1 quarter×3"
+  expect pile(tab) == [(:five, 1), (:one, 1), (:quarter, 3)]
   expect advice(tab) == "Ask for 1 quarter. Their change would be $7.00, in 3 pieces."
   tab.click("Add it")
-  expect pieces(tab) == "five×1 one×2"
+  expect pile(tab) == [(:five, 1), (:one, 2)]
 }
 
 test "the customer's own half dollar is passed over, so extra coins come to help" {
   tab = open_sample_till()
   offer(tab, ["Lollipop"], ["half dollar", "half dollar"])
-  expect pieces(tab) == "half_dollar×1 dime×2 penny×1" and advice(tab) == ""
+  expect pile(tab) == [(:half_dollar, 1), (:dime, 2), (:penny, 1)] and advice(tab) == ""
   flip_odd_money(tab)
-  expect pieces(tab) == "quarter×2 dime×2 penny×1"
+  expect pile(tab) == [(:quarter, 2), (:dime, 2), (:penny, 1)]
   expect advice(tab) == "Ask for 1 quarter and 1 nickel. Their change would be $1.01, in 2 pieces."
 }
 
@@ -97,13 +87,17 @@ test "undoing a payment gives back the very $2 bill, and a refund keeps it" {
   flip_odd_money(tab)
   sell(tab, ["Water", "Water"], ["$2 bill"])
   click_each(tab, ["Undo payment", "Undo it"])
-  expect holdings(tab) == "0 0 0 2 6 0 25 0 0 40 30 30 50"
+  expect holdings(tab)
+    == [(:ten, 2), (:five, 6), (:one, 25), (:quarter, 40), (:dime, 30), (:nickel, 30), (:penny, 50)]
   sell(tab, [], ["$2 bill"])
   click_each(tab, ["Journal", "Show sale 1", "Refund"])
-  expect pieces(tab, within: "dialog") == "one×2"
+  expect pile(tab, within: "dialog") == [(:one, 2)]
   click_each(tab, ["Refund it", "Sell"])
   expect readout(tab) == "In the drawer $90.00"
-  expect holdings(tab) == "0 0 0 2 6 1 23 0 0 40 30 30 50"
+  expect holdings(tab) == [
+    (:ten, 2), (:five, 6), (:two, 1), (:one, 23), (:quarter, 40), (:dime, 30), (:nickel, 30),
+    (:penny, 50),
+  ]
 }
 
 test "odd money can be moved out, counts at closing, and is still kept the next day" {
@@ -123,12 +117,12 @@ test "odd money is still given, as change or a refund, when nothing else makes t
   tab = open_till([("half dollars", 1)])
   flip_odd_money(tab)
   sell(tab, ["Popcorn"], ["$2 bill"])
-  expect pieces(tab) == "half_dollar×1"
+  expect pile(tab) == [(:half_dollar, 1)]
   sell(tab, ["Water"], ["dollar coin"])
   click_each(tab, ["Journal", "Show sale 2", "Refund"])
-  expect pieces(tab, within: "dialog") == "dollar_coin×1"
+  expect pile(tab, within: "dialog") == [(:dollar_coin, 1)]
   click_each(tab, ["Refund it", "Show sale 1", "Refund"])
-  expect tab.is_visible("First ask for 2 quarters.") and pieces(tab, within: "dialog") == "two×1"
+  expect tab.is_visible("First ask for 2 quarters.") and pile(tab, within: "dialog") == [(:two, 1)]
   tab.click("Refund it")
   expect readout(tab) == "In the drawer $0.50"
 }
@@ -136,19 +130,21 @@ test "odd money is still given, as change or a refund, when nothing else makes t
 test "so both ways out of having no change still work" {
   tab = open_till([("half dollars", 1), ("quarters", 1)])
   flip_odd_money(tab)
-  (key, change) =
-    each(("They'll donate $0.10", "half_dollar×1"), ("Add it", "half_dollar×1 quarter×1"))
+  (key, change) = each<(Text, List<(Piece, Int)>)>(
+    ("They'll donate $0.10", [(:half_dollar, 1)]),
+    ("Add it", [(:half_dollar, 1), (:quarter, 1)]),
+  )
   sell(tab, ["Soda", "Water", "Water", "Water"], ["$5 bill", key])
-  expect pieces(tab) == change
+  expect pile(tab) == change
 }
 
 test "it starts off, and is the same in every tab, even one with a payment under way" {
   first = open_mixed_till()
   offer(first, ["Popcorn"], ["$2 bill"])
   second = open_tab("/")
-  expect not is_on(second) and pieces(first) == "half_dollar×1"
+  expect not is_on(second) and pile(first) == [(:half_dollar, 1)]
   flip_odd_money(second)
-  expect pieces(first) == "quarter×2" and is_on(first)
+  expect pile(first) == [(:quarter, 2)] and is_on(first)
   flip_odd_money(first)
   expect not is_on(second)
 }

@@ -1,5 +1,7 @@
 import test_tabs { css, open_tab, wait }
-import ../support/readings { figures, holdings, lines, objection, pile, readout, saved_till }
+import ../support/readings {
+  advice, figures, holdings, lines, objection, pile, readout, saved_till,
+}
 import ../support/steps {
   click_each, close_till, count, offer, open_sample_till, open_till, ring_up, sell,
 }
@@ -10,12 +12,13 @@ test "change is picked from what's there, and leaves the drawer when the sale is
   tab = open_till([("quarters", 4), ("dimes", 5)])
   offer(tab, ["Apple"], ["$1 bill"])
   expect figures(tab) == ["Total $0.70", "Cash $1.00", "Change $0.30"]
-  expect pile(tab) == ["10¢×3"]
+  expect pile(tab) == [(:dime, 3)]
   expect tab.texts(css(".money-dime.lit .take")) == ["Take 3"] and tab.count(css(".lit")) == 1
   expect readout(tab) == "In the drawer $1.50"
   tab.click("Complete sale")
-  expect readout(tab) == "In the drawer $2.20" and holdings(tab) == "0 0 0 0 0 0 1 0 0 4 2 0 0"
-  expect figures(tab) == ["Paid $0.70", "Change $0.30"] and pile(tab) == ["10¢×3"]
+  expect readout(tab) == "In the drawer $2.20"
+    and holdings(tab) == [(:one, 1), (:quarter, 4), (:dime, 2)]
+  expect figures(tab) == ["Paid $0.70", "Change $0.30"] and pile(tab) == [(:dime, 3)]
 }
 
 test "a sale can't be completed until it's covered, and a wrong tap can be handed back" {
@@ -29,11 +32,10 @@ test "a sale can't be completed until it's covered, and a wrong tap can be hande
 test "an extra coin is suggested, and can be added" {
   tab = open_till([("$1 bills", 5), ("quarters", 5), ("dimes", 5), ("nickels", 5)])
   offer(tab, ["Pretzel"], ["$5 bill"])
-  expect pile(tab) == ["$1×2", "25¢×3", "10¢×1", "5¢×1"]
-  expect tab.texts(css(".advice p"))
-    == ["Ask for 1 dime. Their change would be $3.00, in 3 pieces."]
+  expect pile(tab) == [(:one, 2), (:quarter, 3), (:dime, 1), (:nickel, 1)]
+  expect advice(tab) == "Ask for 1 dime. Their change would be $3.00, in 3 pieces."
   tab.click("Add it")
-  expect pile(tab) == ["$1×3"] and not tab.is_visible("Add it")
+  expect pile(tab) == [(:one, 3)] and not tab.is_visible("Add it")
 }
 
 test "when there's no exact change, the till says so and offers ways out" {
@@ -95,7 +97,7 @@ test "two tabs can't both take payment for one sale" {
   offer(first, ["Water"], ["$1 bill"])
   second = open_tab("/")
   sell(second, [], ["dollar coin"])
-  expect not first.is_visible("Complete sale") and holdings(first) == "0 0 0 0 0 0 0 1 0 0 0 0 0"
+  expect not first.is_visible("Complete sale") and holdings(first) == [(:dollar_coin, 1)]
 }
 
 test "a payment starts over if another tab adds to the sale" {
@@ -108,7 +110,7 @@ test "a payment starts over if another tab adds to the sale" {
 test "the drawer and the advice count the money that's just been handed over" {
   tab = open_till([])
   offer(tab, ["Coffee"], ["$2 bill", "$1 bill"])
-  expect holdings(tab) == "0 0 0 0 0 1 1 0 0 0 0 0 0"
+  expect holdings(tab) == [(:two, 1), (:one, 1)]
   expect tab.has_text(css(".advice"), "Ask for 3 quarters instead of their 1 × $2.")
     and tab.is_visible("They'll donate $0.25")
 }
@@ -142,7 +144,7 @@ test "a donation stays in view, and can be undone, if the drawer then can't make
   expect tab.texts(css(".due button")) == ["Undo the donation"]
   expect figures(tab).last() == "Donated $0.05"
   tab.click("Undo the donation")
-  expect tab.texts(css(".advice p")) == ["Ask for 1 dime. Their change would be $0.25, in 1 piece."]
+  expect advice(tab) == "Ask for 1 dime. Their change would be $0.25, in 1 piece."
   tab.click("They'll donate $0.15")
   expect figures(tab) == ["Total $0.85", "Cash $1.00", "Change $0.00", "Donated $0.15"]
 }
@@ -222,11 +224,11 @@ test "a smaller bill is asked for instead of theirs, which is then on no record"
   tab = open_sample_till()
   offer(tab, ["Apple"], ["$10 bill"])
   expect figures(tab).last() == "Change $9.30"
-  expect tab.texts(css(".advice p"))
-    == ["Ask for 1 × $1 instead of their 1 × $10. Their change would be $0.30, in 2 pieces."]
+  expect advice(tab)
+    == "Ask for 1 × $1 instead of their 1 × $10. Their change would be $0.30, in 2 pieces."
   tab.click("Swap it")
   expect figures(tab) == ["Total $0.70", "Cash $1.00", "Change $0.30"]
-  expect pile(tab) == ["25¢×1", "5¢×1"]
+  expect pile(tab) == [(:quarter, 1), (:nickel, 1)]
   tab.click("Complete sale")
   close_till(tab, [])
   expect figures(tab)[5..8] == ["+ Taken $1.00", "− Given back $0.30", "Expected $90.70"]
@@ -235,26 +237,25 @@ test "a smaller bill is asked for instead of theirs, which is then on no record"
 test "a swap hands back just the bills that aren't needed" {
   tab = open_sample_till()
   offer(tab, ["Hot dog", "Pizza slice"], ["$5 bill", "$5 bill"])
-  expect tab.texts(css(".advice p"))
-    == ["Ask for 1 × $1 instead of their 1 × $5. There would be no change."]
+  expect advice(tab) == "Ask for 1 × $1 instead of their 1 × $5. There would be no change."
   tab.click("Swap it")
-  expect tab.texts(css(".handed .counted")).map(text => text.replace(" ", "")) == ["$5×1", "$1×1"]
+  expect pile(tab, within: ".handed") == [(:five, 1), (:one, 1)]
 }
 
 test "an empty drawer asks for exact money instead of their bill" {
   tab = open_till([])
   offer(tab, ["Apple"], ["$10 bill"])
   expect tab.is_visible("The drawer can't make $9.30 in change.")
-  expect tab.texts(css(".advice p"))
-    == ["Ask for 2 quarters and 2 dimes instead of their 1 × $10. There would be no change."]
+  expect advice(tab)
+    == "Ask for 2 quarters and 2 dimes instead of their 1 × $10. There would be no change."
   tab.click("Swap it")
   tab.click("Complete sale")
-  expect holdings(tab) == "0 0 0 0 0 0 0 0 0 2 2 0 0"
+  expect holdings(tab) == [(:quarter, 2), (:dime, 2)]
 }
 
 test "advice that gives back none of their money is to add a coin" {
   tab = open_sample_till()
   offer(tab, ["Hot dog", "Cookie"], ["$5 bill"])
-  expect tab.texts(css(".advice p")) == ["Ask for 1 dime. Their change would be $1.00, in 1 piece."]
+  expect advice(tab) == "Ask for 1 dime. Their change would be $1.00, in 1 piece."
   expect tab.texts(css(".advice button")) == ["Add it"]
 }

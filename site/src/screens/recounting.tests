@@ -48,13 +48,13 @@ test "nothing is recorded until it's confirmed" {
 test "a payment that's under way goes by the recount, and the loss shows at closing" {
   tab = open_sample_till()
   offer(tab, ["Hot dog", "Cookie"], ["$5 bill"])
-  expect pile(tab) == ["25¢×3", "10¢×1", "5¢×1"]
+  expect pile(tab) == [(:quarter, 3), (:dime, 1), (:nickel, 1)]
   start_recount(tab, [("quarters", 0)])
   expect tab.texts(css(".verdict")) == ["Short by $10.00"]
   record_recount(tab)
   expect readout(tab) == "In the drawer $80.00"
   tab.click("Sell")
-  expect figures(tab) == ["Total $4.10", "Cash $5.00", "Change $0.90"] and pile(tab) == ["10¢×9"]
+  expect figures(tab) == ["Total $4.10", "Cash $5.00", "Change $0.90"] and pile(tab) == [(:dime, 9)]
   tab.click("Complete sale")
   close_till(tab, [
     ("$10 bills", 2), ("$5 bills", 7), ("$1 bills", 25), ("dimes", 21), ("nickels", 30),

@@ -6,7 +6,7 @@ with test_tabs
 
 test "the drawer shows what was counted" {
   tab = open_till([("$20 bills", 2), ("$1 bills", 11), ("dollar coins", 3), ("pennies", 40)])
-  expect holdings(tab) == "0 0 2 0 0 0 11 3 0 0 0 0 40"
+  expect holdings(tab) == [(:twenty, 2), (:one, 11), (:dollar_coin, 3), (:penny, 40)]
 }
 
 test "tapped products are grouped and added up, and outlast a reload" {

@@ -31,7 +31,7 @@ test "the last sale's payment is undone piece for piece, and counts in no total"
   tab.click("Undo payment")
   expect tab.texts(css("dialog p"))
     == ["Leaving the drawer: 1 × $10.", "Coming back: 1 × $5, 1 × $1, and 3 quarters."]
-  expect tab.texts(css("dialog .counted")) == ["$10 ×1", "$5 ×1", "$1 ×1", "25¢ ×3"]
+  expect pile(tab, within: "dialog") == [(:ten, 1), (:five, 1), (:one, 1), (:quarter, 3)]
   tab.click("Cancel")
   expect saved_till(tab) == paid
 
@@ -78,11 +78,11 @@ test "a payment can't be undone while its bill is out as someone's change" {
   tab = open_till([("$1 bills", 5)])
   sell(tab, ["Water"], ["$5 bill"])
   sell(tab, ["Water", "Water", "Water", "Water"], ["$10 bill"])
-  expect holdings(tab) == "0 0 0 1 0 0 0 0 0 0 0 0 0"
+  expect holdings(tab) == [(:ten, 1)]
   expect ask_to_undo(tab, 1) == ["The drawer has too few $5 bills."] and tab.is_disabled("Undo it")
   tab.click("Cancel")
   for number in [2, 1] { undo_sale(tab, number) }
-  expect holdings(tab) == "0 0 0 0 0 0 5 0 0 0 0 0 0"
+  expect holdings(tab) == [(:one, 5)]
 }
 
 test "a payment from before a recount can only be refunded, even if the clock was set back" {
@@ -120,7 +120,7 @@ test "each undone payment stays on the receipt as it was made, and is reported w
   ]
   expect figures(tab)
     == ["Total $0.70", "Taken $5.00", "Given back $4.00", "Taken $1.00", "Card $0.70", "Card $0.70"]
-  expect pile(tab) == ["$5×1", "$1×4", "$1×1"]
+  expect pile(tab) == [(:five, 1), (:one, 4), (:one, 1)]
   close_till(tab, [])
   expect tab.texts(css(".undone"))
     == ["Sale 1 $1.00 Undone at 9:01 AM", "Sale 1 $1.70 Undone at 9:02 AM"]

@@ -1,7 +1,7 @@
 #!/usr/bin/env node
 // Taps keys at random in the built site, in windows of many sizes and scrolled anywhere. After each
 // tap every key has to be where it was, and the same key has to be under the finger. A page test
-// is too slow for so many taps. site/src/keys.tests has a few, by an emulated finger.
+// is too slow for so many taps. site/src/taps/steady.tests has a few, by an emulated finger.
 import assert from "node:assert/strict";
 import { withPage } from "./support/chromium.mjs";
 

@@ -4,22 +4,6 @@ import ./support/steps { offer, open_till, ring_up, sell }
 
 with test_tabs
 
-test "every screen fits a phone and a tablet, and a sale can be completed without scrolling" {
-  set_time_limit(120s)
-  (width, height) = each((360, 740), (768, 1024), (1024, 768))
-  tab = open_till([("$1 bills", 20), ("quarters", 20)])
-  tab.resize(width, height)
-  sell(tab, ["Coffee"], ["$5 bill"])
-  offer(tab, ["Hot dog"], ["$20 bill"])
-  for screen in ["Drawer", "Journal", "Products", "Reports", "Close", "Sell"] {
-    tab.click(screen)
-    expect not tab.overflows_horizontally(css("html"))
-  }
-
-  button = tab.bounding_box("Complete sale")
-  expect button.y + button.height <= F64(height)
-}
-
 test "random taps and reloads never break the page" {
   set_time_limit(120s)
   tab = open_till([("$1 bills", 20), ("quarters", 20)])

@@ -1,168 +1,111 @@
-// What a volunteer can see on a phone without scrolling.
-import random
-import test_tabs { BoundingBox, BrowserTab, css, wait }
-import ../rules/cash { Piece }
-import ../support/fingers { Spot, middle, open_sized, swipe_to_bottom, tap_repeatedly, tap_spot }
-import ../support/readings { figures, holdings, pile, readout }
-import ../support/steps { click_each, flip_odd_money, offer, open_sample_till }
+// The advice that comes with the change, and donating it.
+import test_tabs { css }
+import ../support/readings { advice, figures, holdings, pile, readout }
+import ../support/steps { click_each, close_till, count, offer, open_sample_till, open_till, sell }
 
 with test_tabs
 
-fn open_on_phone() -> BrowserTab {
+test "an extra coin is suggested, and can be added" {
+  tab = open_till([("$1 bills", 5), ("quarters", 5), ("dimes", 5), ("nickels", 5)])
+  offer(tab, ["Pretzel"], ["$5 bill"])
+  expect pile(tab) == [(:one, 2), (:quarter, 3), (:dime, 1), (:nickel, 1)]
+  expect advice(tab) == "Ask for 1 dime. Their change would be $3.00, in 3 pieces."
+  tab.click("Add it")
+  expect pile(tab) == [(:one, 3)] and not tab.is_visible("Add it")
+}
+
+test "advice that gives back none of their money is to add a coin" {
   tab = open_sample_till()
-  tab.resize(390, 800)
-  tab
+  offer(tab, ["Hot dog", "Cookie"], ["$5 bill"])
+  expect advice(tab) == "Ask for 1 dime. Their change would be $1.00, in 1 piece."
+  expect tab.texts(css(".advice button")) == ["Add it"]
 }
 
-// Taps each key, and checks that no key moves, and that what's due ends above the bottom buttons.
-fn tap_money(tab: BrowserTab, keys: [Str]) {
-  places = tab.bounding_boxes(css(".pad button"))
-  for key in keys {
-    tab.press_in(key, "enter")  // A key that's clicked shrinks for a moment.
-    expect tab.bounding_boxes(css(".pad button")) == places
-
-    edge = tab.bounding_box(css("aside footer")).y
-    for box in tab.bounding_boxes(
-      css(".due :is(.figure, .problem, .counted, .advice, .advice *)")
-    ) {
-      expect box.y >= 0.0 and box.y + box.height <= edge
-    }
-  }
-}
-
-test "a phone shows the change, its pieces, the advice and its button" {
-  set_time_limit(120s)
-  tab = open_on_phone()
-  is_swap = each(true, false)
-  if is_swap { offer(tab, ["Apple"], []) } else { offer(tab, ["Hot dog", "Cookie"], []) }
-  tap_money(tab, [if is_swap { "$10 bill" } else { "$5 bill" }])
-  expect tab.is_visible(if is_swap { "Swap it" } else { "Add it" })
-}
-
-test "so it does for any product, paid for with any bill and another piece" {
-  set_time_limit(120s)
-  bill = Piece.all[each(Int(Piece.one)..Piece.all.size)]
-  var rng = random.new(u64(Int(bill)))
-  tab = open_on_phone()
-  names = tab.texts(css(".key strong"))
-  for _ in 0..4 {
-    offer(tab, [names[rng.below(names.size)]], [])
-    tap_money(tab, [bill.singular, Piece.all[rng.below(Piece.all.size)].singular])
-    click_each(tab, ["Cancel payment", "Void sale", "Void it"])
-  }
-}
-
-test "and while odd money is kept" {
-  set_time_limit(120s)
-  tab = open_on_phone()
-  flip_odd_money(tab)
-  offer(tab, ["Lollipop"], [])
-  tap_money(tab, ["half dollar", "half dollar", "$2 bill"])
-}
-
-// The second tap lands on whatever has come to be where the button was.
-fn double_tap(tab: BrowserTab, target: Str, gap: Duration) {
-  button = tab.bounding_box(target)
-  tab.click(target)
-  wait(gap)
-  page = tab.bounding_box(css("html"))
-  tab.point_at(css("html"), button.x + button.width / 2.0, button.y + button.height / 2.0 - page.y)
-  tab.pointer_down()
-  tab.pointer_up()
-}
-
-test "a double tap on the advice's button doesn't donate the change" {
-  set_time_limit(120s)
-  tab = if each(true, false) { open_on_phone() } else { open_sample_till() }
-  is_swap = each(true, false)
-  if is_swap {
-    offer(tab, ["Apple"], ["$10 bill"])
-  } else {
-    offer(tab, ["Hot dog", "Cookie"], ["$5 bill"])
-  }
-
-  double_tap(tab, if is_swap { "Swap it" } else { "Add it" }, each(50ms, 500ms))
-  expect figures(tab).last() == if is_swap { "Change $0.30" } else { "Change $1.00" }
-}
-
-test "the change can be donated a moment after the advice is followed" {
+test "a smaller bill is asked for instead of theirs, which is then on no record" {
   tab = open_sample_till()
-  offer(tab, ["Apple"], ["$10 bill", "Swap it"])
-  expect tab.is_disabled("“Keep the change”")
-  wait(750ms)
-  expect tab.is_enabled("“Keep the change”")
-  tab.click("“Keep the change”")
-  expect figures(tab).last() == "Donated $0.30"
-}
-
-test "a double tap on “Add it” doesn't follow the next advice too" {
-  set_time_limit(120s)
-  tab = open_sized(each((1180, 820), (390, 800)))
-  if each(true, false) { flip_odd_money(tab) }
-  offer(tab, ["Donut"], ["$5 bill"])
-  tap_repeatedly(tab, "Add it", 2, each(100ms, 250ms))
-  expect figures(tab) == ["Total $1.35", "Cash $5.35", "Change $4.00"] and pile(tab) == [(:one, 4)]
+  offer(tab, ["Apple"], ["$10 bill"])
+  expect figures(tab).last() == "Change $9.30"
+  expect advice(tab)
+    == "Ask for 1 × $1 instead of their 1 × $10. Their change would be $0.30, in 2 pieces."
+  tab.click("Swap it")
+  expect figures(tab) == ["Total $0.70", "Cash $1.00", "Change $0.30"]
+  expect pile(tab) == [(:quarter, 1), (:nickel, 1)]
   tab.click("Complete sale")
-  tab.click("Drawer")
-  expect readout(tab) == "In the drawer $91.35"
-  expect holdings(tab)
-    == [(:ten, 2), (:five, 7), (:one, 21), (:quarter, 41), (:dime, 31), (:nickel, 30), (:penny, 50)]
+  close_till(tab, [])
+  expect figures(tab)[5..8] == ["+ Taken $1.00", "− Given back $0.30", "Expected $90.70"]
 }
 
-test "nor does one on “Swap it”" {
-  set_time_limit(120s)
-  tab = open_sized(each((1180, 820), (390, 800)))
-  offer(tab, ["Lollipop"], ["$5 bill"])
-  tap_repeatedly(tab, "Swap it", 2, each(100ms, 250ms))
-  expect figures(tab) == ["Total $0.29", "Cash $1.00", "Change $0.71"]
-  expect pile(tab, within: ".handed") == [(:one, 1)]
-  expect pile(tab) == [(:quarter, 2), (:dime, 2), (:penny, 1)]
+test "a swap hands back just the bills that aren't needed" {
+  tab = open_sample_till()
+  offer(tab, ["Hot dog", "Pizza slice"], ["$5 bill", "$5 bill"])
+  expect advice(tab) == "Ask for 1 × $1 instead of their 1 × $5. There would be no change."
+  tab.click("Swap it")
+  expect pile(tab, within: ".handed") == [(:five, 1), (:one, 1)]
 }
 
-test "a tap a second later does follow the next advice" {
-  set_time_limit(120s)
-  tab = open_sized(each((1180, 820), (390, 800)))
-  if each(true, false) { flip_odd_money(tab) }
-  offer(tab, ["Donut"], ["$5 bill"])
-  for label in ["Add it", "Swap it"] { tap_repeatedly(tab, label, 1, 1s) }
-  expect figures(tab) == ["Total $1.35", "Cash $1.35", "Change $0.00"]
+test "an empty drawer asks for exact money instead of their bill" {
+  tab = open_till([])
+  offer(tab, ["Apple"], ["$10 bill"])
+  expect tab.is_visible("The drawer can't make $9.30 in change.")
+  expect advice(tab)
+    == "Ask for 2 quarters and 2 dimes instead of their 1 × $10. There would be no change."
+  tab.click("Swap it")
+  tab.click("Complete sale")
+  expect holdings(tab) == [(:quarter, 2), (:dime, 2)]
 }
 
-// The middle of a button, and just inside each of its corners.
-fn spots_on(box: BoundingBox) -> List<Spot> {
-  corners = [box.x + 4.0, box.x + box.width - 4.0].flat_map(x => {
-    [Spot { x, y: box.y + 4.0 }, Spot { x, y: box.y + box.height - 4.0 }]
-  })
-
-  [middle(box)] + corners
+test "the drawer and the advice count the money that's just been handed over" {
+  tab = open_till([])
+  offer(tab, ["Coffee"], ["$2 bill", "$1 bill"])
+  expect holdings(tab) == [(:two, 1), (:one, 1)]
+  expect tab.has_text(css(".advice"), "Ask for 3 quarters instead of their 1 × $2.")
+    and tab.is_visible("They'll donate $0.25")
 }
 
-// What comes under the finger depends on the sale and the window, since the page gets shorter.
-test "for 0.7 seconds after any advice is followed, a tap where its button was changes nothing" {
-  set_time_limit(120s)
-  size = each((1180, 820), (390, 800), (360, 640), (844, 390))
-  var rng = random.new(u64(size.1)), followed = 0
-  tab = open_sized(size)
-  names = tab.texts(css(".key strong"))
-  while followed < 5 {
-    keys = List.filled_by(1 + rng.below(3), _ => Piece.all[rng.below(Piece.all.size)].singular)
-    offer(tab, [names[rng.below(names.size)]], keys)
-    swipe_to_bottom(tab)
-    if tab.is_visible(css(".advice button")) {
-      followed += 1
-      (button, before) = (tab.bounding_box(css(".advice button")), tab.screen())
-      tap_spot(tab, middle(button))
-      after_one_tap = tab.screen()
-      expect after_one_tap != before
-      for spot in spots_on(button) {
-        wait(130ms)
-        tap_spot(tab, spot)
-        expect tab.screen() == after_one_tap and tab.count(css("input:focus")) == 0
-      }
+test "when there's no exact change, the till says so and offers ways out" {
+  tab = open_till([("dimes", 5)])
+  offer(tab, ["Cookie"], ["$1 bill"])
+  expect tab.is_visible("The drawer can't make $0.15 in change.")
+  expect tab.is_disabled("Complete sale") and tab.has_text(css(".advice"), "Ask for 1 nickel.")
+  tab.click("They'll donate $0.05")
+  expect figures(tab) == ["Total $0.85", "Cash $1.00", "Change $0.10", "Donated $0.05"]
+  tab.click("Complete sale")
+  expect readout(tab) == "In the drawer $1.40"
+}
 
-      wait(100ms)
-    }
+test "a customer can say to keep the change when the drawer can't make it" {
+  tab = open_till([])
+  sell(tab, ["Hot dog"], ["$5 bill", "“Keep the change”"])
+  expect readout(tab) == "In the drawer $5.00"
+}
 
-    click_each(tab, ["Cancel payment", "Void sale", "Void it"])
-  }
+test "all of the change can be donated, whatever the drawer holds" {
+  tab = open_till([("$1 bills", each(0, 1, 20)), ("quarters", each(0, 3))])
+  (bill, change) = each(("$5 bill", "$1.75"), ("$20 bill", "$16.75"))
+  offer(tab, ["Hot dog"], [bill, "“Keep the change”"])
+  expect figures(tab)[2..] == ["Change $0.00", "Donated {change}"]
+  click_each(tab, ["Complete sale", "Journal"])
+  expect tab.texts(css(".stats dd")) == ["$3.25", "$0.00", change, "0"]
+}
+
+test "a donation is dropped if more money is handed over" {
+  tab = open_till([("quarters", 1)])
+  offer(tab, ["Coffee"], ["$2 bill", "“Keep the change”"])
+  expect figures(tab).last() == "Donated $0.25"
+  tab.click("dime")
+  expect figures(tab).last() == "Change $0.35"
+}
+
+test "a donation stays in view, and can be undone, if the drawer then can't make the rest" {
+  tab = open_till([("dimes", 1), ("quarters", 1)])
+  offer(tab, ["Cookie"], ["$1 bill", "They'll donate $0.05", "Drawer", "Take out"])
+  count(tab, [("dimes", 1)])
+  click_each(tab, ["Record it", "Sell"])
+  expect tab.is_visible("The drawer can't make $0.10 in change.")
+  expect tab.texts(css(".due button")) == ["Undo the donation"]
+  expect figures(tab).last() == "Donated $0.05"
+  tab.click("Undo the donation")
+  expect advice(tab) == "Ask for 1 dime. Their change would be $0.25, in 1 piece."
+  tab.click("They'll donate $0.15")
+  expect figures(tab) == ["Total $0.85", "Cash $1.00", "Change $0.00", "Donated $0.15"]
 }

@@ -1,10 +1,7 @@
-import test_tabs { BrowserTab, css, open_tab }
+import test_tabs { BrowserTab, open_tab }
 import ../rules/cash { Piece }
 import ../support/readings { advice, figures, holdings, pile, readout }
-import ../support/steps {
-  click_each, close_till, count, flip_odd_money, offer, open_next_day, open_sample_till, open_till,
-  press_main, sell,
-}
+import ../support/steps { click_each, close_till, count, flip_odd_money, offer, open_next_day, open_sample_till, open_till, press_main, sell }
 
 with test_tabs
 
@@ -156,15 +153,4 @@ test "it doesn't disturb a move or a recount" {
   before = figures(tab)
   tab.click("Keep odd money for the bank")
   expect is_on(tab) and figures(tab) == before and tab.value("Number of dimes") == "7"
-}
-
-test "a phone shows the switch and its three kinds without scrolling" {
-  set_time_limit(120s)
-  tab = open_sample_till()
-  tab.resize(390, 800)
-  click_each(tab, ["Drawer", each("Put in", "Recount")])
-  expect tab.has_text(css(".odd-money"), "$2 bills, dollar coins and half dollars")
-  box = tab.bounding_box(css(".odd-money"))
-  expect box.y >= 0.0 and box.y + box.height <= tab.bounding_box(css("aside footer")).y
-  expect not tab.overflows_horizontally(css("html, .odd-money"))
 }

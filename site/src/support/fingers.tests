@@ -30,5 +30,15 @@ pub fn tap_repeatedly(tab: BrowserTab, target: Str, times: Int, gap: Duration) {
   }
 }
 
+// This one uses a mouse. Its second click is where the target was before the first.
+pub fn click_twice(tab: BrowserTab, target: Str, gap: Duration) {
+  spot = middle(tab.bounding_box(target))
+  tab.click(target)
+  wait(gap)
+  tab.point_at(css("html"), spot.x, spot.y - tab.bounding_box(css("html")).y)
+  tab.pointer_down()
+  tab.pointer_up()
+}
+
 // A swipe that's longer than any page goes to its end.
 pub fn swipe_to_bottom(tab: BrowserTab) { tab.scroll_by(css("html"), 0.0, 100_000.0) }

@@ -1,6 +1,7 @@
 // Whatever a volunteer changes is either saved, or they're warned for as long as it isn't.
-import test_tabs { BrowserTab, role, wait }
-import ./support/steps { click_each, open_till, ring_up }
+import test_tabs { BrowserTab, open_tab, role, wait }
+import ./support/readings { lines }
+import ./support/steps { click_each, open_till, ring_up, sell }
 
 with test_tabs
 
@@ -77,4 +78,39 @@ test "whichever saved thing is damaged, the page says so" {
     tab.click("Reports")
     expect tab.count(role(:alert)) == 1
   }
+}
+
+test "the volunteer is told when the till can't save" {
+  tab = open_till([])
+  tab.set_storage_full(true)
+  sell(tab, ["Water"], ["$1 bill"])
+  expect tab.is_visible("Your changes couldn't be saved on this device.")
+}
+
+test "a void that couldn't be saved is saved once there's room" {
+  tab = open_till([])
+  tab.set_storage_full(true)
+  ring_up(tab, ["Cookie"])
+  tab.click("Void one Cookie")
+  tab.set_storage_full(false)
+  wait(10s)
+  tab.reload()
+  expect lines(tab) == ["VOID 1 × Cookie $0.85"]
+}
+
+test "a tab that can never save again goes on saying so, and asks before it's reloaded" {
+  first = open_till([])
+  second = open_tab("/")
+  first.set_storage_full(true)
+  sell(first, ["Water"], ["$1 bill"])
+  first.click("Dismiss")
+
+  // Once the second tab has saved, the first can't without erasing that.
+  first.set_storage_full(false)
+  ring_up(second, ["Apple"])
+  sell(first, ["Water"], ["$1 bill"])
+  wait(1m)
+  expect is_warning(first)
+  first.reload()
+  expect first.browser_messages() == ["Leave site?"]
 }

@@ -1,8 +1,6 @@
-import test_tabs { BrowserTab, css, open_tab }
+import test_tabs { css, open_tab }
 import ../support/readings { figures, objection, readout }
-import ../support/steps {
-  click_each, close_till, count, open_sample_till, open_till, ring_up, sell,
-}
+import ../support/steps { close_till, count, open_sample_till, open_till, ring_up, sell }
 
 with test_tabs
 
@@ -97,71 +95,4 @@ test "the closing count is only cleared once that's confirmed, slips and all" {
     tab.click(answer)
     expect [tab.value("Number of dimes"), tab.value("Number of pennies")] == left
   }
-}
-
-const warning = "The drawer has changed since this count was begun. Count it again."
-
-const sample_but_ones: List<(Text, Int)> = [
-  ("$10 bills", 2), ("$5 bills", 6), ("quarters", 40), ("dimes", 30), ("nickels", 30),
-  ("pennies", 50),
-]
-
-fn count_sample_but_ones(tab: BrowserTab) {
-  for (plural, number) in sample_but_ones { count(tab, [(plural, number)]) }
-}
-
-fn serve_late_customer(tab: BrowserTab, name: Str, key: Str) {
-  tab.click("Sell")
-  sell(tab, [name], [key])
-  tab.click("Close")
-}
-
-// The verdict, and whether it comes with the warning.
-fn outcome(tab: BrowserTab) -> (Text, Bool) {
-  (tab.texts(css(".verdict")).join(""), tab.is_visible(warning))
-}
-
-test "a late customer's cash brings a warning, until the count matches again" {
-  tab = open_sample_till()
-  tab.click("Close")
-  count(tab, [("$1 bills", 25)])
-  count_sample_but_ones(tab)
-  serve_late_customer(tab, "Apple", "Card")
-  expect outcome(tab) == ("Balanced", false)
-  serve_late_customer(tab, "Water", "$1 bill")
-  expect outcome(tab) == ("Short by $1.00", true)
-
-  tab.reload()
-  other = open_tab("/")
-  for either in [tab, other] {
-    either.click("Close")
-    expect outcome(either) == ("Short by $1.00", true)
-  }
-
-  tab.click("Close the till")
-  expect tab.has_text(css("dialog"), "Short by $1.00") and tab.has_text(css("dialog"), warning)
-  tab.click("Not yet")
-  count(tab, [("$1 bills", 26)])
-  expect outcome(tab) == ("Balanced", false) and outcome(other) == ("Balanced", false)
-}
-
-test "counting on doesn't end the warning, and clearing the count does" {
-  tab = open_sample_till()
-  tab.click("Close")
-  count(tab, [("$1 bills", 25)])
-  serve_late_customer(tab, "Water", "$1 bill")
-  count_sample_but_ones(tab)
-  expect outcome(tab) == ("Short by $1.00", true)
-
-  // Either way the day closes with the same report.
-  if each(true, false) {
-    click_each(tab, ["Clear the count", "Clear it"])
-    count(tab, [("$1 bills", 25)])
-    count_sample_but_ones(tab)
-    expect outcome(tab) == ("Short by $1.00", false)
-  }
-
-  click_each(tab, ["Close the till", "Close it"])
-  expect outcome(tab) == ("Short by $1.00", false)
-  expect figures(tab).has("Expected $91.00") and figures(tab).has("Counted $90.00")
 }

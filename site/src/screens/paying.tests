@@ -1,5 +1,5 @@
 import test_tabs { css, open_tab, wait }
-import ../support/readings { figures, holdings, lines, objection, pile, readout, saved_till }
+import ../support/readings { figures, holdings, lines, objection, pile, readout }
 import ../support/steps { click_each, offer, open_sample_till, open_till, ring_up, sell }
 
 with test_tabs
@@ -81,34 +81,6 @@ test "a card and a donation can each be undone" {
   expect figures(tab) == ["Total $1.75", "Still to pay $1.75"]
   click_each(tab, ["$2 bill", "“Keep the change”", "Undo the donation"])
   expect figures(tab) == ["Total $1.75", "Cash $2.00", "Change $0.25"]
-}
-
-test "the last sale is the one that was paid last, even if it was parked" {
-  tab = open_till([])
-  ring_up(tab, ["Coffee"])
-  tab.click("Park")
-  tab.click("Park it")
-  sell(tab, ["Soda"], ["Card"])
-  wait(1m)
-  tab.click("Resume Sale 1")
-  sell(tab, [], ["Card"])
-  expect figures(tab) == ["Paid $1.75", "Change $0.00"]
-}
-
-test "the change to count out is this customer's, even if the clock has been set back" {
-  tab = open_till([("quarters", 2), ("$1 bills", 8)])
-  sell(tab, ["Coffee"], ["$10 bill"])
-  tab.store(:unsent, "till", saved_till(tab).replace("T09:", "T10:"))
-  sell(tab, ["Coffee"], ["$2 bill"])
-  expect figures(tab) == ["Paid $1.75", "Change $0.25"]
-}
-
-test "refunding the last sale doesn't bring back an earlier customer's change" {
-  tab = open_till([("quarters", 1)])
-  sell(tab, ["Coffee"], ["$2 bill"])
-  sell(tab, ["Water"], ["Card"])
-  click_each(tab, ["Journal", "Show sale 2", "Refund", "Refund it", "Sell"])
-  expect figures(tab) == []
 }
 
 test "money that was tapped before a sale was parked isn't there when it's resumed" {

@@ -1,6 +1,6 @@
-import test_tabs { open_tab }
-import ../support/readings { figures, holdings, lines }
-import ../support/steps { close_till, open_next_day, open_till, ring_up }
+import test_tabs { open_tab, wait }
+import ../support/readings { figures, holdings, lines, saved_till }
+import ../support/steps { click_each, close_till, open_next_day, open_till, ring_up, sell }
 
 with test_tabs
 
@@ -59,4 +59,32 @@ test "lines that are added while the question is open aren't voided unseen" {
   ring_up(open_tab("/"), ["Apple"])
   tab.click("Void it")
   expect lines(tab) == ["1 × Soda $1.40", "1 × Apple $0.70"]
+}
+
+test "the last sale is the one that was paid last, even if it was parked" {
+  tab = open_till([])
+  ring_up(tab, ["Coffee"])
+  tab.click("Park")
+  tab.click("Park it")
+  sell(tab, ["Soda"], ["Card"])
+  wait(1m)
+  tab.click("Resume Sale 1")
+  sell(tab, [], ["Card"])
+  expect figures(tab) == ["Paid $1.75", "Change $0.00"]
+}
+
+test "the change to count out is this customer's, even if the clock has been set back" {
+  tab = open_till([("quarters", 2), ("$1 bills", 8)])
+  sell(tab, ["Coffee"], ["$10 bill"])
+  tab.store(:unsent, "till", saved_till(tab).replace("T09:", "T10:"))
+  sell(tab, ["Coffee"], ["$2 bill"])
+  expect figures(tab) == ["Paid $1.75", "Change $0.25"]
+}
+
+test "refunding the last sale doesn't bring back an earlier customer's change" {
+  tab = open_till([("quarters", 1)])
+  sell(tab, ["Coffee"], ["$2 bill"])
+  sell(tab, ["Water"], ["Card"])
+  click_each(tab, ["Journal", "Show sale 2", "Refund", "Refund it", "Sell"])
+  expect figures(tab) == []
 }

@@ -1,11 +1,36 @@
-// A volunteer keeps a real drawer beside the till, and moves just the pieces that the screen says.
-// No claim covers what the screens draw, or what their buttons pass to the rules.
-import test_tabs { BrowserTab, css }
+// Days from opening to closing. No claim covers what the screens draw, or what their buttons pass
+// to the rules.
+import test_tabs { BrowserTab, css, open_tab }
 import ./rules/cash { Piece }
-import ./support/readings { figures, pile }
-import ./support/steps { close_till, flip_odd_money, offer, open_till }
+import ./support/readings { advice, figures, pile, readout }
+import ./support/steps { click_each, close_till, flip_odd_money, offer, open_till, ring_up }
 
 with test_tabs
+
+test "the day in README.md runs as it's shown" {
+  tab = open_tab("/")
+  click_each(tab, ["Try a sample drawer", "Open with $90.00"])
+  ring_up(tab, ["Pizza slice", "Soda"])
+  click_each(tab, ["Pay $4.15", "$10 bill"])
+  expect figures(tab).last() == "Change $5.85"
+  expect pile(tab) == [(:five, 1), (:quarter, 3), (:dime, 1)]
+  expect advice(tab) == "Ask for 1 quarter. Their change would be $6.10, in 3 pieces."
+  tab.click("Add it")
+  expect pile(tab) == [(:five, 1), (:one, 1), (:dime, 1)]
+  tab.click("Complete sale")
+  expect readout(tab) == "In the drawer $94.15"
+
+  close_till(tab, [
+    ("$10 bills", 3), ("$5 bills", 5), ("$1 bills", 24), ("quarters", 41), ("dimes", 29),
+    ("nickels", 30), ("pennies", 50),
+  ])
+  expect tab.texts(css(".verdict")) == ["Balanced"] and tab.is_visible("Print the report")
+  expect figures(tab) == [
+    "1 × Pizza slice $2.75", "1 × Soda $1.40", "Total sales $4.15", "By cash $4.15",
+    "By card $0.00", "Opening count $90.00", "+ Taken $10.25", "− Given back $6.10",
+    "Expected $94.15", "Counted $94.15", "Difference $0.00",
+  ]
+}
 
 table Item | label: Str | cents: Int {
   lollipop | "Lollipop" | 29
@@ -28,6 +53,7 @@ fn count_out(tab: BrowserTab, within: Str, edit real: List<Int>) {
   }
 }
 
+// They keep a real drawer beside the till, and move just the pieces that the screen says.
 test "a volunteer who does as they're told ends the day balanced, piece for piece" (
   float: List<Piece>,
   customers: Customers,

@@ -1,6 +1,6 @@
 import test_tabs { css }
-import ../support/readings { lines }
-import ../support/steps { open_till, ring_up }
+import ../support/readings { figures, lines }
+import ../support/steps { click_each, close_till, open_sample_till, open_till, ring_up }
 
 with test_tabs
 
@@ -25,4 +25,19 @@ test "backing out of parking leaves the sale on the counter" {
   tab.click("Park")
   tab.press("escape")
   expect lines(tab) == ["1 × Soda $1.40"] and tab.count(css(".slip")) == 0
+}
+
+test "a sale that's parked again keeps its name, and closing voids it" {
+  tab = open_sample_till()
+  ring_up(tab, ["Soda"])
+  tab.click("Park")
+  tab.type("Whose is it? (optional)", "Red cap")
+  click_each(tab, ["Park it", "Resume Sale 1 · Red cap", "Park"])
+  expect tab.value("Whose is it? (optional)") == "Red cap"
+  tab.click("Park it")
+  ring_up(tab, ["Apple"])
+  tab.click("Close")
+  expect tab.is_visible("Closing will void 2 unpaid sales.")
+  close_till(tab, [])
+  expect figures(tab).has("Total voided $2.10")
 }

@@ -1,6 +1,6 @@
 import test_tabs { BrowserTab, css, wait }
 import ../support/readings { lines }
-import ../support/steps { click_each, open_till, ring_up }
+import ../support/steps { click_each, open_sample_till, open_till, ring_up }
 
 with test_tabs
 
@@ -87,4 +87,16 @@ test "a product is only removed once that's confirmed" {
   expect tab.texts(css(".key strong")).has("Apple")
   click_each(tab, ["Products", "Edit Apple", "Remove", "Remove it", "Sell"])
   expect not tab.texts(css(".key strong")).has("Apple")
+}
+
+test "once every product is removed, the samples don't come back" {
+  tab = open_sample_till()
+  names = tab.texts(css(".key strong"))
+  tab.click("Products")
+  for name in names { click_each(tab, ["Edit {name}", "Remove", "Remove it"]) }
+  expect names.size == 12 and tab.is_visible("There's nothing on sale yet.")
+  tab.reload()
+  tab.click("Sell")
+  expect tab.count(css(".key")) == 0 and tab.count(css(".alert")) == 0
+  expect tab.is_visible("Add something to sell on the Products screen.")
 }

@@ -1,7 +1,7 @@
 // Refunding a sale from its receipt. undoing.tests has the receipt's other button.
 import test_tabs { BrowserTab, css }
 import ../support/readings { figures, lines, pile, readout }
-import ../support/steps { close_till, count, open_till, sell }
+import ../support/steps { close_till, count, open_sample_till, open_till, sell }
 
 with test_tabs
 
@@ -54,4 +54,19 @@ test "a receipt and a refund show the very pieces" {
   expect pile(tab) == [(:five, 1), (:one, 3), (:quarter, 1)]
   tab.click("Refund")
   expect pile(tab, within: "dialog") == [(:one, 1), (:quarter, 3)]
+}
+
+test "a refund gives a donation back too" {
+  tab = open_sample_till()
+  sell(tab, ["Coffee"], ["$2 bill", "“Keep the change”"])
+  start_refund(tab)
+  expect tab.texts(css("dialog p")) == ["Give back $2.00 in cash."]
+  expect pile(tab, within: "dialog") == [(:two, 1)]
+  tab.click("Refund it")
+  expect figures(tab)
+    == ["Total $0.00", "Taken $2.00", "Donated $0.25", "Given back $2.00", "Donated −$0.25"]
+  expect readout(tab) == "In the drawer $90.00"
+  close_till(tab, [])
+  expect figures(tab)[..5]
+    == ["Total sales $0.00", "By cash $0.00", "By card $0.00", "Coffee $1.75", "Total voided $1.75"]
 }

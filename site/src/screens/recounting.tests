@@ -190,3 +190,19 @@ test "a recount isn't carried into the next day" {
   expect tab.value("Number of dimes") == "" and tab.value(name_field) == ""
   expect not says_started_over(tab)
 }
+
+test "a kind that has gone past 9,999 has to be corrected before a recount is recorded" {
+  tab = open_sample_till()
+  tab.click("Drawer")
+  count(tab, [("pennies", 9999)])
+  click_each(tab, ["Record it", "Recount"])
+  expect readout(tab) == "In the drawer $189.99"
+  expect tab.value("Number of pennies") == "10049" and tab.is_disabled("Record recount")
+  expect objection(tab) == "Enter a whole number from 0 to 9,999 for the pennies."
+  count(tab, [("pennies", 9999)])
+  tab.click("Record recount")
+  expect tab.has_text(
+    css("dialog"),
+    "Short by $0.50. The till will hold $189.49. The same volunteer stays on.",
+  )
+}

@@ -74,6 +74,19 @@ test "counting on doesn't end the warning, and clearing the count does" {
   expect figures(tab).has("Expected $91.00") and figures(tab).has("Counted $90.00")
 }
 
+test "breaking a bill brings the warning, though the count is still balanced" {
+  tab = open_sample_till()
+  tab.click("Close")
+  count(tab, [("$1 bills", 25)])
+  count_sample_but_ones(tab)
+  tab.click("Drawer")
+  count(tab, [("quarters", 4)])
+  click_each(tab, ["Take out", "One $1 bill more", "Record it", "Close"])
+  expect outcome(tab) == ("Balanced", true)
+  expect tab.texts(css(".mismatch"))
+    == ["$1 bills: counted 25, expected 24", "quarters: counted 40, expected 44"]
+}
+
 type Step =
   | count_bills
   | count_coins

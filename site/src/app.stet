@@ -5,7 +5,6 @@ import widgets/toasts
 import ./parts/steady
 import ./parts/warnings { Warnings }
 import ./parts/words { dollars }
-import ./screens/change_due { DoubleTapShield }
 import ./screens/closing_up { ClosingUp }
 import ./screens/drawer_jobs { DrawerJobs }
 import ./screens/journal { Journal }
@@ -17,6 +16,7 @@ import ./screens/undoing { UndoDialog }
 import ./state/menu
 import ./state/screen
 import ./state/till
+import ./taps/shield { DoubleTapShield }
 
 // These can't be undone.
 claim before till.close(_, _) { dialog.confirm returned true }

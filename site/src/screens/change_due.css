@@ -17,9 +17,6 @@ button { min-height: 2.75rem; border: 1px solid #0004; background: #fff9; font-f
 .advice strong { display: block; font-size: 1.05rem; text-wrap: balance; }
 .advice button { flex: none; }
 
-/* It reaches a little past the button, since a second tap is never quite where the first was. */
-.shield { position: fixed; z-index: 3; box-sizing: content-box; margin: -0.75rem; padding: 0.75rem; touch-action: manipulation; user-select: none; }
-
 @media (width < 40rem) {
   .due { gap: 0.4rem; margin-top: 0; padding-top: 0.3rem; }
   .due :global(.pile) { font-size: 0.8rem; }

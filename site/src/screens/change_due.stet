@@ -1,6 +1,5 @@
 // The change to give, with advice on making it easier.
 import icons { Icon }
-import page { Rect }
 import ../parts/paper { Figure }
 import ../parts/pieces { Pile }
 import ../parts/words { dollars, listed }
@@ -9,35 +8,7 @@ import ../rules/cash { Cash }
 import ../rules/tender { Outcome }
 import ../state/checkout
 import ../state/till
-
-const double_tap_time = 700ms
-
-// Where in the window the button was, for a moment after its advice is followed.
-var followed_at: Rect? = none
-
-action follow(take told: advice.Advice, tap: PointerEvent) {
-  skip if running
-
-  checkout.follow(told)
-  (x, y) = (tap.client_x - tap.x, tap.client_y - tap.y)
-  @followed_at = Rect { x, y, width: tap.width, height: tap.height }
-  await sleep(double_tap_time)
-  @followed_at = none
-}
-
-// Following advice can bring anything under the finger, so this takes the rest of a double tap.
-// It has to be drawn outside the paper, whose mask would cut it off.
-pub view DoubleTapShield() {
-  if @followed_at is some(button) {
-    <div
-      class="shield"
-      style.left="{button.x}px"
-      style.top="{button.y}px"
-      style.width="{button.width}px"
-      style.height="{button.height}px"
-    ></div>
-  }
-}
+import ../taps/shield
 
 // `drawer` doesn't include the money that's been handed over.
 pub view ChangeDue(outcome: Outcome, drawer: Cash) {
@@ -63,7 +34,7 @@ view Change(drawer: Cash, change: Cash) {
 }
 
 view KeepTheChange(owed: Int) {
-  <button disabled={follow.running} on.click={checkout.set_gift(owed)}>
+  <button disabled={shield.is_up} on.click={checkout.set_gift(owed)}>
     <Icon name={icons.heart}/>"“Keep the change”"
   </button>
 }
@@ -90,6 +61,12 @@ view WaysOut(drawer: Cash, owed: Int) {
     </button>
   }
   <KeepTheChange owed={owed}/>
+}
+
+fn follow(told: advice.Advice, tap: PointerEvent) {
+  if shield.is_up { return }
+  checkout.follow(told)
+  shield.raise(tap)
 }
 
 view Advice(drawer: Cash, owed: Int) {

@@ -11,6 +11,14 @@
   --brass: #f2c14e;
   --paper: #fbf6e9;
   --tear-line: 1.5px dashed #b3aa94;
+  --backdrop: #0e2b24;
+  --station-gap: 1.25rem;
+
+  /* On a narrow screen, the paper's buttons stay at the bottom of the window (parts/paper.css).
+     Whatever has to match that footer, or keep clear of it, is worked out from these. */
+  --footer-button-height: 3rem;
+  --footer-padding: 0.6rem;
+  --footer-height: calc(var(--footer-button-height) + 2 * var(--footer-padding));
 }
 
 /* Each piece has the same colors wherever it's drawn. */
@@ -64,7 +72,7 @@ button.primary { border-color: transparent; background: var(--brass); color: #23
 .toasts { --toasts-inset: auto auto 1rem 1rem; }
 
 /* Each screen has a work area, and most have the till roll beside it. */
-.station { display: flex; flex-direction: column; gap: 1.25rem; margin: 0; padding: 1rem 1.25rem; }
+.station { display: flex; flex-direction: column; gap: var(--station-gap); margin: 0; padding: 1rem 1.25rem; }
 .work { display: flex; flex-direction: column; gap: 1rem; min-width: 0; }
 .work > header { display: flex; flex-wrap: wrap; align-items: center; gap: 0.5rem; }
 .work > header > :first-child { flex: 1 1 18rem; }
@@ -83,7 +91,7 @@ small.aside { display: block; font-size: 0.75rem; }
 .sum { margin-top: auto; padding-top: 0.5rem; border-top: var(--tear-line); }
 
 @media screen {
-  .till { min-height: 100dvh; display: flex; flex-direction: column; background: radial-gradient(120% 100% at 30% 0, #1c5243, #0e2b24); }
+  .till { min-height: 100dvh; display: flex; flex-direction: column; background: radial-gradient(120% 100% at 30% 0, #1c5243, var(--backdrop)); }
 }
 
 @media screen and (width >= 56rem) {
@@ -99,11 +107,7 @@ small.aside { display: block; font-size: 0.75rem; }
 
 @media screen and (width < 56rem) {
   /* A field that gets the focus is scrolled out from behind the buttons at the bottom. */
-  html:has(input:focus) { scroll-padding-bottom: 6rem; }
-
-  /* A tap on a key mustn't move it, by shortening the page or by bringing in a scroll bar. */
-  .till { min-height: calc(100dvh + var(--held-scroll)); }
-  html:not(:has(:modal)) { overflow-y: scroll; }
+  html:has(input:focus) { scroll-padding-bottom: calc(var(--footer-height) + 1.8rem); }
 
   .bar { column-gap: 0.5rem; }
   .bar [role="tablist"] { order: 1; flex-basis: 100%; gap: 0; }

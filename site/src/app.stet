@@ -2,7 +2,6 @@ import icons { Icon }
 import widgets/dialog
 import widgets/tabs
 import widgets/toasts
-import ./parts/steady
 import ./parts/warnings { Warnings }
 import ./parts/words { dollars }
 import ./screens/closing_up { ClosingUp }
@@ -17,6 +16,7 @@ import ./state/menu
 import ./state/screen
 import ./state/till
 import ./taps/shield { DoubleTapShield }
+import ./taps/steady { SteadyPage }
 
 // These can't be undone.
 claim before till.close(_, _) { dialog.confirm returned true }
@@ -25,7 +25,7 @@ claim before till.recount(_, _, _, _) { dialog.confirm returned true }
 claim before menu.remove(_) { dialog.confirm returned true }
 
 view Page() {
-  <div class="till dark" style.--held-scroll="{steady.held_scroll}px">
+  <SteadyPage class="till dark">
     <header class="bar">
       <strong class="name"><Icon name={icons.coins}/>"Snack Till"</strong>
       <tabs.Tabs
@@ -45,7 +45,7 @@ view Page() {
     <DoubleTapShield/>
     <dialog.ConfirmDialog/>
     <toasts.ToastList/>
-  </div>
+  </SteadyPage>
 }
 
 view Station() {

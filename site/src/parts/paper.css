@@ -22,7 +22,7 @@ h2 { padding-bottom: 0.6rem; border-bottom: var(--tear-line); font: 700 1rem var
 .total :last-child { font-size: 1.7rem; }
 
 footer { display: flex; flex-wrap: wrap; gap: 0.5rem; }
-footer :global(button) { flex: 1; min-height: 3rem; }
+footer :global(button) { flex: 1; min-height: var(--footer-button-height); }
 footer :global(button.primary) { flex-basis: 100%; min-height: 3.75rem; font-size: 1.2rem; font-weight: 700; }
 .objection { flex: 1 1 100%; align-content: center; margin: 0; padding: 0.5rem 0.7rem; border-radius: var(--radius); background: #fbdcd7; color: #7d1a10; font-weight: 600; }
 
@@ -36,17 +36,18 @@ footer :global(button.primary) { flex-basis: 100%; min-height: 3.75rem; font-siz
   }
 }
 
-/* Where the paper is below the work area, its buttons stay at the bottom of the window. */
+/* Where the paper is below the work area, its buttons stay at the bottom of the window. Their
+   sizes are set in style.css, since the empty footer in taps/steady.css has to be just as high. */
 @media screen and (width < 56rem) {
   aside { display: contents; }
-  .paper { flex: none; scroll-margin-bottom: 5rem; }
-  footer { position: sticky; bottom: 0; z-index: 2; flex-wrap: nowrap; margin: -0.6rem; padding: 0.6rem; background: #0e2b24; }
+  .paper { flex: none; scroll-margin-bottom: calc(var(--footer-height) + 0.8rem); }
+  footer { position: sticky; bottom: 0; z-index: 2; flex-wrap: nowrap; margin: -0.6rem; padding: var(--footer-padding); background: var(--backdrop); }
   footer :global(button) { padding-inline: 0.5rem; font-size: 0.9rem; }
-  footer :global(button.primary) { flex: 1 1 auto; min-height: 3rem; font-size: 1.05rem; }
+  footer :global(button.primary) { flex: 1 1 auto; min-height: var(--footer-button-height); font-size: 1.05rem; }
 
   /* The buttons make room for an objection, since a taller bar could hide the field it's about. */
-  .objection { height: 3.75rem; margin-block: -0.375rem; padding: 0 0.4rem; overflow-y: auto; font-size: 0.8rem; line-height: 0.9rem; }
-  footer .objection ~ :global(button) { flex: 0 0 5.5rem; min-width: min-content; height: 3rem; font-size: 0.85rem; line-height: 1.2; white-space: normal; }
+  .objection { height: calc(var(--footer-button-height) + 2 * 0.375rem); margin-block: -0.375rem; padding: 0 0.4rem; overflow-y: auto; font-size: 0.8rem; line-height: 0.9rem; }
+  footer .objection ~ :global(button) { flex: 0 0 5.5rem; min-width: min-content; height: var(--footer-button-height); font-size: 0.85rem; line-height: 1.2; white-space: normal; }
 }
 
 @media print {

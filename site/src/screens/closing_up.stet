@@ -41,6 +41,7 @@ pub view ClosingUp(shift: Shift) {
         <h1>"Count the drawer to close"</h1>
         <p>"Enter what's really there. Any difference goes on the report."</p>
       </hgroup>
+      // It's there even while nothing is counted, so as not to move the keys (taps/steady.stet).
       <ClearCount typed={edit @typed}/>
     </header>
     <Counter typed={edit @typed}/>

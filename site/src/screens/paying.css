@@ -16,7 +16,8 @@
   color: #fff;
   font-weight: 700;
 
-  /* "Rest on card" takes one line as "Card" does, or the first bill would move the keys. */
+  /* "Rest on card" takes one line as "Card" does, or the first bill would move the keys
+     (see taps/steady.stet). */
   font-size: clamp(2.4cqi, 0.8rem, 3.5cqi);
   white-space: nowrap;
 }

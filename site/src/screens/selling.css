@@ -39,17 +39,3 @@
   .key strong { font-size: inherit; }
   .picture { font-size: 2rem; }
 }
-
-/* A sale's buttons come up at its first tap, so until then this bar covers any keys that they
-   would. It's as high as theirs. Once the keys end, it's out of sight behind the paper. */
-@media screen and (width < 56rem) {
-  :global(.work:has(.keys) + aside:not(:has(footer button)))::before {
-    content: "";
-    position: sticky;
-    bottom: 0;
-    height: 4.2rem;
-    margin-bottom: calc(-4.2rem - 1.25rem);
-    border-radius: 0.3rem 0.3rem 0 0;
-    background: #0e2b24;
-  }
-}

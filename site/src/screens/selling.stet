@@ -11,6 +11,7 @@ import ../rules/shift { Shift }
 import ../state/checkout
 import ../state/menu { Product }
 import ../state/till
+import ../taps/steady { EmptyFooter }
 import ./parking { ParkDialog, ParkedSales }
 import ./paying { Paying }
 import ./undoing { UndoButton }
@@ -37,6 +38,7 @@ view RingingUp(shift: Shift) {
   if shift.current is some(id) {
     <Ticket key={id} id={id} sale={shift.sales[id]}/>
   } else {
+    <EmptyFooter/>
     <Paper title="Next customer">
       <p class="aside">"Tap a product to start a sale."</p>
       if shift.latest_payment() is some(payment) and shift.last_paid is some(id) {

@@ -1,7 +1,10 @@
 import test_tabs { BrowserTab, open_tab }
 import ../rules/cash { Piece }
 import ../support/readings { advice, figures, holdings, pile, readout }
-import ../support/steps { click_each, close_till, count, flip_odd_money, offer, open_next_day, open_sample_till, open_till, press_main, sell }
+import ../support/steps {
+  click_each, close_till, count, flip_odd_money, offer, open_next_day, open_sample_till, open_till,
+  press_main, sell,
+}
 
 with test_tabs
 

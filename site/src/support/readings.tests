@@ -11,12 +11,12 @@ pub fn readout(tab: BrowserTab) -> Text { tab.texts(css(".readout")).join("") }
 
 pub fn lines(tab: BrowserTab) -> List<Text> { tab.texts(css(".line")) }
 
-// The counts under the drawer, from the $100 bills down to the pennies, apart from those that say 0.
+// The counts under the drawer, from the $100 bills down to the pennies. A 0 is left out.
 pub fn holdings(tab: BrowserTab) -> List<(Piece, Int)> {
   (pieces, counts) = (Piece.all.reversed(), tab.texts(css(".held")))
   expect counts.size == pieces.size
-  List.filled_by(pieces.size, at => (pieces[at], number_in(counts[at])))
-    .filter(((_, count)) => count != 0)
+  held = List.filled_by(pieces.size, at => (pieces[at], number_in(counts[at])))
+  held.filter(((_, count)) => count != 0)
 }
 
 // The stacks of loose money inside `within`, in the order that they're shown.

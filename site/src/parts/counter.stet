@@ -1,7 +1,7 @@
 // The drawer with a field under each compartment, for the opening and the closing count.
 import widgets/dialog
 import ../rules/cash { Cash, Piece }
-import ../rules/closing { mismatches }
+import ../rules/comparing { kinds_that_differ }
 import ../state/till
 import ./drawer { Drawer }
 import ./entries { Counts, largest_count }
@@ -11,7 +11,7 @@ pub view Counter(edit typed: Counts) {
   task follow_count {
     restart on till.count
 
-    for piece in mismatches(till.count, @typed.cash()) {
+    for piece in kinds_that_differ(till.count, @typed.cash()) {
       @typed.set(piece, till.count.count(piece))
     }
   }

@@ -2,7 +2,8 @@
 import icons { Icon }
 import locale
 import ../rules/cash { Cash }
-import ../rules/closing { Closing, day_difference, mismatches }
+import ../rules/closing { Closing, day_cents_over }
+import ../rules/comparing { cents_over, kinds_that_differ }
 import ../rules/sale { Sale }
 import ../rules/shift { Move, Shift }
 import ../rules/totals { Totals, items_sold, voided_lines }
@@ -28,7 +29,7 @@ pub view Report(day: Closing, has_other_closing: Bool) {
     if not @names.is_empty() {
       <p class="aside">"On the till: {@names}"</p>
     }
-    <Stamp cents_over={day.cents_over()}/>
+    <Stamp cents_over={day_cents_over(day.shift, day.counted)}/>
     <Sales shift={day.shift} totals={@totals}/>
     <Voids shift={day.shift}/>
     <UndonePayments sales={day.shift.sales}/>
@@ -109,8 +110,8 @@ pub view Stamp(cents_over: Int) {
 pub view Reconciliation(shift: Shift, counted: Cash) {
   <b><Figure label="Expected" cents={shift.expected_cents()}/></b>
   <b><Figure label="Counted" cents={counted.cents()}/></b>
-  <b><Figure label="Difference" cents={day_difference(shift, counted)}/></b>
-  for piece in mismatches(shift.drawer, counted) {
+  <b><Figure label="Difference" cents={day_cents_over(shift, counted)}/></b>
+  for piece in kinds_that_differ(shift.drawer, counted) {
     <small class="aside mismatch">
       "{piece.plural}: counted {counted.count(piece)}, expected {shift.drawer.count(piece)}"
     </small>
@@ -132,7 +133,7 @@ pub view Turns(shift: Shift, counted: Cash, is_uncounted: Bool = false) {
       if is_uncounted and turn.recounted_at is none {
         <p class="aside">"{label}: not counted yet"</p>
       } else {
-        <Figure label={label} cents={turn.cents_over()}/>
+        <Figure label={label} cents={cents_over(turn.held, turn.counted)}/>
         <KindsThatDiffer held={turn.held} counted={turn.counted}/>
       }
     </div>
@@ -140,7 +141,7 @@ pub view Turns(shift: Shift, counted: Cash, is_uncounted: Bool = false) {
 }
 
 pub view KindsThatDiffer(held: Cash, counted: Cash) {
-  for piece in mismatches(held, counted) {
+  for piece in kinds_that_differ(held, counted) {
     <small class="aside differs">
       "{piece.plural}: counted {counted.count(piece)} against {held.count(piece)}"
     </small>

@@ -43,9 +43,9 @@ fn describe(group: Group) -> Text {
   if group.is_voided { "{item} (void)" } else { item }
 }
 
-pub fn verdict(difference: Int) -> Text {
-  if difference == 0 { return "Balanced" }
-  if difference > 0 { "Over by {dollars(difference)}" } else { "Short by {dollars(-difference)}" }
+pub fn verdict(cents_over: Int) -> Text {
+  if cents_over == 0 { return "Balanced" }
+  if cents_over > 0 { "Over by {dollars(cents_over)}" } else { "Short by {dollars(-cents_over)}" }
 }
 
 expect [0, 5, -120, 123456].map(cents => dollars(cents))

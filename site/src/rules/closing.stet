@@ -1,6 +1,7 @@
 // The end of a day: a shift that can no longer change, and the cash that was counted.
 import json { Json }
-import ./cash { Cash, Piece }
+import ./cash { Cash }
+import ./comparing { cents_over }
 import ./sale { Sale, Void, voids_the_rest }
 import ./shift { Shift, cash_given, cash_taken, keeps_record }
 
@@ -55,39 +56,14 @@ spec fn closes_as(before: Sale, after: Sale, at: Moment) -> Bool {
     and voids_the_rest(before.lines, after.lines, Void { at, reason: :abandoned })
 }
 
-pub fn Closing.cents_over(self) -> Int {
-  spec expected = @shift.opening.cents()
-    + cash_taken(@shift.sales, @shift.moves)
-    - cash_given(@shift.sales, @shift.moves)
-  claim result == @counted.cents() - expected
-
-  day_difference(@shift, @counted)
-}
-
-// The whole day's difference, including what its recounts have already found.
-pub fn day_difference(shift: Shift, counted: Cash) -> Int {
+// How far a closing count is over the expected cash, including what recounts have already found.
+pub fn day_cents_over(shift: Shift, counted: Cash) -> Int {
+  spec expected = shift.opening.cents()
+    + cash_taken(shift.sales, shift.moves)
+    - cash_given(shift.sales, shift.moves)
+  claim result == counted.cents() - expected
   claim result == counted.cents() - shift.expected_cents()
 
-  shift.recounts.sum(recount => recount.cents_over()) + difference(shift.drawer, counted)
-}
-
-// It's positive when the drawer is over, and negative when it's short.
-pub fn difference(expected: Cash, counted: Cash) -> Int {
-  claim expected.cents() + result == counted.cents()
-
-  // Nobody is told that they're short when every piece is there, or that all's well when one has
-  // simply gone.
-  claim if counted.holds(expected) { result >= 0 }
-  claim if expected.holds(counted) and not counted.holds(expected) { result < 0 }
-
-  counted.cents() - expected.cents()
-}
-
-// The kinds to count again. There may be some even when the totals agree.
-pub fn mismatches(expected: Cash, counted: Cash) -> List<Piece> {
-  claim every piece: Piece {
-    result.has(piece) == (expected.count(piece) != counted.count(piece))
-  }
-
-  Piece.all.reversed().filter(piece => expected.count(piece) != counted.count(piece))
+  shift.recounts.sum(recount => cents_over(recount.held, recount.counted))
+    + cents_over(shift.drawer, counted)
 }

@@ -42,15 +42,10 @@ test "closing voids a parked sale, and keeps the earlier voids" {
     == ["Bun removed", "Soup refunded", "Pie abandoned"]
 }
 
-test "a count can have the right total and the wrong pieces" {
-  (expected, counted) = (Cash.of([(:one, 1), (:dime, 2)]), Cash.of([(:quarter, 4), (:dime, 2)]))
-  expect difference(expected, counted) == 0 and mismatches(expected, counted) == [:one, :quarter]
-  expect difference(expected, Cash.empty()) == -120
-}
-
 test "a loss that a recount found is still in the day's difference" {
   var shift = busy_shift()
   counted = Cash.of([(:five, 3)])
   shift.recount(Recount { at: noon, held: shift.drawer, counted, successor: "" })
-  expect Closing(shift, counted, noon).cents_over() == -100
+  day = Closing(shift, counted, noon)
+  expect day_cents_over(day.shift, day.counted) == -100
 }

@@ -4,7 +4,7 @@ import ./advice { advise, could_replace }
 import ./books { Books }
 import ./cash { Cash, Piece }
 import ./change { OddMoney, is_as_good }
-import ./closing { difference }
+import ./comparing { cents_over }
 import ./refund { plan_refund }
 import ./sale { Payment }
 import ./shift { Recount, Shift }
@@ -133,5 +133,5 @@ pub fn late_customer_is_noticed(before: Books, id: Size, payment: Payment) -> Bo
 
   books.change_shift((edit shift) => shift.pay(id, payment)) catch _ { return true }
   :open(later) = books.stage else return false
-  books.is_count_stale() or difference(later.drawer, books.count) == 0
+  books.is_count_stale() or cents_over(later.drawer, books.count) == 0
 }

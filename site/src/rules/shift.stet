@@ -2,6 +2,7 @@
 // books.stet rules out swapping it for another. A saved Shift has to add up as it's read.
 import json { Json }
 import ./cash { Cash, Piece }
+import ./comparing { cents_over }
 import ./sale { Line, Payment, Price, Sale, Undone, Void, keeps_lines, voids_the_rest }
 
 pub table Refusal | message: Str {
@@ -21,8 +22,6 @@ pub data Move { at: Moment, taken: Cash, given: Cash, note: Text }
 // took over, and is empty if nobody did.
 pub data Recount { at: Moment, held: Cash, counted: Cash, successor: Text }
 
-pub fn Recount.cents_over(self) -> Int { @counted.cents() - @held.cents() }
-
 pub type Shift {
   pub readonly opened_at: Moment,
   // The one who opened the till.
@@ -41,7 +40,7 @@ pub type Shift {
 }
   // Apart from what recounts found, the till holds the opening count, plus cash taken, minus cash
   // given back.
-  claim @drawer.cents() - @recounts.sum(recount => recount.cents_over())
+  claim @drawer.cents() - @recounts.sum(recount => cents_over(recount.held, recount.counted))
     == @opening.cents() + cash_taken(@sales, @moves) - cash_given(@sales, @moves)
 
   // The same goes for each kind of bill and coin.
@@ -148,7 +147,7 @@ pub fn Shift.new(opened_at: Moment, volunteer: Str, take opening: Cash) -> Shift
 pub fn Shift.expected_cents(self) -> Int {
   claim result == @opening.cents() + cash_taken(@sales, @moves) - cash_given(@sales, @moves)
 
-  @drawer.cents() - @recounts.sum(recount => recount.cents_over())
+  @drawer.cents() - @recounts.sum(recount => cents_over(recount.held, recount.counted))
 }
 
 pub fn Shift.is_unfinished(self, id: Size) -> Bool {

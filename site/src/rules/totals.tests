@@ -3,7 +3,7 @@ import json
 import ../support/samples { noon, pile_of }
 import ./cash { Cash, Piece }
 import ./change { OddMoney }
-import ./closing { Closing }
+import ./closing { Closing, day_cents_over }
 import ./refund { plan_refund }
 import ./shift { Move, Recount }
 import ./tender { Tender }
@@ -118,7 +118,7 @@ test "at closing, every piece and every line is accounted for" (
   expect day.shift.drawer == day.counted and totals.card == model.card
   expect sold.sum(group => group.quantity) + voided_lines(day.shift).size == model.lines
   expect sold.sum(group => group.cents()) == totals.sold
-  expect day.cents_over() == model.over
+  expect day_cents_over(day.shift, day.counted) == model.over
   expect day.shift.sales.sum(sale => sale.undone.size) == model.undone
   expect json.try_decode<Closing>(json.encode(day)) == day
 }

@@ -1,12 +1,10 @@
 // Who was on the till when. Each count ends a turn, whether or not anyone takes over.
 import ./cash { Cash }
-import ./closing { difference }
+import ./comparing { cents_over }
 import ./shift { Recount, Shift, cash_given, cash_taken }
 
 // `recounted_at` is none for the last turn, which ends with the closing count.
 pub data Turn { volunteer: Text, held: Cash, counted: Cash, recounted_at: Moment? }
-
-pub fn Turn.cents_over(self) -> Int { difference(@held, @counted) }
 
 // The last one who was named, once these recounts had been recorded.
 spec fn on_the_till(opener: Text, recounts: [Recount]) -> Text {
@@ -42,7 +40,7 @@ pub fn turns(shift: Shift, closing_count: Cash) -> List<Turn> {
   spec expected = shift.opening.cents()
     + cash_taken(shift.sales, shift.moves)
     - cash_given(shift.sales, shift.moves)
-  claim result.sum(turn => turn.cents_over()) == closing_count.cents() - expected
+  claim result.sum(turn => cents_over(turn.held, turn.counted)) == closing_count.cents() - expected
 
   var found = List<Turn>(), volunteer = copy shift.volunteer
   for recount in shift.recounts {

@@ -13,7 +13,8 @@ fn handed_over(opener: Str, successors: [Str]) -> Shift {
 
 test "turns are in the order recorded, each with whoever was on the till up to its count" {
   shift = handed_over("", ["Bo", "", "Cy"])
-  expect turns(shift, Cash.empty()).map(turn => "{turn.volunteer}:{turn.cents_over()}")
+  expect turns(shift, Cash.empty())
+      .map(turn => "{turn.volunteer}:{cents_over(turn.held, turn.counted)}")
     == [":0", "Bo:10", "Bo:10", "Cy:-20"]
 }
 

@@ -6,7 +6,7 @@ import ../parts/paper { Figure, Paper }
 import ../parts/report { Reconciliation, Stamp, Turns }
 import ../parts/words { verdict }
 import ../rules/cash { Cash }
-import ../rules/closing { day_difference }
+import ../rules/closing { day_cents_over }
 import ../rules/shift { Shift }
 import ../state/screen
 import ../state/till
@@ -18,7 +18,7 @@ action close(take shift: Shift, take counted: Cash) {
 
   warning = if till.is_count_stale { "{stale_warning} " } else { "" }
   detail =
-    "{verdict(day_difference(shift, counted))}. {warning}A day that's closed can't be changed."
+    "{verdict(day_cents_over(shift, counted))}. {warning}A day that's closed can't be changed."
   if await dialog.confirm(
     "Close the till?",
     detail: detail,
@@ -55,7 +55,7 @@ pub view ClosingUp(shift: Shift) {
       <b><Figure label="Expected" cents={shift.expected_cents()}/></b>
       <p class="aside">"Nothing is counted yet."</p>
     } else {
-      <Stamp cents_over={day_difference(shift, till.count)}/>
+      <Stamp cents_over={day_cents_over(shift, till.count)}/>
       <Reconciliation shift={shift} counted={till.count}/>
     }
     <Turns

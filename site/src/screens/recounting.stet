@@ -9,7 +9,7 @@ import ../parts/paper { Figure, Paper }
 import ../parts/report { KindsThatDiffer, Stamp }
 import ../parts/words { dollars, verdict }
 import ../rules/cash { Cash, Piece }
-import ../rules/closing { difference }
+import ../rules/comparing { cents_over }
 import ../rules/shift { Recount, Refusal }
 import ../state/till
 import ./odd_money { OddMoneySwitch }
@@ -64,7 +64,7 @@ action record(take start: Start, take counted: Cash, take name: Text) {
   skip if running
 
   found =
-    "{verdict(difference(start.held, counted))}. The till will hold {dollars(counted.cents())}."
+    "{verdict(cents_over(start.held, counted))}. The till will hold {dollars(counted.cents())}."
   handover = if name.is_empty() { "The same volunteer stays on." } else { "{name} takes over." }
   if await dialog.confirm(
     "Record this recount?",
@@ -102,10 +102,10 @@ pub view Recounting(held: Cash, children: view()) {
   </div>
   <Paper title="This recount" objection={@objection}>
     <label>"Who's taking over? (optional)" <input maxlength="40" value={edit @successor}/></label>
-    <Stamp cents_over={difference(held, @counted)}/>
+    <Stamp cents_over={cents_over(held, @counted)}/>
     <b><Figure label="The till holds" cents={held.cents()}/></b>
     <b><Figure label="Counted" cents={@counted.cents()}/></b>
-    <b><Figure label="Difference" cents={difference(held, @counted)}/></b>
+    <b><Figure label="Difference" cents={cents_over(held, @counted)}/></b>
     <KindsThatDiffer held={held} counted={@counted}/>
     view buttons() {
       <button
@@ -121,6 +121,6 @@ pub view Recounting(held: Cash, children: view()) {
 
 pub view LastRecount(recount: Recount) {
   <p class="aside">
-    "Recounted at {locale.moment_time(recount.at)}: {verdict(recount.cents_over())}"
+    "Recounted at {locale.moment_time(recount.at)}: {verdict(cents_over(recount.held, recount.counted))}"
   </p>
 }

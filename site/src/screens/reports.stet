@@ -5,7 +5,7 @@ import extra/data_table
 import ../parts/paper { Paper }
 import ../parts/report { Report, overlap_mark }
 import ../parts/words { dollars, verdict, volunteer_names }
-import ../rules/closing { Closing }
+import ../rules/closing { Closing, day_cents_over }
 import ../rules/filing { has_other_closing }
 import ../rules/totals { Totals }
 import ../state/archive
@@ -20,7 +20,7 @@ fn row_for(id: Str, day: Closing) -> Row {
     opened_at: day.shift.opened_at,
     volunteers: volunteer_names(day.shift),
     sold: Totals.of(day.shift).sold,
-    cents_over: day.cents_over(),
+    cents_over: day_cents_over(day.shift, day.counted),
   }
 }
 

@@ -1,15 +1,14 @@
 // The report that's printed at closing.
 import icons { Icon }
 import locale
-import ../rules/cash { Cash }
 import ../rules/closing { Closing, day_cents_over }
-import ../rules/comparing { cents_over, kinds_that_differ }
 import ../rules/sale { Sale }
-import ../rules/shift { Move, Shift }
+import ../rules/shift { Shift }
 import ../rules/totals { Totals, items_sold, voided_lines }
-import ../rules/turns { turns }
+import ./differences { Reconciliation, Stamp, Turns }
+import ./moves { Moves }
 import ./paper { Figure, Paper }
-import ./words { dollars, verdict, volunteer_names }
+import ./words { volunteer_names }
 
 pub const overlap_mark = "Closed more than once"
 
@@ -87,63 +86,5 @@ view UndonePayments(sales: [Sale]) {
         <small class="aside">"Undone at {locale.moment_time(undone.at)}"</small>
       </div>
     }
-  }
-}
-
-pub view Moves(moves: [Move]) {
-  if not moves.is_empty() { <h3>"Moved without a sale"</h3> }
-  for i, move in moves key i {
-    <Figure
-      label="{locale.moment_time(move.at)} {move.note}"
-      cents={move.taken.cents() - move.given.cents()}
-    />
-    <small class="aside">
-      "{dollars(move.taken.cents())} in, {dollars(move.given.cents())} out"
-    </small>
-  }
-}
-
-pub view Stamp(cents_over: Int) {
-  <p class="verdict" class.balanced={cents_over == 0}>{verdict(cents_over)}</p>
-}
-
-pub view Reconciliation(shift: Shift, counted: Cash) {
-  <b><Figure label="Expected" cents={shift.expected_cents()}/></b>
-  <b><Figure label="Counted" cents={counted.cents()}/></b>
-  <b><Figure label="Difference" cents={day_cents_over(shift, counted)}/></b>
-  for piece in kinds_that_differ(shift.drawer, counted) {
-    <small class="aside mismatch">
-      "{piece.plural}: counted {counted.count(piece)}, expected {shift.drawer.count(piece)}"
-    </small>
-  }
-}
-
-// While `is_uncounted`, the closing gets no difference, which would be the whole drawer.
-pub view Turns(shift: Shift, counted: Cash, is_uncounted: Bool = false) {
-  if shift.recounts.is_empty() { return }
-  <h3>"Counts"</h3>
-  for i, turn in turns(shift, counted) key i {
-    title = if turn.recounted_at is some(at) {
-      "Recount at {locale.moment_time(at)}"
-    } else {
-      "Closing"
-    }
-    label = if turn.volunteer.is_empty() { title } else { "{turn.volunteer} · {title}" }
-    <div class="turn">
-      if is_uncounted and turn.recounted_at is none {
-        <p class="aside">"{label}: not counted yet"</p>
-      } else {
-        <Figure label={label} cents={cents_over(turn.held, turn.counted)}/>
-        <KindsThatDiffer held={turn.held} counted={turn.counted}/>
-      }
-    </div>
-  }
-}
-
-pub view KindsThatDiffer(held: Cash, counted: Cash) {
-  for piece in kinds_that_differ(held, counted) {
-    <small class="aside differs">
-      "{piece.plural}: counted {counted.count(piece)} against {held.count(piece)}"
-    </small>
   }
 }

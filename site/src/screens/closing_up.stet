@@ -1,9 +1,9 @@
 // The end of the day, when the drawer is counted again.
 import widgets/dialog
 import ../parts/counter { ClearCount, Counter }
+import ../parts/differences { Reconciliation, Stamp, Turns }
 import ../parts/entries { Counts, objection_to_counts }
 import ../parts/paper { Figure, Paper }
-import ../parts/report { Reconciliation, Stamp, Turns }
 import ../parts/words { verdict }
 import ../rules/cash { Cash }
 import ../rules/closing { day_cents_over }

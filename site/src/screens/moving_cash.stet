@@ -4,9 +4,9 @@ import unicode
 import ../parts/counter { CountField }
 import ../parts/drawer { Drawer }
 import ../parts/entries { Counts, objection_to_counts }
+import ../parts/moves { Moves }
 import ../parts/paper { Figure, Paper }
 import ../parts/pieces { Pile }
-import ../parts/report { Moves }
 import ../parts/words { too_few }
 import ../rules/shift { Shift }
 import ../state/till

@@ -3,10 +3,10 @@ import locale
 import unicode
 import widgets/dialog
 import ../parts/counter { CountField }
+import ../parts/differences { KindsThatDiffer, Stamp }
 import ../parts/drawer { Drawer }
 import ../parts/entries { Counts, objection_to_counts }
 import ../parts/paper { Figure, Paper }
-import ../parts/report { KindsThatDiffer, Stamp }
 import ../parts/words { dollars, verdict }
 import ../rules/cash { Cash, Piece }
 import ../rules/comparing { cents_over }

@@ -52,7 +52,7 @@ view Station() {
   match screen.shown {
     :opening => <Opening/>
     :selling => if till.stage is :open(shift) { <Selling shift={shift}/> }
-    :moving_cash => if till.stage is :open(shift) { <DrawerJobs shift={shift}/> }
+    :drawer => if till.stage is :open(shift) { <DrawerJobs shift={shift}/> }
     :journal => if till.stage is :open(shift) { <Journal shift={shift}/> }
     :closing_up => if till.stage is :open(shift) { <ClosingUp shift={shift}/> }
     :products => <Products/>

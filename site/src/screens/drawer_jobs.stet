@@ -1,4 +1,5 @@
-// The Drawer screen, which has the two sides of a move, and a recount.
+// The Drawer screen, which has the two sides of a move, and a recount. It alone decides which
+// shows.
 import ../rules/shift { Shift }
 import ./moving_cash { MovingCash }
 import ./recounting { Recounting }
@@ -9,26 +10,35 @@ table Job  | label: Str {
   recount  | "Recount"
 }
 
+// This outlasts a visit to another screen, and the side of a move doesn't.
+var is_recount_chosen = false
+
 pub view DrawerJobs(shift: Shift) {
-  var side = if moving_cash.coming_out.is_empty() { Job.put_in } else { Job.take_out }
+  var is_taking_out = not moving_cash.coming_out.is_empty()
 
-  fn choose(job: Job) {
-    if job is :recount {
-      recounting.show()
-    } else {
-      recounting.hide()
-      @side = job
-    }
-
-    // The buttons are drawn afresh between a move and a recount.
-    Window.focus("job-{job.name}")
+  // Once a recount is over, Drawer goes back to the move.
+  live job: Job = if @is_recount_chosen and recounting.is_under_way {
+    :recount
+  } else if @is_taking_out {
+    :take_out
+  } else {
+    :put_in
   }
 
-  if recounting.is_shown {
-    <Recounting held={shift.drawer}><Jobs chosen={:recount} on.choose={choose(value)}/></Recounting>
-  } else {
-    <MovingCash shift={shift} is_taking_out={@side is :take_out}>
-      <Jobs chosen={@side} on.choose={choose(value)}/>
+  fn choose(next: Job) {
+    @is_recount_chosen = next is :recount
+    if next is :recount { recounting.begin_or_resume() } else { @is_taking_out = next is :take_out }
+
+    // The buttons are drawn afresh between a move and a recount.
+    Window.focus("job-{next.name}")
+  }
+
+  match @job {
+    :recount => <Recounting held={shift.drawer}>
+      <Jobs chosen={@job} on.choose={choose(value)}/>
+    </Recounting>
+    :put_in | :take_out => <MovingCash shift={shift} is_taking_out={@job is :take_out}>
+      <Jobs chosen={@job} on.choose={choose(value)}/>
     </MovingCash>
   }
 }

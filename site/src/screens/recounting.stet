@@ -23,8 +23,7 @@ var typed = Counts {}
 var successor = ""
 var has_started_over = false
 
-// Whether Drawer shows the recount, and not a move.
-pub var is_shown = false
+pub live is_under_way = @begun_from is not none
 
 live till_now: Start? = if till.stage is :open(shift) {
   Start { opened_at: shift.opened_at, held: shift.drawer }
@@ -32,12 +31,9 @@ live till_now: Start? = if till.stage is :open(shift) {
   none
 }
 
-pub fn show() {
-  if @begun_from is none { begin(@till_now else return) }
-  @is_shown = true
+pub fn begin_or_resume() {
+  if not @is_under_way { begin(@till_now else return) }
 }
-
-pub fn hide() { @is_shown = false }
 
 fn begin(take start: Start) {
   for piece in Piece.all { @typed.set(piece, start.held.count(piece)) }
@@ -45,11 +41,11 @@ fn begin(take start: Start) {
 }
 
 fn finish() {
-  (@begun_from, @successor, @has_started_over, @is_shown) = (none, "", false, false)
+  (@begun_from, @successor, @has_started_over) = (none, "", false)
 }
 
 task start_over_if_interrupted {
-  run while @begun_from is not none and @begun_from != @till_now
+  run while @is_under_way and @begun_from != @till_now
 
   record.stop()
   if @till_now is some(start) and start.opened_at == @begun_from?.opened_at {

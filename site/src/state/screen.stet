@@ -4,7 +4,7 @@ import ./till
 pub table Screen | title: Str | when_open: Bool | when_closed: Bool {
   opening        | "Open"     | false           | true
   selling        | "Sell"     | true            | false
-  moving_cash    | "Drawer"   | true            | false
+  drawer         | "Drawer"   | true            | false
   journal        | "Journal"  | true            | false
   products       | "Products" | true            | true
   reports        | "Reports"  | true            | true

@@ -1,5 +1,4 @@
-// The Drawer screen, which has the two sides of a move, and a recount. It alone decides which
-// shows.
+// The Drawer screen. Only this file decides whether it shows a side of a move, or a recount.
 import ../rules/shift { Shift }
 import ./moving_cash { MovingCash }
 import ./recounting { Recounting }
@@ -33,11 +32,10 @@ pub view DrawerJobs(shift: Shift) {
     Window.focus("job-{next.name}")
   }
 
-  match @job {
-    :recount => <Recounting held={shift.drawer}>
-      <Jobs chosen={@job} on.choose={choose(value)}/>
-    </Recounting>
-    :put_in | :take_out => <MovingCash shift={shift} is_taking_out={@job is :take_out}>
+  if @job is :recount {
+    <Recounting held={shift.drawer}><Jobs chosen={@job} on.choose={choose(value)}/></Recounting>
+  } else {
+    <MovingCash shift={shift} is_taking_out={@is_taking_out}>
       <Jobs chosen={@job} on.choose={choose(value)}/>
     </MovingCash>
   }

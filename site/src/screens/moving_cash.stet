@@ -2,7 +2,6 @@
 import locale
 import unicode
 import ../parts/counter { CountField }
-import ../parts/drawer { Drawer }
 import ../parts/entries { Counts, objection_to_counts }
 import ../parts/moves { Moves }
 import ../parts/paper { Figure, Paper }
@@ -10,7 +9,7 @@ import ../parts/pieces { Pile }
 import ../parts/words { too_few }
 import ../rules/shift { Shift }
 import ../state/till
-import ./odd_money { OddMoneySwitch }
+import ./drawer_work { DrawerWork }
 import ./recounting { LastRecount }
 
 // A move that's half entered outlasts a visit to another screen, but not the day.
@@ -48,26 +47,22 @@ pub view MovingCash(shift: Shift, is_taking_out: Bool, children: view()) {
     if till.move_cash(@going_in, @coming_out, unicode.trim(@note)) { clear() }
   }
 
-  <div class="work">
-    <header>
-      <hgroup>
-        <h1>"Move money without a sale"</h1>
-        <p>"Top up coins, or pay for supplies. To break a bill, use both sides."</p>
-      </hgroup>
-      children()
-    </header>
-    <OddMoneySwitch/>
-    <Drawer cash={@filled} lit={@coming_out} is_large={true}>
-      view under(piece) {
-        <small>"Holds " <b class="held">"{shift.drawer.count(piece)}"</b></small>
-        if is_taking_out {
-          <CountField piece={piece} typed={edit @typed_out}/>
-        } else {
-          <CountField piece={piece} typed={edit @typed_in}/>
-        }
+  <DrawerWork
+    title="Move money without a sale"
+    hint="Top up coins, or pay for supplies. To break a bill, use both sides."
+    held={shift.drawer}
+    cash={@filled}
+    lit={@coming_out}
+  >
+    view jobs() { children() }
+    view field(piece) {
+      if is_taking_out {
+        <CountField piece={piece} typed={edit @typed_out}/>
+      } else {
+        <CountField piece={piece} typed={edit @typed_in}/>
       }
-    </Drawer>
-  </div>
+    }
+  </DrawerWork>
   <Paper title="No sale" objection={@objection}>
     <Figure label="Going in" cents={@going_in.cents()} is_total={true}/>
     <Pile cash={@going_in}/>

@@ -4,7 +4,6 @@ import unicode
 import widgets/dialog
 import ../parts/counter { CountField }
 import ../parts/differences { KindsThatDiffer, Stamp }
-import ../parts/drawer { Drawer }
 import ../parts/entries { Counts, objection_to_counts }
 import ../parts/paper { Figure, Paper }
 import ../parts/words { dollars, verdict }
@@ -12,7 +11,7 @@ import ../rules/cash { Cash, Piece }
 import ../rules/comparing { cents_over }
 import ../rules/shift { Recount, Refusal }
 import ../state/till
-import ./odd_money { OddMoneySwitch }
+import ./drawer_work { DrawerWork }
 
 // A day is known by its opening time.
 data Start { opened_at: Moment, held: Cash }
@@ -77,25 +76,20 @@ pub view Recounting(held: Cash, children: view()) {
   live counted = @typed.cash()
   live objection = objection_to_counts(@typed.mistyped())
 
-  <div class="work">
-    <header>
-      <hgroup>
-        <h1>"Recount the drawer"</h1>
-        <p>"Correct any counts. Leave out money from an unfinished payment."</p>
-      </hgroup>
-      children()
-    </header>
-    <OddMoneySwitch/>
-    if @has_started_over {
-      <p class="alert warning" role="alert">{Refusal.drawer_changed.message}</p>
-    }
-    <Drawer cash={@counted} is_large={true}>
-      view under(piece) {
-        <small>"Holds " <b class="held">"{held.count(piece)}"</b></small>
-        <CountField piece={piece} typed={edit @typed}/>
+  <DrawerWork
+    title="Recount the drawer"
+    hint="Correct any counts. Leave out money from an unfinished payment."
+    held={held}
+    cash={@counted}
+  >
+    view jobs() { children() }
+    view notice() {
+      if @has_started_over {
+        <p class="alert warning" role="alert">{Refusal.drawer_changed.message}</p>
       }
-    </Drawer>
-  </div>
+    }
+    view field(piece) { <CountField piece={piece} typed={edit @typed}/> }
+  </DrawerWork>
   <Paper title="This recount" objection={@objection}>
     <label>"Who's taking over? (optional)" <input maxlength="40" value={edit @successor}/></label>
     <Stamp cents_over={cents_over(held, @counted)}/>

@@ -1,4 +1,13 @@
-// What to suggest when change is awkward, or can't be made at all.
+// What to suggest when change is awkward, or can't be made at all. It takes two steps:
+// - `suggest` finds a Suggestion: a handful to ask for, and all that would then be given back. That
+//   may include the customer's own money. A refund uses it as it is.
+// - `advise` turns that into Advice for someone who's paying, whose own money is handed back and
+//   isn't called change.
+// For an Apple at 70¢ and a $10 bill, one Suggestion is "add $1, and get $10.30". As Advice, that's
+// "give $1 instead of the $10, and get 30¢".
+//
+// Throughout, `drawer` leaves out what the customer has `handed` over, and `filled` is the two
+// together. `usual` is the change that the till gives without advice, if it can give any.
 import ./cash { Cash, Piece, kinds }
 import ./change { OddMoney, choose_change, make_change }
 
@@ -27,30 +36,29 @@ fn every_handful() -> List<Cash> {
 // If the customer adds `extra`, they get `change` back.
 pub data Suggestion { extra: Cash, change: Cash }
 
-// It's a fair trade that `source` can make, and fewer pieces cross the counter than in `plain`, the
+// It's a fair trade that `source` can make, and fewer pieces cross the counter than in `usual`, the
 // change without it. So if there's no such change, any fair trade helps.
-spec fn helps(source: Cash, owed: Int, plain: Cash?, extra: Cash, change: Cash) -> Bool {
+spec fn helps(source: Cash, owed: Int, usual: Cash?, extra: Cash, change: Cash) -> Bool {
   source.holds(change)
     and change.cents() == owed + extra.cents()
-    and if plain is some(usual) { extra.size() + change.size() < usual.size() } else { true }
+    and if usual is some(pieces) { extra.size() + change.size() < pieces.size() } else { true }
 }
 
-pub spec fn nothing_helps(source: Cash, owed: Int, plain: Cash?) -> Bool {
+pub spec fn nothing_helps(source: Cash, owed: Int, usual: Cash?) -> Bool {
   every extra in handfuls {
-    every change: Cash { not helps(source, owed, plain, extra, change) }
+    every change: Cash { not helps(source, owed, usual, extra, change) }
   }
 }
 
-// `drawer` doesn't include what the customer has handed over.
 pub fn suggest(drawer: Cash, handed: Cash, owed: Int, odd_money: OddMoney) -> Suggestion? {
-  spec all = drawer.plus(handed)
-  spec shown = choose_change(all, owed, odd_money)
-  spec is_passed_over = odd_money is :kept and shown?.is_ordinary() == true
+  spec filled = drawer.plus(handed)
+  spec usual = choose_change(filled, owed, odd_money)
+  spec is_passed_over = odd_money is :kept and usual?.is_ordinary() == true
 
-  claim if result is some(found) { helps(all, owed, shown, found.extra, found.change) }
+  claim if result is some(found) { helps(filled, owed, usual, found.extra, found.change) }
   claim if result is some(found) { handfuls.has(found.extra) }
-  claim if result is none and (odd_money is :given or shown is none) {
-    nothing_helps(all, owed, shown)
+  claim if result is none and (odd_money is :given or usual is none) {
+    nothing_helps(filled, owed, usual)
   }
 
   // Nobody is asked for a kind of piece only to be given it back.
@@ -58,7 +66,7 @@ pub fn suggest(drawer: Cash, handed: Cash, owed: Int, odd_money: OddMoney) -> Su
 
   // While odd money is kept, a suggestion does without it whenever one can help that way.
   claim if odd_money is :kept and result?.change.is_ordinary() != true {
-    nothing_helps(all.ordinary(), owed, shown)
+    nothing_helps(filled.ordinary(), owed, usual)
   }
 
   // Nor does one bring it into change that had none.
@@ -70,49 +78,63 @@ pub fn suggest(drawer: Cash, handed: Cash, owed: Int, odd_money: OddMoney) -> Su
       or needs_odd_money(drawer, handed, found.extra, owed)
   }
 
-  filled = drawer.plus(handed)
-  plain = choose_change(filled, owed, odd_money)
-  if odd_money is :given { return search(filled, owed, plain) }
-  if search(filled.ordinary(), owed, plain) is some(found) { return found }
-  if plain?.is_ordinary() == true { return none }
+  search_in_order(drawer, handed, owed, odd_money)
+}
 
-  // The other kinds won't do. The customer's own odd money goes back before any of the drawer's.
+fn search_in_order(drawer: Cash, handed: Cash, owed: Int, odd_money: OddMoney) -> Suggestion? {
+  filled = drawer.plus(handed)
+  usual = choose_change(filled, owed, odd_money)
+
+  // Unless odd money is kept, any piece is as good as another, so one search does.
+  if odd_money is :given { return search(filled, owed, usual) }
+
+  // Otherwise there are three, each with more odd money to draw on. The first has none, and wins
+  // even if it takes a larger handful.
+  if search(filled.ordinary(), owed, usual) is some(found) { return found }
+
+  // Saving pieces is no reason to bring odd money into change that has none.
+  if usual?.is_ordinary() == true { return none }
+
+  // The second has the customer's own, since handing that back costs the drawer nothing.
   with_theirs = drawer.ordinary().plus(handed)
-  if search(with_theirs, owed, plain) is some(found) { return found }
+  if search(with_theirs, owed, usual) is some(found) { return found }
+
+  // The last has the drawer's too. It leaves out any handful that would let `with_theirs` make the
+  // change, since the till would then give that, perhaps in more pieces than the customer was told.
+  // Where there's no usual change, the second search has shown that there's no such handful.
   prove every at in 0..handfuls.size {
     every change: Cash {
-      if plain is none { not is_paid_with(with_theirs, handfuls[at], owed, change) }
+      if usual is none { not is_paid_with(with_theirs, handfuls[at], owed, change) }
     }
   } by {
-    if plain is none { none_can_pay(with_theirs, owed, at, change) }
+    if usual is none { none_can_pay(with_theirs, owed, at, change) }
   }
 
-  search(filled, owed, plain, preferred: with_theirs)
+  search(filled, owed, usual, preferred: with_theirs)
 }
 
 // Asks for as few pieces as will help, and among those, for the ones that leave the least change.
-// It leaves out a handful with which `preferred` could make the change, since the till would then
-// give that instead, perhaps in more pieces than the customer was told.
-fn search(source: Cash, owed: Int, plain: Cash?, preferred: Cash? = none) -> Suggestion? {
-  proved require is_unbeaten(plain, source, owed)
+// The change comes from `source`. It skips a handful with which `preferred` could make the change.
+fn search(source: Cash, owed: Int, usual: Cash?, preferred: Cash? = none) -> Suggestion? {
+  proved require is_unbeaten(usual, source, owed)
   claim if result is some(found) {
-    helps(source, owed, plain, found.extra, found.change)
+    helps(source, owed, usual, found.extra, found.change)
       and handfuls.has(found.extra)
       and share_no_kind(found.extra, found.change)
       and falls_short(preferred, found.extra, owed)
   }
 
   claim if result is none {
-    every extra in handfuls { is_of_no_use(source, owed, plain, preferred, extra) }
+    every extra in handfuls { is_of_no_use(source, owed, usual, preferred, extra) }
   }
 
   var best: Suggestion? = none
   for at, extra in handfuls {
     invariant if best is some(found) {
-      no_fewer_help(source, owed, plain, preferred, at, found.extra.size())
+      no_fewer_help(source, owed, usual, preferred, at, found.extra.size())
     } else {
       every tried in 0..at {
-        is_of_no_use(source, owed, plain, preferred, handfuls[tried])
+        is_of_no_use(source, owed, usual, preferred, handfuls[tried])
       }
     }
 
@@ -122,14 +144,14 @@ fn search(source: Cash, owed: Int, plain: Cash?, preferred: Cash? = none) -> Sug
 
     if best is some(found) and extra.size() > found.extra.size() { break }
     change = make_change(source, owed + extra.cents()) else continue
-    if plain is some(usual) and extra.size() + change.size() >= usual.size() { continue }
+    if usual is some(pieces) and extra.size() + change.size() >= pieces.size() { continue }
     if best is some(found) and change.size() >= found.change.size() { continue }
     if preferred is some(cash) and make_change(cash.plus(extra), change.cents()) is not none {
       continue
     }
 
     prove every piece: Piece { extra.count(piece) == 0 or change.count(piece) == 0 } by {
-      is_not_on_both_sides(source, owed, plain, preferred, at, change, piece)
+      is_not_on_both_sides(source, owed, usual, preferred, at, change, piece)
     }
 
     best = Suggestion { extra, change }
@@ -142,8 +164,6 @@ fn search(source: Cash, owed: Int, plain: Cash?, preferred: Cash? = none) -> Sug
 // over `paying` in all, and get `change`.
 pub data Advice { extra: Cash, handed_back: Cash, paying: Cash, change: Cash }
 
-// A suggestion as it's put to a customer, whose own money is handed back and isn't called change.
-// `drawer` doesn't include what they've handed over.
 pub fn advise(drawer: Cash, handed: Cash, owed: Int, odd_money: OddMoney) -> Advice? {
   spec suggested = suggest(drawer, handed, owed, odd_money)
 

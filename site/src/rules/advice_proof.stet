@@ -1,5 +1,11 @@
-// Why a suggestion never asks for a kind of piece that's in its own change: one fewer of that kind
-// on each side would help too, and smaller handfuls are tried first.
+// The terms that advice.stet's claims use, and the three arguments that their proofs need.
+// - A suggestion never asks for a kind of piece that's in its own change. One fewer of that kind on
+//   each side would help too, and smaller handfuls are tried first (`is_not_on_both_sides`).
+// - The last search skips no handful that would make change possible. If the search before it found
+//   none, then none would let its money make the change either (`none_can_pay`).
+// - Advice names odd money only if the change needs it. Any other way, joined to what's handed
+//   back, would have spared the drawer's odd money in the suggestion too (`joined`, used in
+//   `advise`).
 part of advice
 
 // The build tests this as it makes the list.
@@ -62,11 +68,11 @@ spec fn share_no_kind(extra: Cash, change: Cash) -> Bool {
   every piece: Piece { extra.count(piece) == 0 or change.count(piece) == 0 }
 }
 
-// No way that `source` can pay what's owed takes fewer pieces than `plain`.
-spec fn is_unbeaten(plain: Cash?, source: Cash, owed: Int) -> Bool {
+// No way that `source` can pay what's owed takes fewer pieces than `usual`.
+spec fn is_unbeaten(usual: Cash?, source: Cash, owed: Int) -> Bool {
   every other: Cash {
     if source.holds(other) and other.cents() == owed {
-      plain is some(usual) and usual.size() <= other.size()
+      usual is some(pieces) and pieces.size() <= other.size()
     }
   }
 }
@@ -126,37 +132,37 @@ pub spec fn could_replace(other: Cash, drawer: Cash, told: Advice) -> Bool {
   }
 }
 
-spec fn is_of_no_use(source: Cash, owed: Int, plain: Cash?, preferred: Cash?, extra: Cash) -> Bool {
+spec fn is_of_no_use(source: Cash, owed: Int, usual: Cash?, preferred: Cash?, extra: Cash) -> Bool {
   not cannot_pay(preferred, extra, owed)
-    or every change: Cash { not helps(source, owed, plain, extra, change) }
+    or every change: Cash { not helps(source, owed, usual, extra, change) }
 }
 
 // Of the handfuls before `at`, none with fewer pieces than `size` is of use.
 spec fn no_fewer_help(
   source: Cash,
   owed: Int,
-  plain: Cash?,
+  usual: Cash?,
   preferred: Cash?,
   at: Int,
   size: Int,
 ) -> Bool {
   every tried, extra in handfuls {
-    if tried < at and extra.size() < size { is_of_no_use(source, owed, plain, preferred, extra) }
+    if tried < at and extra.size() < size { is_of_no_use(source, owed, usual, preferred, extra) }
   }
 }
 
 proof fn is_not_on_both_sides(
   source: Cash,
   owed: Int,
-  plain: Cash?,
+  usual: Cash?,
   preferred: Cash?,
   at: Size,
   change: Cash,
   piece: Piece,
 ) {
-  require at < handfuls.size and helps(source, owed, plain, handfuls[at], change)
-  require falls_short(preferred, handfuls[at], owed) and is_unbeaten(plain, source, owed)
-  require no_fewer_help(source, owed, plain, preferred, at, handfuls[at].size())
+  require at < handfuls.size and helps(source, owed, usual, handfuls[at], change)
+  require falls_short(preferred, handfuls[at], owed) and is_unbeaten(usual, source, owed)
+  require no_fewer_help(source, owed, usual, preferred, at, handfuls[at].size())
   claim handfuls[at].count(piece) == 0 or change.count(piece) == 0
 
   if handfuls[at].count(piece) > 0 and change.count(piece) > 0 {
@@ -165,7 +171,7 @@ proof fn is_not_on_both_sides(
     prove source.holds(less)
     prove every earlier in 0..at {
       if is_one_fewer(handfuls[earlier], handfuls[at], piece) {
-        helps(source, owed, plain, handfuls[earlier], less)
+        helps(source, owed, usual, handfuls[earlier], less)
       }
     }
 

@@ -3,7 +3,7 @@
 import ./advice { advise, could_replace }
 import ./books { Books }
 import ./cash { Cash, Piece }
-import ./change { OddMoney, is_as_good }
+import ./change { OddMoney }
 import ./comparing { cents_over }
 import ./refund { plan_refund }
 import ./sale { Payment }
@@ -85,7 +85,7 @@ fn owed_for_advice(tender: Tender, total: Int, drawer: Cash, odd_money: OddMoney
 }
 
 // A customer who follows the advice gets the change that they were told, in no more pieces.
-pub fn suggested_change_is_made(
+pub fn advised_change_is_made(
   tender: Tender,
   total: Int,
   drawer: Cash,

@@ -1,7 +1,7 @@
 import ../support/samples { noon, pile_of }
 
 // The proofs would hold if no call ever got to the end, so here's one that does for each.
-test "a payment, its suggestion and its refund are all carried out" {
+test "a payment, its advice and its refund are all carried out" {
   odd_money = each(OddMoney.given, OddMoney.kept)
   var shift = Shift(noon, "", Cash.of([(:one, 4), (:quarter, 4)]))
   shift.ring_up("Tea", 125, noon)
@@ -11,7 +11,7 @@ test "a payment, its suggestion and its refund are all carried out" {
   expect tender.outcome(125, shift.drawer, odd_money) == :ready(change)
   expect shown_change_is_given(shift, 0, tender, odd_money, noon)
   expect advise(shift.drawer, tender.handed, 375, odd_money)?.extra == Cash.of([(:quarter, 1)])
-  expect suggested_change_is_made(tender, 125, shift.drawer, odd_money)
+  expect advised_change_is_made(tender, 125, shift.drawer, odd_money)
 
   paid = tender.payment(125, change, noon)
   expect undoing_puts_all_back(shift, 0, paid, noon)

@@ -43,9 +43,9 @@ pub view Turns(shift: Shift, counted: Cash, is_uncounted: Bool = false) {
 }
 
 // The day's figures say "counted 5, expected 6", and a single count says "counted 5 against 6".
-pub table Wording | link: Str | class: Literal {
-  expected | ", expected" | "mismatch"
-  against | " against" | "differs"
+pub table Wording | link: Str    | class: Literal {
+  expected        | ", expected" | "mismatch"
+  against         | " against"   | "differs"
 }
 
 pub view KindsThatDiffer(held: Cash, counted: Cash, wording: Wording = :against) {

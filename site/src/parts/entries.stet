@@ -7,12 +7,15 @@ pub const largest_count = 9999
 
 pub type Count = Int where 0 <= it <= largest_count
 
+// It takes a Draft's value and text, since a function can't take a Draft of just any type.
+pub fn is_mistyped<T>(value: T?, text: Str) -> Bool { value is none and not text.is_blank() }
+
 // The fields of one count, in the order of Piece.
 pub data Counts { entries: List<Draft<Count>> = List.filled(kinds, Draft<Count>.blank()) }
 
 pub fn Counts.is_mistyped(self, piece: Piece) -> Bool {
   entry = @entries[Int(piece)]
-  entry.value() is none and not entry.text().is_blank()
+  is_mistyped(entry.value(), entry.text())
 }
 
 // The names of the fields that are mistyped, in the order of the drawer.

@@ -2,6 +2,7 @@
 import editing { Draft }
 import icons { Icon }
 import ../parts/drawer { Holdings }
+import ../parts/entries { is_mistyped }
 import ../parts/paper { Figure, Paper }
 import ../parts/pieces { Stack, Token }
 import ../parts/words { Dollars, sale_name }
@@ -13,10 +14,6 @@ import ./change_due { ChangeDue }
 
 type CardAmount = Dollars where 0 <= it.units <= 9_999_999
 
-fn is_mistyped(typed: Draft<CardAmount>) -> Bool {
-  typed.value() is none and not typed.text().is_blank()
-}
-
 pub view Paying(id: Size, sale: Sale, drawer: Cash) {
   var typed = if checkout.tender.card is :fixed(cents) {
     Draft.of(CardAmount(Dollars.units(cents)))
@@ -24,7 +21,7 @@ pub view Paying(id: Size, sale: Sale, drawer: Cash) {
     Draft<CardAmount>.blank()
   }
 
-  live objection: Text? = if is_mistyped(@typed) {
+  live objection: Text? = if is_mistyped(@typed.value(), @typed.text()) {
     "Enter a card amount from 0 to 99,999.99, such as 2.50."
   } else {
     none
@@ -86,7 +83,7 @@ view MoneyPad(edit typed: Draft<CardAmount>) {
         <input
           inputmode="decimal"
           placeholder="0.00"
-          aria-invalid={is_mistyped(@typed)}
+          aria-invalid={is_mistyped(@typed.value(), @typed.text())}
           value={edit @typed}
           on.input={fix_card()}
         />

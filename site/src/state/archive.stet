@@ -2,6 +2,7 @@
 import storage
 import ../rules/closing { Closing }
 import ../rules/filing { is_filed, with_days }
+import ./retrying { retry_delay }
 import ./till
 
 // `all` has a day as soon as it's set, even if saving it fails. Only `is_saved` says it's on disk.
@@ -28,7 +29,7 @@ action file(take key: Text, take day: Closing) {
 
   loop {
     @filed.set(key, copy day)
-    await sleep(till.retry_delay)
+    await sleep(retry_delay)
     if @filed.is_saved { return }
   }
 }

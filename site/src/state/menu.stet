@@ -3,7 +3,7 @@ import json { Json }
 import storage
 import extra/sortable
 import ../rules/sale { Price }
-import ./till
+import ./retrying { retry_failed_saves }
 
 pub type Color = yellow | pink | blue | green
 
@@ -30,19 +30,11 @@ const starters: List<Product> = [
 ]
 
 live saved = storage.slot("products", starters, area: :unsent)
+live saving = retry_failed_saves(@saved)
 
 pub live products = @saved.value
 pub live is_unreadable = @saved.is_unreadable
-pub live has_failed = @saved.has_failed
-
-task save_again {
-  run while @saved.has_failed
-
-  loop {
-    await sleep(till.retry_delay)
-    @saved.change(_ => {})
-  }
-}
+pub live has_failed = @saving.has_failed
 
 // Replaces the product that has its id, or else adds it.
 pub fn save(product: Product) {

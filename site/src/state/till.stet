@@ -7,11 +7,10 @@ import ../rules/change { OddMoney }
 import ../rules/closing { Closing }
 import ../rules/sale { Payment, Price, Sale, Void }
 import ../rules/shift { Move, Recount, Refusal, Shift }
-
-// Nothing tells the page when full storage has room again, so a failed save is tried this often.
-pub const retry_delay = 2s
+import ./retrying { retry_failed_saves }
 
 live saved = storage.slot("till", Books(), area: :unsent)
+live saving = retry_failed_saves(@saved)
 
 pub live stage = @saved.value.stage
 pub live count = @saved.value.count
@@ -20,15 +19,16 @@ pub live odd_money = @saved.value.odd_money
 pub live closed_days = @saved.value.closed_days()
 pub live earlier_days = @saved.value.earlier
 pub live is_unreadable = @saved.is_unreadable and @stage is :unused
-pub live has_failed = @saved.has_failed
+pub live has_failed = @saving.has_failed
 
-task save_again {
-  run while @saved.has_failed
-
-  loop {
-    await sleep(retry_delay)
-    @saved.change(_ => {})
+// Changes the newest saved books. If that's refused, this says why and returns false.
+fn try_change(change: pure fn(edit Books) fails Refusal) -> Bool {
+  @saved.change(change) catch refusal {
+    toasts.show(refusal.message, kind: :error)
+    return false
   }
+
+  true
 }
 
 pub fn set_odd_money(choice: OddMoney) { @saved.change(it => it.set_odd_money(choice)) }
@@ -37,29 +37,16 @@ pub fn set_count(piece: Piece, number: u32) { @saved.change(it => it.set_count(p
 
 pub fn replace_count(cash: Cash) { @saved.change(it => it.replace_count(cash)) }
 
-pub fn clear_count(seen: Cash) -> Bool {
-  @saved.change(it => it.clear_count(seen)) catch refusal {
-    toasts.show(refusal.message, kind: :error)
-    return false
-  }
-
-  true
-}
+pub fn clear_count(seen: Cash) -> Bool { try_change((edit books) => books.clear_count(seen)) }
 
 pub fn open(volunteer: Str) {
   now = Clock.now()
   @saved.change(it => it.open(volunteer, now))
 }
 
-// Changes the newest saved shift. If that's refused, this says why and returns false.
 fn change_shift(change: pure fn(edit Shift, Moment) fails Refusal) -> ignorable Bool {
   now = Clock.now()
-  @saved.change(it => it.change_shift((edit shift) => change(edit shift, now))) catch refusal {
-    toasts.show(refusal.message, kind: :error)
-    return false
-  }
-
-  true
+  try_change((edit books) => books.change_shift((edit shift) => change(edit shift, now)))
 }
 
 // `seen` is the sale that was on the screen. Another tab may since have changed it, or begun a new
@@ -121,12 +108,7 @@ pub fn refund(id: Size, seen: Sale, planned: Payment) {
 
 pub fn close(seen: Shift, counted: Cash) -> Bool {
   now = Clock.now()
-  @saved.change(it => it.close(seen, counted, now)) catch refusal {
-    toasts.show(refusal.message, kind: :error)
-    return false
-  }
-
-  true
+  try_change((edit books) => books.close(seen, counted, now))
 }
 
 pub fn release(filed: [Closing]) { @saved.change(it => it.release(filed)) }

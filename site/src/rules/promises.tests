@@ -1,6 +1,6 @@
 import ../support/samples { noon, pile_of }
 
-// The proofs would hold if no call ever got to the end, so here's one that does for each.
+// The proofs would hold if no call ever got to the end, so each promise is run here to its end.
 test "a payment, its advice and its refund are all carried out" {
   odd_money = each(OddMoney.given, OddMoney.kept)
   var shift = Shift(noon, "", Cash.of([(:one, 4), (:quarter, 4)]))
@@ -12,6 +12,9 @@ test "a payment, its advice and its refund are all carried out" {
   expect shown_change_is_given(shift, 0, tender, odd_money, noon)
   expect advise(shift.drawer, tender.handed, 375, odd_money)?.extra == Cash.of([(:quarter, 1)])
   expect advised_change_is_made(tender, 125, shift.drawer, odd_money)
+  for piece in Piece.all {
+    expect own_money_is_not_change(shift.drawer, tender.handed, 375, odd_money, piece)
+  }
 
   paid = tender.payment(125, change, noon)
   expect undoing_puts_all_back(shift, 0, paid, noon)
@@ -21,6 +24,19 @@ test "a payment, its advice and its refund are all carried out" {
 
   recount = Recount { at: noon, held: shift.drawer, counted: shift.drawer, successor: "" }
   expect recount_covers_every_payment(shift, recount, 0, noon)
+}
+
+test "a late customer's payment goes through, and is noticed" {
+  dollar = pile_of([:one])
+  var books = Books()
+  books.replace_count(dollar)
+  books.open("", noon)
+  books.change_shift((edit shift) => shift.ring_up("Water", 100, noon))
+  payment = Payment { at: noon, taken: dollar, given: Cash.empty() }
+  expect late_customer_is_noticed(books, 0, payment)
+
+  books.change_shift((edit shift) => shift.pay(0, payment))
+  expect books.stage is :open(shift) and shift.drawer == pile_of([:one, :one])
 }
 
 type Few = List<Piece> where it.size <= 4

@@ -1,4 +1,4 @@
-// Works out how to undo a payment with what the drawer holds now.
+// Works out a refund from what the drawer holds now.
 import ./advice { nothing_helps, suggest }
 import ./cash { Cash }
 import ./change { OddMoney, choose_change, is_as_good }

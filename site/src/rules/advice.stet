@@ -53,11 +53,12 @@ pub spec fn nothing_helps(source: Cash, owed: Int, usual: Cash?) -> Bool {
 pub fn suggest(drawer: Cash, handed: Cash, owed: Int, odd_money: OddMoney) -> Suggestion? {
   spec filled = drawer.plus(handed)
   spec usual = choose_change(filled, owed, odd_money)
+  spec has_no_change = usual is none
   spec is_passed_over = odd_money is :kept and usual?.is_ordinary() == true
 
   claim if result is some(found) { helps(filled, owed, usual, found.extra, found.change) }
   claim if result is some(found) { handfuls.has(found.extra) }
-  claim if result is none and (odd_money is :given or usual is none) {
+  claim if result is none and (odd_money is :given or has_no_change) {
     nothing_helps(filled, owed, usual)
   }
 
@@ -78,10 +79,6 @@ pub fn suggest(drawer: Cash, handed: Cash, owed: Int, odd_money: OddMoney) -> Su
       or needs_odd_money(drawer, handed, found.extra, owed)
   }
 
-  search_in_order(drawer, handed, owed, odd_money)
-}
-
-fn search_in_order(drawer: Cash, handed: Cash, owed: Int, odd_money: OddMoney) -> Suggestion? {
   filled = drawer.plus(handed)
   usual = choose_change(filled, owed, odd_money)
 
@@ -104,10 +101,10 @@ fn search_in_order(drawer: Cash, handed: Cash, owed: Int, odd_money: OddMoney) -
   // Where there's no usual change, the second search has shown that there's no such handful.
   prove every at in 0..handfuls.size {
     every change: Cash {
-      if usual is none { not is_paid_with(with_theirs, handfuls[at], owed, change) }
+      if has_no_change { not is_paid_with(with_theirs, handfuls[at], owed, change) }
     }
   } by {
-    if usual is none { none_can_pay(with_theirs, owed, at, change) }
+    if has_no_change { none_can_pay(with_theirs, owed, at, change) }
   }
 
   search(filled, owed, usual, preferred: with_theirs)
